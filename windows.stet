@@ -1,0 +1,112 @@
+// Divides a line of cells into windows, and keeps track of which one is being read.
+//
+// The windows are fixed in advance, and not worked out from wherever the reader happens to be, so
+// panning back retraces exactly the windows that panning forward showed.
+//
+// This module knows cells only by their index. `joined[i]` says that cell i is in the same word as
+// the cell before it, so a window that began there would split that word.
+
+pub type Width = Size where it >= 1
+
+// Window k runs from edges[k] up to edges[k + 1], so there's no gap or overlap between two windows.
+pub type Windows { pub readonly edges: List<Size>, pub readonly current: Size }
+  where current + 1 < edges.size
+  claim @edges[0] == 0
+  claim every k in 0..@edges.size {
+    every j in 0..k { @edges[j] < @edges[k] }
+  }
+
+// Begins at the first window.
+pub fn Windows.new(joined: [Bool], width: Width) -> Windows {
+  require not joined.is_empty()
+  claim result.current == 0 and divides(result.edges, joined, width)
+
+  var edges: List<Size> = [0], start: Size = 0
+  while start < joined.size {
+    decreases joined.size - start
+    invariant edges.size >= 1 and edges[0] == 0 and edges[edges.size - 1] == start
+    invariant start <= joined.size
+    invariant every k in 0..edges.size {
+      every j in 0..k { edges[j] < edges[k] }
+    }
+
+    invariant every k in 1..edges.size { is_window(joined, width, edges[k - 1], edges[k]) }
+
+    start = window_end(joined, width, start)
+    edges.push(start)
+  }
+
+  Windows { edges, current: 0 }
+}
+
+fn window_end(joined: [Bool], width: Width, start: Size) -> Size {
+  require start < joined.size
+  claim is_window(joined, width, start, result)
+
+  if joined.size - start <= width { return joined.size }
+  for end in reverse start + 1..start + width + 1 {
+    if not joined[end] { return end }
+  }
+
+  start + width
+}
+
+// The first cell of the current window.
+pub fn Windows.start(self) -> Size { @edges[@current] }
+
+// The cell after the current window's last.
+pub fn Windows.end(self) -> Size { @edges[@current + 1] }
+
+pub fn Windows.cell_count(self) -> Size { @edges[@edges.size - 1] }
+
+// Returns false at the last window.
+pub fn Windows.pan_forward(edit self) -> Bool {
+  claim @edges == old @edges
+  claim result == ((old self).end() < @cell_count())
+  claim @current == old @current + if result { 1 } else { 0 }
+
+  if @current + 2 == @edges.size { return false }
+  @current += 1
+  true
+}
+
+// Returns false at the first window.
+pub fn Windows.pan_back(edit self) -> Bool {
+  claim @edges == old @edges
+  claim result == ((old self).start() > 0)
+  claim @current == old @current - if result { 1 } else { 0 }
+
+  if @current == 0 { return false }
+  @current -= 1
+  true
+}
+
+// Moves to the window that holds a cell.
+pub fn Windows.show(edit self, cell: Size) {
+  require cell < @cell_count()
+  claim @edges == old @edges
+  claim @start() <= cell < @end()
+  claim if (old self).start() <= cell < (old self).end() { @current == old @current }
+
+  @current = @edges.partition_point(edge => edge <= cell) - 1
+}
+
+// Whether the windows between these edges cover all of the cells, and each ends where it should.
+pub spec fn divides(edges: [Size], joined: [Bool], width: Int) -> Bool {
+  edges.last() == joined.size
+    and every k in 1..edges.size { is_window(joined, width, edges[k - 1], edges[k]) }
+}
+
+// Whether a window that begins at `start` should end at `end`.
+pub spec fn is_window(joined: [Bool], width: Int, start: Int, end: Int) -> Bool {
+  0 <= start < end <= min(start + width, joined.size)
+    // No further word would fit.
+    and (every later in end + 1..=start + width { later > joined.size or splits(joined, later) })
+    // It ends inside a word only if that word fills the whole window.
+    and if splits(joined, end) {
+      end == start + width and every inside in start + 1..end { splits(joined, inside) }
+    }
+}
+
+// Whether an edge just before this cell would be inside a word.
+pub spec fn splits(joined: [Bool], cell: Int) -> Bool { 0 <= cell < joined.size and joined[cell] }
