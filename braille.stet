@@ -6,3 +6,11 @@ pub module
 must only panic explicitly
 
 part dots
+
+import ./document
+
+pub type Span = document.Span
+pub type Cell = document.Cell
+pub type Word = document.Word
+pub type Document = document.Document
+pub type BadLink = document.BadLink

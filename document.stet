@@ -1,0 +1,77 @@
+// Translated text, as one line of cells that each know which text produced them.
+
+import ./braille { Dots, blank }
+
+// The text from `start` up to, but not including, `end`. Positions are in whatever unit the caller
+// counts in, such as bytes or characters.
+pub data Span { start: Size, end: Size } where start <= end
+
+// The text between two positions, which may come in either order, as a selection's ends do.
+pub fn Span.between(a: Size, b: Size) -> Span { Span { start: min(a, b), end: max(a, b) } }
+
+// One cell may stand for several letters, and several cells for the same text. A cell that stands
+// for no text, such as a list's bullet, has an empty source at the place where it belongs.
+pub data Cell { dots: Dots, source: Span }
+
+// A word's cells stay in one window if they fit. A window may end before any of the spaces that
+// follow them. Either list may be empty, and the cells needn't be in the text's order.
+pub data Word { cells: List<Cell>, spaces: List<Cell> = [] }
+
+// The word at this index has a cell whose source runs past the end of the text.
+pub data BadLink { word: Size }
+
+BadLink is Shown {
+  fn text(self) -> Text { "the word at index {@word} links past the end of the text" }
+}
+
+// After the words' cells comes one blank cell, for a caret at the end of the text.
+pub type Document {
+  pub readonly cells: List<Cell>,
+  // Whether each cell is in the same word as the one before it.
+  pub readonly joined: List<Bool>,
+  pub readonly text_size: Size,
+} where 0 < cells.size == joined.size
+  claim @cells[@cells.size - 1] == end_cell(@text_size)
+  claim every cell in @cells { cell.source.end <= @text_size }
+
+pub fn Document.new(words: [Word], text_size: Size) -> Document fails BadLink {
+  claim fails == any word in words {
+    any cell in word.cells + word.spaces { cell.source.end > text_size }
+  }
+
+  claim if succeeds {
+    result.text_size == text_size
+      and result.cells == words.flat_map(word => word.cells + word.spaces) + [end_cell(text_size)]
+      and result.joined == words.flat_map(word => joins(word)) + [false]
+  }
+
+  var cells = List<Cell>(), joined = List<Bool>()
+  for index, word in words {
+    invariant cells == words[..index].flat_map(each => each.cells + each.spaces)
+    invariant joined == words[..index].flat_map(each => joins(each))
+    invariant cells.size == joined.size and every cell in cells { cell.source.end <= text_size }
+
+    if not (fits(word.cells, text_size) and fits(word.spaces, text_size)) {
+      fail BadLink { word: index }
+    }
+
+    cells.extend(word.cells)
+    cells.extend(word.spaces)
+    joined.extend(List.filled_by(word.cells.size + word.spaces.size, i => 0 < i < word.cells.size))
+  }
+
+  cells.push(end_cell(text_size))
+  joined.push(false)
+  Document { cells, joined, text_size }
+}
+
+fn fits(cells: [Cell], text_size: Size) -> Bool { cells.all(cell => cell.source.end <= text_size) }
+
+fn end_cell(text_size: Size) -> Cell {
+  Cell { dots: blank, source: Span { start: text_size, end: text_size } }
+}
+
+// Each of a word's cells but the first is joined to the one before it, and its spaces aren't.
+pub spec fn joins(word: Word) -> [Bool] {
+  range_list(0, word.cells.size + word.spaces.size).map(i => 0 < i < word.cells.size)
+}
