@@ -8,6 +8,7 @@ must only panic explicitly
 part dots
 
 import ./document as documents
+import ./layout as layouts { Layout }
 import ./windows { Windows, divides }
 
 pub type Span = documents.Span
@@ -15,40 +16,61 @@ pub type Cell = documents.Cell
 pub type Word = documents.Word
 pub type Document = documents.Document
 pub type BadLink = documents.BadLink
+pub type Side = layouts.Side
+
+pub data Options {
+  // How many of the display's cells are kept for `set_status`, and at which end.
+  status_cells: Size = 0,
+  status_side: Side = :left,
+}
 
 // A call that fails with one of these changes nothing.
-pub type Problem = no_room_for_text | no_such_button(Int)
+pub type Problem = no_room_for_text | no_such_button(Int) | status_too_long
 
 Problem is Shown {
   fn text(self) -> Text {
     match self {
       :no_room_for_text => "the display has no cells for text"
       :no_such_button(button) => "the display has no button {button}"
+      :status_too_long => "the status is longer than Options.status_cells"
     }
   }
 }
 
 // What was under a button when it was pressed.
-pub type Press = text(Span) | nothing
+pub type Press = text(Span) | status(Size) | nothing
 
-pub type Display { pub readonly width: Size, pub readonly document: Document, windows: Windows }
-  claim divides(@windows.edges, @document.joined, @width)
+pub type Display {
+  pub readonly document: Document,
+  layout: Layout,
+  windows: Windows,
+  status: List<Dots> = [],
+}
+  claim divides(@windows.edges, @document.joined, @layout.text_cells())
+  claim @status.size <= @layout.status_cells
 
-// Begins at the top of the document.
-pub fn Display.new(take document: Document, width: Size) -> Display fails Problem {
-  claim fails == (width < 1)
-  claim if succeeds { result.width == width and result.document == old document }
-  claim if succeeds { result.start() == 0 }
+// Begins at the top of the document. The width counts all of the cells, including those for status.
+pub fn Display.new(take document: Document, width: Size, options: Options = Options {}) -> Display
+    fails Problem {
+  claim fails == (width <= options.status_cells)
+  claim if succeeds {
+    result.document == old document
+      and result.start() == 0
+      and result.layout.width == width
+      and result.layout.status_cells == options.status_cells
+      and result.layout.status_side == options.status_side
+  }
 
-  if width < 1 { fail :no_room_for_text }
-  windows = Windows.new(document.joined, width)
-  Display { width, document, windows }
+  if width <= options.status_cells { fail :no_room_for_text }
+  layout = Layout { width, status_cells: options.status_cells, status_side: options.status_side }
+  windows = Windows.new(document.joined, layout.text_cells())
+  Display { document, layout, windows }
 }
 
 // The document's cells that are in the window. There's always at least one.
 pub fn Display.window(self) -> [Cell] {
   claim result == @document.cells[@start()..@end()]
-  claim 1 <= result.size <= @width
+  claim 1 <= result.size <= @layout.text_cells()
 
   @document.cells[@windows.start()..@windows.end()]
 }
@@ -71,26 +93,53 @@ pub fn Display.pan_back(edit self) -> Bool {
   @windows.pan_back()
 }
 
-// The dots to raise, with one pattern for each of the display's cells.
-pub fn Display.row(self) -> List<Dots> {
-  claim result.size == @width
-  claim every column, dots in result {
-    dots == if @window().get(column) is some(cell) { cell.dots } else { blank }
-  }
+// Fills the status cells from the left, and leaves the rest of them blank.
+pub fn Display.set_status(edit self, status: [Dots]) fails Problem {
+  claim fails == (status.size > @layout.status_cells)
+  claim self == if succeeds { Display { ..old self, status } } else { old self }
 
-  List.filled_by(@width, column => @window().get(column)?.dots else blank)
+  if status.size > @layout.status_cells { fail :status_too_long }
+  @status = status
 }
 
-// Handles the button above a cell, counting from 0 at the left.
-pub fn Display.press(self, button: Int) -> Press fails Problem {
-  claim fails == not (0 <= button < @width)
-  claim if succeeds {
-    result == if @window().get(button) is some(cell) { :text(cell.source) } else { :nothing }
+// The dots to raise, with one pattern for each of the display's cells.
+pub fn Display.row(self) -> List<Dots> {
+  claim result.size == @layout.width
+  claim every index in 0..@layout.status_cells {
+    result[@layout.first_status_column() + index] == (@status.get(index) else blank)
   }
 
-  if not (0 <= button < @width) { fail :no_such_button(button) }
-  cell = @window().get(button) else return :nothing
-  :text(cell.source)
+  claim every index in 0..@layout.text_cells() {
+    result[@layout.first_text_column() + index] == (@window().get(index)?.dots else blank)
+  }
+
+  List.filled_by(@layout.width, column => match @layout.slot(column) {
+    :status(index) => @status.get(index) else blank
+    :text(index) => @window().get(index)?.dots else blank
+  })
+}
+
+// Handles the button above a cell, counting from 0 at the display's left end.
+pub fn Display.press(self, button: Int) -> Press fails Problem {
+  spec status_index = button - @layout.first_status_column()
+  spec text_index = button - @layout.first_text_column()
+
+  claim fails == not (0 <= button < @layout.width)
+  claim if succeeds {
+    if 0 <= status_index < @layout.status_cells {
+      result is :status(index) and index == status_index
+    } else if text_index < @window().size {
+      result == :text(@window()[text_index].source)
+    } else {
+      result == :nothing
+    }
+  }
+
+  if not (0 <= button < @layout.width) { fail :no_such_button(button) }
+  match @layout.slot(button) {
+    :status(index) => :status(index)
+    :text(index) => if @window().get(index) is some(cell) { :text(cell.source) } else { :nothing }
+  }
 }
 
 // The window is the document's cells from `start` up to `end`.

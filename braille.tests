@@ -32,4 +32,34 @@ test "a button that isn't on the display is refused" {
 
 test "a display needs a cell for text" {
   expect Display.new(translated("up"), 0) fails :no_room_for_text
+  expect Display.new(translated("up"), 4, Options {
+    status_cells: each(4, 5),
+  }) fails :no_room_for_text
+}
+
+test "status cells on the left push the text and its buttons along" {
+  var display = Display.new(translated("far away"), 8, Options { status_cells: 3 })
+  display.set_status("12")
+  expect shown(display) == "12_far__"
+  expect display.press(2) == :status(2)
+  expect display.press(3) == :text(Span { start: 0, end: 1 })
+  expect display.pan_forward() and shown(display) == "12_away_"
+}
+
+test "status cells can be on the right" {
+  options = Options { status_cells: 2, status_side: :right }
+  var display = Display.new(translated("far away"), 7, options)
+  display.set_status("12")
+  expect shown(display) == "far__12"
+  expect display.press(0) == :text(Span { start: 0, end: 1 })
+  expect display.press(4) == :nothing
+  expect display.press(5) == :status(0)
+}
+
+test "a status replaces all of the one before, and one that's too long is refused" {
+  var display = Display.new(translated("up"), 5, Options { status_cells: 2 })
+  display.set_status("12")
+  display.set_status("3")
+  expect display.set_status("456") fails :status_too_long
+  expect shown(display) == "3_up_"
 }
