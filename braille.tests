@@ -1,4 +1,4 @@
-import ./samples { shown, translated }
+import ./samples { shown, spelled, translated }
 
 test "panning goes from word to word, and stops at each end" {
   var display = Display.new(translated("Over the hills"), 8)
@@ -39,7 +39,7 @@ test "a display needs a cell for text" {
 
 test "status cells on the left push the text and its buttons along" {
   var display = Display.new(translated("far away"), 8, Options { status_cells: 3 })
-  display.set_status("12")
+  display.set_status(spelled("12"))
   expect shown(display) == "12_far__"
   expect display.press(2) == :status(2)
   expect display.press(3) == :text(Span { start: 0, end: 1 })
@@ -49,7 +49,7 @@ test "status cells on the left push the text and its buttons along" {
 test "status cells can be on the right" {
   options = Options { status_cells: 2, status_side: :right }
   var display = Display.new(translated("far away"), 7, options)
-  display.set_status("12")
+  display.set_status(spelled("12"))
   expect shown(display) == "far__12"
   expect display.press(0) == :text(Span { start: 0, end: 1 })
   expect display.press(4) == :nothing
@@ -58,8 +58,79 @@ test "status cells can be on the right" {
 
 test "a status replaces all of the one before, and one that's too long is refused" {
   var display = Display.new(translated("up"), 5, Options { status_cells: 2 })
-  display.set_status("12")
-  display.set_status("3")
-  expect display.set_status("456") fails :status_too_long
+  display.set_status(spelled("12"))
+  display.set_status(spelled("3"))
+  expect display.set_status(spelled("456")) fails :status_too_long
   expect shown(display) == "3_up_"
+}
+
+test "the window follows the caret in both directions" {
+  var display = Display.new(translated("Over the hills and far"), 8)
+  display.set_caret(0)
+  expect shown(display) == "[,]over_!_"
+  display.set_caret(22)
+  expect shown(display) == "and_far[_]"
+  display.set_caret(each(5, 6, 7))
+  expect shown(display) == ",over_[!]_"
+  display.set_caret(none)
+  expect shown(display) == ",over_!_"
+}
+
+test "tracking waits from when the reader pans until the caret is asked for" {
+  var display = Display.new(translated("one two six ten"), 4)
+  display.set_caret(4)
+  expect if each(true, false) { display.pan_forward() } else { display.pan_back() }
+  panned = shown(display)
+  display.set_caret(13)
+  expect shown(display) == panned and not display.is_tracking
+  display.follow_caret()
+  expect shown(display) == "t[e]n_"
+  display.set_caret(5)
+  expect shown(display) == "t[w]o_"
+}
+
+test "panning past the caret shows it, and doesn't start tracking" {
+  var display = Display.new(translated("one two six"), 4)
+  expect display.pan_forward()
+  display.set_caret(8)
+  expect display.pan_forward() and shown(display) == "[s]ix_"
+  display.set_caret(0)
+  expect shown(display) == "six_"
+}
+
+test "a pan that can't move doesn't stop tracking" {
+  var display = Display.new(translated("one two"), 4)
+  expect not display.pan_back() and display.is_tracking
+}
+
+test "only a button over the text ends the panning, and it leaves the window where it is" {
+  var display = Display.new(translated("one two six"), 6, Options { status_cells: 1 })
+  display.set_caret(0)
+  expect display.pan_forward()
+  expect display.press(0) == :status(0) and display.press(5) == :nothing
+  expect not display.is_tracking
+  expect display.press(2) == :text(Span { start: 5, end: 6 })
+  expect shown(display) == "_two__" and display.is_tracking
+}
+
+test "a button on the second half of a split sign doesn't send the window back" {
+  var display = Display.new(translated("eBay"), 2)
+  expect shown(display) == "e," and display.pan_forward()
+  expect display.press(0) == :text(Span { start: 1, end: 2 })
+  display.set_caret(1)
+  expect shown(display) == "[b]a"
+}
+
+test "a caret past the end of the text is refused" {
+  var display = Display.new(translated("up"), 3)
+  display.set_caret(1)
+  expect display.set_caret(3) fails :outside_text(3)
+  expect shown(display) == "u[p]_"
+}
+
+test "the caret can have another shape, and can blink" {
+  var display = Display.new(translated("ab"), 2, Options { caret_dots: 0xff })
+  display.set_caret(1)
+  expect display.row() == [1, 0xff]
+  expect display.row(with_caret: false) == [1, 2]
 }

@@ -9,6 +9,8 @@ pub data Span { start: Size, end: Size } where start <= end
 // The text between two positions, which may come in either order, as a selection's ends do.
 pub fn Span.between(a: Size, b: Size) -> Span { Span { start: min(a, b), end: max(a, b) } }
 
+pub fn Span.has(self, position: Size) -> Bool { @start <= position < @end }
+
 // One cell may stand for several letters, and several cells for the same text. A cell that stands
 // for no text, such as a list's bullet, has an empty source at the place where it belongs.
 pub data Cell { dots: Dots, source: Span }
@@ -63,6 +65,47 @@ pub fn Document.new(words: [Word], text_size: Size) -> Document fails BadLink {
   cells.push(end_cell(text_size))
   joined.push(false)
   Document { cells, joined, text_size }
+}
+
+// Returns the index of the cell for a position in the text. If several cells stand for that text,
+// it's the first one from `start` up to `end`, or failing that the first of all. So a caret that's
+// sent to the second half of a split word doesn't pull the window back to the first.
+pub fn Document.locate(self, position: Size, start: Size, end: Size) -> Size {
+  require position <= @text_size and start <= end <= @cells.size
+  claim @is_cell_for(result, position)
+  claim if any index in start..end { @cells[index].source.has(position) } { start <= result < end }
+
+  if @cells[start..end].find_where(cell => cell.source.has(position)) is some(offset) {
+    return start + offset
+  }
+
+  // A translator may reorder signs, as in writing "5%" with the percent sign first, so the cells
+  // can't be searched by halves.
+  var next = @cells.size - 1
+  for index, cell in @cells {
+    invariant next < @cells.size and position <= @cells[next].source.start
+    invariant every seen in @cells[..index] {
+      not seen.source.has(position)
+        and not (position <= seen.source.start < @cells[next].source.start)
+    }
+
+    if cell.source.has(position) { return index }
+    if position <= cell.source.start < @cells[next].source.start { next = index }
+  }
+
+  next
+}
+
+// Whether a cell stands for the text at a position. If none does, as at the end of the text or
+// where the translator left something out, then the cell for the nearest later text stands in.
+pub spec fn Document.is_cell_for(self, index: Int, position: Int) -> Bool {
+  if not (0 <= index < @cells.size) { return false }
+  source = @cells[index].source
+  if source.start <= position < source.end { return true }
+  position <= source.start and every other in @cells {
+    not (other.source.start <= position < other.source.end)
+      and not (position <= other.source.start < source.start)
+  }
 }
 
 fn fits(cells: [Cell], text_size: Size) -> Bool { cells.all(cell => cell.source.end <= text_size) }

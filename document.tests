@@ -31,3 +31,17 @@ test "a span's ends may come in either order" {
   expect Span.between(5, 2) == Span { start: 2, end: 5 }
   expect Span.between(2, 5) == Span { start: 2, end: 5 }
 }
+
+test "a position leads to its cell, or else to the cell for the next text" {
+  // "5%" is written with the percent sign first, and nothing is written for positions 2 and 3.
+  word = Word { cells: [cell(1, 1, 2), cell(2, 0, 1), cell(3, 0, 1), cell(4, 5, 7), cell(5, 4, 5)] }
+  document = Document.new([word], 8)
+  position = each(0..9)
+  expect document.locate(position, 0, 0) == [1, 0, 4, 4, 4, 3, 3, 5, 5][position]
+}
+
+test "of the cells for the same text, those in the given range come first" {
+  document = Document.new([Word { cells: [cell(1, 0, 1), cell(2, 0, 1), cell(3, 1, 2)] }], 2)
+  expect document.locate(0, 1, 3) == 1
+  expect document.locate(0, 2, 3) == 0
+}

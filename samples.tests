@@ -1,7 +1,13 @@
-// Documents that are easy to write and read in a test. A cell's dots are just a letter's ASCII
-// code.
+// Documents that are easy to write and read in a test.
 
-import ./braille { Cell, Display, Document, Span, Word }
+import ./braille { Cell, Display, Document, Dots, Span, Word }
+
+// A cell's dots 1 to 6 are its character's index here, which leaves dots 7 and 8 for the marks.
+const alphabet = "_abcdefghijklmnopqrstuvwxyz0123456789,!"
+
+pub fn spelled(text: Str) -> List<Dots> {
+  text.bytes.map(char => u8(alphabet.find(char) else panic("it's in the alphabet")))
+}
 
 // Has a cell for each letter, except that "the" is contracted to "!", and a capital letter is
 // written as "," and the small letter.
@@ -13,8 +19,9 @@ pub fn translated(text: Str) -> Document {
     if text[at] == ' ' {
       words.push(Word { cells: replace(edit cells, []), spaces: [Cell { dots: 0, source }] })
     } else {
-      if text[at] is 'A'..='Z' { cells.push(Cell { dots: ',', source }) }
-      cells.push(Cell { dots: if is_contracted { '!' } else { text[at].lower_ascii() }, source })
+      capital_sign = if text[at] is 'A'..='Z' { "," } else { "" }
+      letter = if is_contracted { "!" } else { text[at..at + 1].lower_ascii() }
+      for dots in spelled(capital_sign + letter) { cells.push(Cell { dots, source }) }
     }
 
     at = source.end
@@ -24,7 +31,16 @@ pub fn translated(text: Str) -> Document {
   Document.new(words, text.size)
 }
 
-// The row as text, with "_" for a blank cell.
+// The row as text, with "_" for a blank cell. A cell with dots 7 and 8 is in square brackets.
 pub fn shown(display: Display) -> Text {
-  display.row().map(dots => if dots == 0 { u8('_') } else { dots }).utf8_lossy()
+  display.row()
+    .map(dots => {
+      char = Char(alphabet[dots & 0x3f])
+      match dots >> 6 {
+        0 => "{char}"
+        3 => "[{char}]"
+        else => "{char}?"
+      }
+    })
+    .join("")
 }
