@@ -24,6 +24,7 @@ pub data Options {
   status_side: Side = :left,
   // These are raised on top of a cell's own dots.
   caret_dots: Dots = dot_7 | dot_8,
+  selection_dots: Dots = dot_8,
 }
 
 // A call that fails with one of these changes nothing.
@@ -49,8 +50,10 @@ pub type Display {
   windows: Windows,
   status: List<Dots> = [],
   caret_dots: Dots,
+  selection_dots: Dots,
   // The index of the document's cell that has the caret.
   caret: Size? = none,
+  selection: Span? = none,
   // False from when the reader pans until they press a button over the text, or `follow_caret`.
   pub readonly is_tracking: Bool = true,
 }
@@ -74,7 +77,8 @@ pub fn Display.new(take document: Document, width: Size, options: Options = Opti
   if width <= options.status_cells { fail :no_room_for_text }
   layout = Layout { width, status_cells: options.status_cells, status_side: options.status_side }
   windows = Windows.new(document.joined, layout.text_cells())
-  Display { document, layout, windows, caret_dots: options.caret_dots }
+  Options { caret_dots, selection_dots, .. } = options
+  Display { document, layout, windows, caret_dots, selection_dots }
 }
 
 // The document's cells that are in the window. There's always at least one.
@@ -144,6 +148,15 @@ pub fn Display.follow_caret(edit self) {
   if @caret is some(cell) { @windows.show(cell) }
 }
 
+// Says what's selected now, or that nothing is. This doesn't move the window.
+pub fn Display.set_selection(edit self, selection: Span?) fails Problem {
+  claim fails == (selection is some(span) and span.end > @document.text_size)
+  claim self == if succeeds { Display { ..old self, selection } } else { old self }
+
+  if selection is some(span) and span.end > @document.text_size { fail :outside_text(span.end) }
+  @selection = selection
+}
+
 // Fills the status cells from the left, and leaves the rest of them blank.
 pub fn Display.set_status(edit self, status: [Dots]) fails Problem {
   claim fails == (status.size > @layout.status_cells)
@@ -162,32 +175,31 @@ pub fn Display.row(self, with_caret: Bool = true) -> List<Dots> {
   }
 
   claim every index in 0..@layout.text_cells() {
-    result[@layout.first_text_column() + index] == @text_dots(index, with_caret)
+    result[@layout.first_text_column() + index]
+      == if index < @window().size {
+        @window()[index].dots | @marks(@start() + index, with_caret)
+      } else {
+        blank
+      }
   }
 
   List.filled_by(@layout.width, column => match @layout.slot(column) {
     :status(index) => @status.get(index) else blank
-    :text(index) => @text_dots(index, with_caret)
-  })
-}
-
-fn Display.text_dots(self, index: Size, with_caret: Bool) -> Dots {
-  claim result
-    == if @window().get(index) is some(cell) {
-      cell.dots
-        | if with_caret and @caret is some(at) and at == @start() + index {
-          @caret_dots
-        } else {
-          blank
-        }
+    :text(index) => if @window().get(index) is some(cell) {
+      cell.dots | @marks(@windows.start() + index, with_caret)
     } else {
       blank
     }
+  })
+}
 
-  cell = @window().get(index) else return blank
-  var dots = cell.dots
-  if with_caret and @caret == @windows.start() + index { dots |= @caret_dots }
-  dots
+// The dots that are added to one of the document's cells.
+fn Display.marks(self, cell: Size, with_caret: Bool) -> Dots {
+  require cell < @document.cells.size
+
+  caret = if with_caret and @caret == cell { @caret_dots } else { blank }
+  span = @selection else return caret
+  if @document.cells[cell].is_selected(span) { caret | @selection_dots } else { caret }
 }
 
 // Handles the button above a cell, counting from 0 at the display's left end. A button over

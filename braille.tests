@@ -134,3 +134,28 @@ test "the caret can have another shape, and can blink" {
   expect display.row() == [1, 0xff]
   expect display.row(with_caret: false) == [1, 2]
 }
+
+test "a cell is marked if any of its text is selected, and the caret shows within a selection" {
+  var display = Display.new(translated("On the go"), 9)
+  display.set_selection(Span.between(4, 0))
+  expect shown(display) == "(,)(o)(n)(_)(!)_go_"
+  display.set_selection(Span.between(5, 9))
+  display.set_caret(7)
+  expect shown(display) == ",on_(!)(_)[g](o)_"
+  display.set_selection(each(none, some(Span.between(4, 4))))
+  expect shown(display) == ",on_!_[g]o_"
+}
+
+test "a selection stays marked in every window, and doesn't move the window" {
+  var display = Display.new(translated("one two"), 4)
+  display.set_selection(Span.between(5, 6))
+  expect shown(display) == "one_"
+  expect display.pan_forward() and shown(display) == "t(w)o_"
+}
+
+test "a selection past the end of the text is refused" {
+  var display = Display.new(translated("up"), 3)
+  display.set_selection(Span.between(0, 1))
+  expect display.set_selection(Span.between(0, 3)) fails :outside_text(3)
+  expect shown(display) == "(u)p_"
+}

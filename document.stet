@@ -15,6 +15,16 @@ pub fn Span.has(self, position: Size) -> Bool { @start <= position < @end }
 // for no text, such as a list's bullet, has an empty source at the place where it belongs.
 pub data Cell { dots: Dots, source: Span }
 
+// A cell is selected if any of its text is. One that has no text goes with the text that follows.
+pub fn Cell.is_selected(self, selection: Span) -> Bool {
+  claim result == any position in selection.start..selection.end {
+    position == @source.start or @source.start <= position < @source.end
+  }
+
+  first = max(selection.start, @source.start)
+  selection.has(first) and (first == @source.start or @source.has(first))
+}
+
 // A word's cells stay in one window if they fit. A window may end before any of the spaces that
 // follow them. Either list may be empty, and the cells needn't be in the text's order.
 pub data Word { cells: List<Cell>, spaces: List<Cell> = [] }

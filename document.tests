@@ -45,3 +45,8 @@ test "of the cells for the same text, those in the given range come first" {
   expect document.locate(0, 1, 3) == 1
   expect document.locate(0, 2, 3) == 0
 }
+
+test "a cell with no text is selected along with the text that follows it" {
+  expect cell(1, 2, 2).is_selected(Span.between(2, 3))
+  expect not cell(1, 2, 2).is_selected(Span.between(1, 2))
+}

@@ -31,13 +31,15 @@ pub fn translated(text: Str) -> Document {
   Document.new(words, text.size)
 }
 
-// The row as text, with "_" for a blank cell. A cell with dots 7 and 8 is in square brackets.
+// The row as text, with "_" for a blank cell. A cell with dots 7 and 8 is in square brackets, and
+// one with just dot 8 is in round ones.
 pub fn shown(display: Display) -> Text {
   display.row()
     .map(dots => {
       char = Char(alphabet[dots & 0x3f])
       match dots >> 6 {
         0 => "{char}"
+        2 => "({char})"
         3 => "[{char}]"
         else => "{char}?"
       }
