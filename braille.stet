@@ -9,7 +9,7 @@ part dots
 
 import ./document as documents
 import ./layout as layouts { Layout }
-import ./windows { Windows, divides }
+import ./windows as windowing { Windows, divides }
 
 pub type Span = documents.Span
 pub type Cell = documents.Cell
@@ -17,6 +17,7 @@ pub type Word = documents.Word
 pub type Document = documents.Document
 pub type BadLink = documents.BadLink
 pub type Side = layouts.Side
+pub type Direction = windowing.Direction
 
 pub data Options {
   // How many of the display's cells are kept for `set_status`, and at which end.
@@ -89,28 +90,23 @@ pub fn Display.window(self) -> [Cell] {
   @document.cells[@windows.start()..@windows.end()]
 }
 
-// Moves to the next window, or returns false at the end of the document.
-pub fn Display.pan_forward(edit self) -> Bool {
-  claim result == ((old self).end() < @document.cells.size)
-  claim if result { @start() == (old self).end() } else { self == old self }
-  claim if result {
-    self == Display { ..old self, windows: @windows, is_tracking: false }
+// Moves to the next or the previous window, or returns false at that end of the document.
+pub fn Display.pan(edit self, direction: Direction) -> Bool {
+  claim match direction {
+    :forward => result == ((old self).end() < @document.cells.size)
+    :back => result == ((old self).start() > 0)
   }
 
-  if not @windows.pan_forward() { return false }
-  @is_tracking = false
-  true
-}
-
-// Moves to the previous window, or returns false at the top of the document.
-pub fn Display.pan_back(edit self) -> Bool {
-  claim result == ((old self).start() > 0)
-  claim if result { @end() == (old self).start() } else { self == old self }
   claim if result {
-    self == Display { ..old self, windows: @windows, is_tracking: false }
+    self == Display { ..old self, windows: @windows, is_tracking: false } and match direction {
+      :forward => @start() == (old self).end()
+      :back => @end() == (old self).start()
+    }
+  } else {
+    self == old self
   }
 
-  if not @windows.pan_back() { return false }
+  if not @windows.pan(direction) { return false }
   @is_tracking = false
   true
 }

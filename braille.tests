@@ -3,10 +3,10 @@ import ./samples { shown, spelled, translated }
 test "panning goes from word to word, and stops at each end" {
   var display = Display.new(translated("Over the hills"), 8)
   expect shown(display) == ",over_!_"
-  expect not display.pan_back()
-  expect display.pan_forward() and shown(display) == "hills___"
-  expect not display.pan_forward() and shown(display) == "hills___"
-  expect display.pan_back() and shown(display) == ",over_!_"
+  expect not display.pan(:back)
+  expect display.pan(:forward) and shown(display) == "hills___"
+  expect not display.pan(:forward) and shown(display) == "hills___"
+  expect display.pan(:back) and shown(display) == ",over_!_"
 }
 
 test "a button leads to all of the text that its cell stands for" {
@@ -14,7 +14,7 @@ test "a button leads to all of the text that its cell stands for" {
   expect display.press(each(0, 1)) == :text(Span { start: 0, end: 1 })
   expect display.press(6) == :text(Span { start: 5, end: 8 })
   expect display.press(7) == :text(Span { start: 8, end: 9 })
-  expect display.pan_forward()
+  expect display.pan(:forward)
   expect display.press(0) == :text(Span { start: 9, end: 10 })
 }
 
@@ -43,7 +43,7 @@ test "status cells on the left push the text and its buttons along" {
   expect shown(display) == "12_far__"
   expect display.press(2) == :status(2)
   expect display.press(3) == :text(Span { start: 0, end: 1 })
-  expect display.pan_forward() and shown(display) == "12_away_"
+  expect display.pan(:forward) and shown(display) == "12_away_"
 }
 
 test "status cells can be on the right" {
@@ -79,7 +79,7 @@ test "the window follows the caret in both directions" {
 test "tracking waits from when the reader pans until the caret is asked for" {
   var display = Display.new(translated("one two six ten"), 4)
   display.set_caret(4)
-  expect if each(true, false) { display.pan_forward() } else { display.pan_back() }
+  expect display.pan(each(Direction.all))
   panned = shown(display)
   display.set_caret(13)
   expect shown(display) == panned and not display.is_tracking
@@ -91,22 +91,22 @@ test "tracking waits from when the reader pans until the caret is asked for" {
 
 test "panning past the caret shows it, and doesn't start tracking" {
   var display = Display.new(translated("one two six"), 4)
-  expect display.pan_forward()
+  expect display.pan(:forward)
   display.set_caret(8)
-  expect display.pan_forward() and shown(display) == "[s]ix_"
+  expect display.pan(:forward) and shown(display) == "[s]ix_"
   display.set_caret(0)
   expect shown(display) == "six_"
 }
 
 test "a pan that can't move doesn't stop tracking" {
   var display = Display.new(translated("one two"), 4)
-  expect not display.pan_back() and display.is_tracking
+  expect not display.pan(:back) and display.is_tracking
 }
 
 test "only a button over the text ends the panning, and it leaves the window where it is" {
   var display = Display.new(translated("one two six"), 6, Options { status_cells: 1 })
   display.set_caret(0)
-  expect display.pan_forward()
+  expect display.pan(:forward)
   expect display.press(0) == :status(0) and display.press(5) == :nothing
   expect not display.is_tracking
   expect display.press(2) == :text(Span { start: 5, end: 6 })
@@ -115,7 +115,7 @@ test "only a button over the text ends the panning, and it leaves the window whe
 
 test "a button on the second half of a split sign doesn't send the window back" {
   var display = Display.new(translated("eBay"), 2)
-  expect shown(display) == "e," and display.pan_forward()
+  expect shown(display) == "e," and display.pan(:forward)
   expect display.press(0) == :text(Span { start: 1, end: 2 })
   display.set_caret(1)
   expect shown(display) == "[b]a"
@@ -150,7 +150,7 @@ test "a selection stays marked in every window, and doesn't move the window" {
   var display = Display.new(translated("one two"), 4)
   display.set_selection(Span.between(5, 6))
   expect shown(display) == "one_"
-  expect display.pan_forward() and shown(display) == "t(w)o_"
+  expect display.pan(:forward) and shown(display) == "t(w)o_"
 }
 
 test "a selection past the end of the text is refused" {

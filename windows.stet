@@ -7,6 +7,7 @@
 // the cell before it, so a window that began there would split that word.
 
 pub type Width = Size where it >= 1
+pub type Direction = forward | back
 
 // Window k runs from edges[k] up to edges[k + 1], so there's no gap or overlap between two windows.
 pub type Windows { pub readonly edges: List<Size>, pub readonly current: Size }
@@ -59,25 +60,26 @@ pub fn Windows.end(self) -> Size { @edges[@current + 1] }
 
 pub fn Windows.cell_count(self) -> Size { @edges[@edges.size - 1] }
 
-// Returns false at the last window.
-pub fn Windows.pan_forward(edit self) -> Bool {
+// Moves to the neighboring window, or returns false if there's none on that side.
+pub fn Windows.pan(edit self, direction: Direction) -> Bool {
   claim @edges == old @edges
-  claim result == ((old self).end() < @cell_count())
-  claim @current == old @current + if result { 1 } else { 0 }
+  claim match direction {
+    :forward => result == ((old self).end() < @cell_count())
+    :back => result == ((old self).start() > 0)
+  }
 
-  if @current + 2 == @edges.size { return false }
-  @current += 1
-  true
-}
+  claim if not result { @current == old @current }
+  claim if result {
+    @current == old @current + if direction == :forward { 1 } else { -1 }
+  }
 
-// Returns false at the first window.
-pub fn Windows.pan_back(edit self) -> Bool {
-  claim @edges == old @edges
-  claim result == ((old self).start() > 0)
-  claim @current == old @current - if result { 1 } else { 0 }
+  next = match direction {
+    :forward => @current + 1
+    :back => @current - 1
+  }
 
-  if @current == 0 { return false }
-  @current -= 1
+  if not (0 <= next < @edges.size - 1) { return false }
+  @current = next
   true
 }
 

@@ -4,7 +4,7 @@ fn panned(text: Str, width: Width) -> List<Text> {
   var windows = Windows.new(joined, width), seen = List<Text>()
   loop {
     seen.push(text[windows.start()..windows.end()])
-    if not windows.pan_forward() { return seen }
+    if not windows.pan(:forward) { return seen }
   }
 }
 
@@ -21,11 +21,11 @@ test panned {
 
 test "panning back retraces the windows, and stops at the first" (rest: List<Bool>, width: Width) {
   var windows = Windows.new([false] + rest, width), seen: List<Size> = [0]
-  while windows.pan_forward() { seen.push(windows.start()) }
+  while windows.pan(:forward) { seen.push(windows.start()) }
   expect windows.end() == rest.size + 1
   for start in seen.reversed() {
     expect windows.start() == start
-    expect windows.pan_back() == (start > 0)
+    expect windows.pan(:back) == (start > 0)
   }
 }
 
