@@ -9,6 +9,7 @@ part dots
 
 import ./document as documents
 import ./layout as layouts { Layout }
+import ./message as messages { Message }
 import ./windows as windowing { Windows, divides }
 
 pub type Span = documents.Span
@@ -29,7 +30,12 @@ pub data Options {
 }
 
 // A call that fails with one of these changes nothing.
-pub type Problem = no_room_for_text | no_such_button(Int) | status_too_long | outside_text(Size)
+pub type Problem =
+  | no_room_for_text
+  | no_such_button(Int)
+  | status_too_long
+  | outside_text(Size)
+  | empty_message
 
 Problem is Shown {
   fn text(self) -> Text {
@@ -38,12 +44,13 @@ Problem is Shown {
       :no_such_button(button) => "the display has no button {button}"
       :status_too_long => "the status is longer than Options.status_cells"
       :outside_text(position) => "position {position} is past the end of the text"
+      :empty_message => "the message has no cells"
     }
   }
 }
 
 // What was under a button when it was pressed.
-pub type Press = text(Span) | status(Size) | nothing
+pub type Press = text(Span) | status(Size) | message | nothing
 
 pub type Display {
   pub readonly document: Document,
@@ -55,11 +62,13 @@ pub type Display {
   // The index of the document's cell that has the caret.
   caret: Size? = none,
   selection: Span? = none,
+  message: Message? = none,
   // False from when the reader pans until they press a button over the text, or `follow_caret`.
   pub readonly is_tracking: Bool = true,
 }
   claim if @caret is some(cell) { cell < @document.cells.size }
   claim divides(@windows.edges, @document.joined, @layout.text_cells())
+  claim if @message is some(message) { message.fits(@layout.text_cells()) }
   claim @status.size <= @layout.status_cells
 
 // Begins at the top of the document. The width counts all of the cells, including those for status.
@@ -70,6 +79,7 @@ pub fn Display.new(take document: Document, width: Size, options: Options = Opti
     result.document == old document
       and result.start() == 0
       and result.is_tracking
+      and not result.has_message()
       and result.layout.width == width
       and result.layout.status_cells == options.status_cells
       and result.layout.status_side == options.status_side
@@ -82,7 +92,8 @@ pub fn Display.new(take document: Document, width: Size, options: Options = Opti
   Display { document, layout, windows, caret_dots, selection_dots }
 }
 
-// The document's cells that are in the window. There's always at least one.
+// The document's cells that are in the window, even if a message is covering them. There's always
+// at least one.
 pub fn Display.window(self) -> [Cell] {
   claim result == @document.cells[@start()..@end()]
   claim 1 <= result.size <= @layout.text_cells()
@@ -90,20 +101,26 @@ pub fn Display.window(self) -> [Cell] {
   @document.cells[@windows.start()..@windows.end()]
 }
 
-// Moves to the next or the previous window, or returns false at that end of the document.
+// Moves to the next or the previous window, or returns false at that end of the document. During a
+// message, this pans the message, and panning past either of its ends dismisses it.
 pub fn Display.pan(edit self, direction: Direction) -> Bool {
-  claim match direction {
-    :forward => result == ((old self).end() < @document.cells.size)
-    :back => result == ((old self).start() > 0)
-  }
-
-  claim if result {
+  claim if (old self).has_message() {
+    result and self == Display { ..old self, message: @message }
+  } else if result {
     self == Display { ..old self, windows: @windows, is_tracking: false } and match direction {
       :forward => @start() == (old self).end()
       :back => @end() == (old self).start()
     }
   } else {
-    self == old self
+    self == old self and match direction {
+      :forward => @end() == @document.cells.size
+      :back => @start() == 0
+    }
+  }
+
+  if edit @message is some(message) {
+    if not message.pan(direction) { @message = none }
+    return true
   }
 
   if not @windows.pan(direction) { return false }
@@ -112,13 +129,13 @@ pub fn Display.pan(edit self, direction: Direction) -> Bool {
 }
 
 // Says where the caret is now, or that there isn't one. The window follows unless the reader has
-// panned.
+// panned or a message is showing.
 pub fn Display.set_caret(edit self, position: Size?) fails Problem {
   claim fails == (position is some(at) and at > @document.text_size)
   claim if fails { self == old self }
   claim if succeeds { @has_caret_at(position) }
   claim self == Display { ..old self, caret: @caret, windows: @windows }
-  claim if succeeds and @is_tracking and position is not none {
+  claim if succeeds and @is_tracking and not @has_message() and position is not none {
     @shows_caret()
   } else {
     @windows == old @windows
@@ -131,15 +148,16 @@ pub fn Display.set_caret(edit self, position: Size?) fails Problem {
 
   if position is some(at) and at > @document.text_size { fail :outside_text(at) }
   @caret = position.map(at => @document.locate(at, @windows.start(), @windows.end()))
-  if @is_tracking and @caret is some(cell) { @windows.show(cell) }
+  if @is_tracking and not @has_message() and @caret is some(cell) { @windows.show(cell) }
 }
 
-// Brings the window back to the caret, and has it follow again. Call this when the reader types,
-// moves the caret from the keyboard or asks to go back to it.
+// Brings the window back to the caret, dismissing any message, and has it follow again. Call this
+// when the reader types, moves the caret from the keyboard or asks to go back to it.
 pub fn Display.follow_caret(edit self) {
-  claim self == Display { ..old self, windows: @windows, is_tracking: true }
+  claim self == Display { ..old self, windows: @windows, is_tracking: true, message: none }
   claim if @caret is none { @windows == old @windows } else { @shows_caret() }
 
+  @message = none
   @is_tracking = true
   if @caret is some(cell) { @windows.show(cell) }
 }
@@ -162,6 +180,47 @@ pub fn Display.set_status(edit self, status: [Dots]) fails Problem {
   @status = status
 }
 
+// Covers the text with a message, in place of any earlier one. Blank cells separate its words. It
+// stays until the reader dismisses it, or `tick` is called at or after the deadline.
+pub fn Display.show_message(edit self, cells: [Dots], deadline: MonotonicTime? = none)
+    fails Problem {
+  claim fails == cells.is_empty()
+  claim self == if succeeds { Display { ..old self, message: @message } } else { old self }
+  claim if succeeds {
+    @message is some(message)
+      and message.cells == cells
+      and message.deadline == deadline
+      and message.windows.start() == 0
+  }
+
+  // With nothing to read, the reader would take it for a blank part of the document.
+  if cells.is_empty() { fail :empty_message }
+  @message = Message.new(cells, @layout.text_cells(), deadline)
+}
+
+pub fn Display.has_message(self) -> Bool { @message is not none }
+
+pub fn Display.dismiss_message(edit self) {
+  claim self == Display { ..old self, message: none }
+
+  @message = none
+}
+
+// When `tick` next needs to be called, if it does.
+pub fn Display.deadline(self) -> MonotonicTime? { (try @message).deadline }
+
+// Dismisses a message whose deadline has come.
+pub fn Display.tick(edit self, now: MonotonicTime) {
+  claim self
+    == if (old self).deadline() is some(deadline) and deadline <= now {
+      Display { ..old self, message: none }
+    } else {
+      old self
+    }
+
+  if @deadline() is some(deadline) and deadline <= now { @message = none }
+}
+
 // The dots to raise, with one pattern for each of the display's cells. To make the caret blink,
 // leave it out of every other row.
 pub fn Display.row(self, with_caret: Bool = true) -> List<Dots> {
@@ -172,7 +231,9 @@ pub fn Display.row(self, with_caret: Bool = true) -> List<Dots> {
 
   claim every index in 0..@layout.text_cells() {
     result[@layout.first_text_column() + index]
-      == if index < @window().size {
+      == if @message is some(message) {
+        message.window().get(index) else blank
+      } else if index < @window().size {
         @window()[index].dots | @marks(@start() + index, with_caret)
       } else {
         blank
@@ -181,12 +242,14 @@ pub fn Display.row(self, with_caret: Bool = true) -> List<Dots> {
 
   List.filled_by(@layout.width, column => match @layout.slot(column) {
     :status(index) => @status.get(index) else blank
-    :text(index) => if @window().get(index) is some(cell) {
-      cell.dots | @marks(@windows.start() + index, with_caret)
-    } else {
-      blank
-    }
+    :text(index) => @text_dots(index, with_caret)
   })
+}
+
+fn Display.text_dots(self, index: Size, with_caret: Bool) -> Dots {
+  if @message is some(message) { return message.window().get(index) else blank }
+  cell = @window().get(index) else return blank
+  cell.dots | @marks(@windows.start() + index, with_caret)
 }
 
 // The dots that are added to one of the document's cells.
@@ -198,8 +261,9 @@ fn Display.marks(self, cell: Size, with_caret: Bool) -> Dots {
   if @document.cells[cell].is_selected(span) { caret | @selection_dots } else { caret }
 }
 
-// Handles the button above a cell, counting from 0 at the display's left end. A button over
-// the text ends the reader's panning, but the caret is yours to move, by `set_caret`.
+// Handles the button above a cell, counting from 0 at the display's left end. A button over the
+// text ends the reader's panning, but the caret is yours to move, by `set_caret`. A button over a
+// message just dismisses it.
 pub fn Display.press(edit self, button: Int) -> Press fails Problem {
   spec status_index = button - (old @layout).first_status_column()
   spec text_index = button - (old @layout).first_text_column()
@@ -208,6 +272,8 @@ pub fn Display.press(edit self, button: Int) -> Press fails Problem {
   claim if succeeds {
     if 0 <= status_index < @layout.status_cells {
       result is :status(index) and index == status_index
+    } else if (old self).has_message() {
+      result == :message
     } else if text_index < @window().size {
       result == :text(@window()[text_index].source)
     } else {
@@ -215,16 +281,22 @@ pub fn Display.press(edit self, button: Int) -> Press fails Problem {
     }
   }
 
-  claim self
-    == if succeeds and result is :text(_) {
-      Display { ..old self, is_tracking: true }
-    } else {
-      old self
+  claim if fails { self == old self }
+  claim if succeeds {
+    match result {
+      :text(_) => self == Display { ..old self, is_tracking: true }
+      :message => self == Display { ..old self, message: none }
+      :status(_) | :nothing => self == old self
     }
+  }
 
   if not (0 <= button < @layout.width) { fail :no_such_button(button) }
   match @layout.slot(button) {
     :status(index) => :status(index)
+    :text(_) if @has_message() => {
+      @message = none
+      :message
+    }
     :text(index) => {
       cell = @window().get(index) else return :nothing
       @is_tracking = true
