@@ -128,6 +128,22 @@ pub fn Display.pan(edit self, direction: Direction) -> Bool {
   true
 }
 
+// Pans straight to a position, such as the top or a bookmark, dismissing any message.
+pub fn Display.pan_to(edit self, position: Size) fails Problem {
+  claim fails == (position > @document.text_size)
+  claim if succeeds {
+    self == Display { ..old self, windows: @windows, is_tracking: false, message: none }
+      and any cell in @start()..@end() { @document.is_cell_for(cell, position) }
+  } else {
+    self == old self
+  }
+
+  if position > @document.text_size { fail :outside_text(position) }
+  @message = none
+  @is_tracking = false
+  @windows.show(@document.locate(position, @windows.start(), @windows.end()))
+}
+
 // Says where the caret is now, or that there isn't one. The window follows unless the reader has
 // panned or a message is showing.
 pub fn Display.set_caret(edit self, position: Size?) fails Problem {

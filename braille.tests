@@ -159,3 +159,14 @@ test "a selection past the end of the text is refused" {
   expect display.set_selection(Span.between(0, 3)) fails :outside_text(3)
   expect shown(display) == "(u)p_"
 }
+
+test "panning to a position holds the window there, as any pan does" {
+  var display = Display.new(translated("one two six"), 4)
+  display.show_message(spelled("hi"))
+  display.pan_to(11)
+  display.set_caret(0)
+  expect shown(display) == "six_"
+  expect display.pan_to(12) fails :outside_text(12)
+  display.pan_to(5)
+  expect shown(display) == "two_"
+}
