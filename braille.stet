@@ -144,6 +144,41 @@ pub fn Display.pan_to(edit self, position: Size) fails Problem {
   @windows.show(@document.locate(position, @windows.start(), @windows.end()))
 }
 
+// Replaces the document with a newer version of it, and clears the selection. The window stays on
+// the same words, and then follows the caret just as in `set_caret`.
+pub fn Display.set_document(edit self, take document: Document, caret: Size?) fails Problem {
+  claim fails == (caret is some(at) and at > (old document).text_size)
+  claim if succeeds {
+    @has_caret_at(caret)
+      and self == Display {
+        ..old self,
+        document: old document,
+        windows: @windows,
+        caret: @caret,
+        selection: none,
+      }
+  } else {
+    self == old self
+  }
+
+  claim if succeeds and @follows(caret) {
+    @shows_caret()
+  } else if @document == old @document {
+    @windows == old @windows
+  }
+
+  if caret is some(at) and at > document.text_size { fail :outside_text(at) }
+  place = document.follow_edit(@document, @windows.start())
+  if place != @windows.start() or document.joined != @document.joined {
+    @windows = Windows.new(document.joined, @layout.text_cells(), place)
+  }
+
+  @document = document
+  @caret = none
+  @selection = none
+  @set_caret(caret)
+}
+
 // Says where the caret is now, or that there isn't one. The window follows unless the reader has
 // panned or a message is showing.
 pub fn Display.set_caret(edit self, position: Size?) fails Problem {
@@ -151,11 +186,7 @@ pub fn Display.set_caret(edit self, position: Size?) fails Problem {
   claim if fails { self == old self }
   claim if succeeds { @has_caret_at(position) }
   claim self == Display { ..old self, caret: @caret, windows: @windows }
-  claim if succeeds and @is_tracking and not @has_message() and position is not none {
-    @shows_caret()
-  } else {
-    @windows == old @windows
-  }
+  claim if succeeds and @follows(position) { @shows_caret() } else { @windows == old @windows }
 
   // The window doesn't move if it already has a cell for the caret's text.
   claim if position is some(at) and (old self).window().any(cell => cell.source.has(at)) {
@@ -328,6 +359,11 @@ pub spec fn Display.end(self) -> Int { @windows.end() }
 pub spec fn Display.has_caret_at(self, position: Size?) -> Bool {
   at = position else return @caret is none
   @caret is some(cell) and @document.is_cell_for(cell, at)
+}
+
+// Whether the window should move to a caret that's just been set.
+pub spec fn Display.follows(self, caret: Size?) -> Bool {
+  caret is not none and @is_tracking and @message is none
 }
 
 pub spec fn Display.shows_caret(self) -> Bool { @caret is some(cell) and @start() <= cell < @end() }

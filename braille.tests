@@ -170,3 +170,55 @@ test "panning to a position holds the window there, as any pan does" {
   display.pan_to(5)
   expect shown(display) == "two_"
 }
+
+test "the window follows the reader's typing, and stays put while it can" {
+  var display = Display.new(translated("one t"), 7)
+  display.set_selection(Span.between(0, 2))
+  for (text, row) in [("one tw", "one_tw[_]"), ("one twin", "twin[_]__"), ("one tw", "tw[_]____")] {
+    display.set_document(translated(text), text.size)
+    expect shown(display) == row
+  }
+
+  expect display.pan(:back) and shown(display) == "one____"
+}
+
+test "an edit on either side leaves a waiting window on the same words" {
+  var display = Display.new(translated("one two six ten far off"), 8)
+  display.set_caret(8)
+  if each(true, false) { display.pan_to(8) } else { display.show_message(spelled("hi")) }
+  text = each("a one two six ten far off", "one six ten far off", "one two six ten far away")
+  display.set_document(translated(text), 0)
+  display.dismiss_message()
+  expect shown(display) == "six_ten_"
+  start = text.find_bytes("six") else panic("each text has it")
+  expect display.press(0) == :text(Span { start, end: start + 1 })
+}
+
+test "an earlier edit leaves the window on the same piece of a long word" {
+  var display = Display.new(translated("a tremendous day"), 4)
+  display.pan_to(6)
+  display.set_document(translated("quite a tremendous day"), none)
+  expect shown(display) == "endo"
+}
+
+test "text that's added at the end isn't skipped by a reader who had got there" {
+  var display = Display.new(translated("one "), 4)
+  expect display.pan(:forward) and shown(display) == "____"
+  display.set_document(translated("one two six"), 11)
+  expect shown(display) == "two_"
+}
+
+test "if the text changes all around the window, it keeps its position or goes to the end" {
+  var display = Display.new(translated("one two six"), 4)
+  display.pan_to(4)
+  display.set_document(translated("red fox den"), none)
+  expect shown(display) == "fox_"
+  display.set_document(translated("up"), 2)
+  expect shown(display) == "[_]___"
+}
+
+test "a document whose caret is past its end is refused" {
+  var display = Display.new(translated("one"), 4)
+  expect display.set_document(translated("up"), 3) fails :outside_text(3)
+  expect shown(display) == "one_"
+}

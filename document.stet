@@ -106,6 +106,25 @@ pub fn Document.locate(self, position: Size, start: Size, end: Size) -> Size {
   next
 }
 
+// Returns the index that one of an earlier version's cells has in this version. If the text changed
+// on both sides of that cell, this goes by its position in the text.
+pub fn Document.follow_edit(self, earlier: Document, cell: Size) -> Size {
+  require cell < earlier.cells.size
+  claim result < @cells.size
+  claim if @cells == earlier.cells { result == cell }
+
+  if cell < @cells.size and have_same_dots(@cells[..cell], earlier.cells[..cell]) { return cell }
+  rest = earlier.cells[cell..]
+  if have_same_dots(@cells.last_items(rest.size), rest) { return @cells.size - rest.size }
+
+  // If the text no longer reaches that far, its end is the nearest place.
+  @locate(min(earlier.cells[cell].source.start, @text_size), 0, 0)
+}
+
+fn have_same_dots(a: [Cell], b: [Cell]) -> Bool {
+  a.size == b.size and every i in 0..a.size { a[i].dots == b[i].dots }
+}
+
 // Whether a cell stands for the text at a position. If none does, as at the end of the text or
 // where the translator left something out, then the cell for the nearest later text stands in.
 pub spec fn Document.is_cell_for(self, index: Int, position: Int) -> Bool {

@@ -14,7 +14,7 @@ pub type Message {
 // Blank cells separate the message's words.
 pub fn Message.new(cells: [Dots], width: Width, deadline: MonotonicTime?) -> Message {
   require not cells.is_empty()
-  claim result.cells == cells and result.deadline == deadline and result.windows.current == 0
+  claim result.cells == cells and result.deadline == deadline and result.windows.start() == 0
   claim result.fits(width)
 
   joined = List.filled_by(cells.size, i => i > 0 and cells[i - 1] != blank and cells[i] != blank)

@@ -17,32 +17,47 @@ pub type Windows { pub readonly edges: List<Size>, pub readonly current: Size }
     every j in 0..k { @edges[j] < @edges[k] }
   }
 
-// Begins at the first window.
-pub fn Windows.new(joined: [Bool], width: Width) -> Windows {
-  require not joined.is_empty()
-  claim result.current == 0 and divides(result.edges, joined, width)
+// Begins at the window that holds the cell `place`. A window starts where that cell's word does,
+// even if the one before had room for it, so that a reader's window can outlast an edit.
+pub fn Windows.new(joined: [Bool], width: Width, place: Size = 0) -> Windows {
+  require place < joined.size
+  claim divides(result.edges, joined, width)
+  claim result.start() <= place < result.end()
+  claim if not joined[place] { result.start() == place }
 
+  word_start = joined[..place + 1].find_last_where(is_joined => not is_joined) else 0
   var edges: List<Size> = [0], start: Size = 0
   while start < joined.size {
     decreases joined.size - start
     invariant edges.size >= 1 and edges[0] == 0 and edges[edges.size - 1] == start
     invariant start <= joined.size
+    invariant start < word_start or edges.has(word_start)
     invariant every k in 0..edges.size {
       every j in 0..k { edges[j] < edges[k] }
     }
 
     invariant every k in 1..edges.size { is_window(joined, width, edges[k - 1], edges[k]) }
 
-    start = window_end(joined, width, start)
+    start = if start < word_start <= start + width {
+      word_start
+    } else {
+      window_end(joined, width, start)
+    }
+
     edges.push(start)
   }
 
-  Windows { edges, current: 0 }
+  var windows = Windows { edges, current: 0 }
+  windows.show(place)
+  windows
 }
 
 fn window_end(joined: [Bool], width: Width, start: Size) -> Size {
   require start < joined.size
   claim is_window(joined, width, start, result)
+
+  // No further word would fit.
+  claim every later in result + 1..=start + width { later > joined.size or splits(joined, later) }
 
   if joined.size - start <= width { return joined.size }
   for end in reverse start + 1..start + width + 1 {
@@ -93,17 +108,15 @@ pub fn Windows.show(edit self, cell: Size) {
   @current = @edges.partition_point(edge => edge <= cell) - 1
 }
 
-// Whether the windows between these edges cover all of the cells, and each ends where it should.
+// Whether the windows between these edges cover all of the cells, and each ends where it may.
 pub spec fn divides(edges: [Size], joined: [Bool], width: Int) -> Bool {
   edges.last() == joined.size
     and every k in 1..edges.size { is_window(joined, width, edges[k - 1], edges[k]) }
 }
 
-// Whether a window that begins at `start` should end at `end`.
+// Whether a window that begins at `start` may end at `end`.
 pub spec fn is_window(joined: [Bool], width: Int, start: Int, end: Int) -> Bool {
   0 <= start < end <= min(start + width, joined.size)
-    // No further word would fit.
-    and (every later in end + 1..=start + width { later > joined.size or splits(joined, later) })
     // It ends inside a word only if that word fills the whole window.
     and if splits(joined, end) {
       end == start + width and every inside in start + 1..end { splits(joined, inside) }
