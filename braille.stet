@@ -70,6 +70,13 @@ pub type Display {
   claim divides(@windows.edges, @document.joined, @layout.text_cells())
   claim if @message is some(message) { message.fits(@layout.text_cells()) }
   claim @status.size <= @layout.status_cells
+  // During a message, and once the reader has panned, the window moves only if they ask it to.
+  claim every pub method except [pan_to, follow_caret, set_document] {
+    if (old self).has_message() { @windows == old @windows }
+  }
+  claim every pub method except [pan, pan_to, follow_caret, set_document] {
+    if not old @is_tracking { @windows == old @windows }
+  }
 
 // Begins at the top of the document. The width counts all of the cells, including those for status.
 pub fn Display.new(take document: Document, width: Size, options: Options = Options {}) -> Display
@@ -90,6 +97,13 @@ pub fn Display.new(take document: Document, width: Size, options: Options = Opti
   windows = Windows.new(document.joined, layout.text_cells())
   Options { caret_dots, selection_dots, .. } = options
   Display { document, layout, windows, caret_dots, selection_dots }
+}
+
+// How many cells are left for text or a message, after the status cells.
+pub fn Display.text_cells(self) -> Size {
+  claim result == @layout.width - @layout.status_cells
+
+  @layout.text_cells()
 }
 
 // The document's cells that are in the window, even if a message is covering them. There's always

@@ -1,0 +1,79 @@
+// The rules that span several calls. This file is only here for its proofs, and the package's users
+// can't import it.
+
+import ./braille { Cell, Direction, Display, Word }
+import ./document as documents { joins }
+
+// Panning forward shows every remaining cell once, in order, and gets to the end.
+pub fn read_to_end(edit display: Display) -> List<Cell> {
+  require not display.has_message()
+  claim result == display.document.cells[(old display).start()..]
+  claim terminates
+
+  var seen = copy display.window()
+  while display.pan(:forward) {
+    decreases display.document.cells.size - display.start()
+    invariant not display.has_message() and display.document == (old display).document
+    invariant seen == display.document.cells[(old display).start()..display.end()]
+
+    seen.extend(display.window())
+  }
+
+  seen
+}
+
+// A pan is undone by panning the other way.
+pub fn pan_there_and_back(edit display: Display, direction: Direction) {
+  require not display.has_message()
+  claim display.start() == (old display).start() and display.end() == (old display).end()
+
+  if display.pan(direction) {
+    _ = display.pan(if direction == :forward { :back } else { :forward })
+  }
+}
+
+// If a window ends inside one of the caller's words, that word is too long for the display.
+pub proof fn only_long_words_are_split(display: Display, words: [Word], index: Size) {
+  spec first = cell_count(words[..index])
+  spec size = words[index].cells.size
+
+  // This is what Document.new claims of its result.
+  require display.document.joined == words.flat_map(word => joins(word)) + [false]
+  require index < words.size
+
+  claim if first < display.end() < first + size { size > display.text_cells() }
+
+  word_is_joined(words, index)
+}
+
+// In a document, a word's cells after the first are joined, and the cell after its last isn't.
+proof fn word_is_joined(words: [Word], index: Size) {
+  spec joined = words.flat_map(word => joins(word)) + [false]
+  spec first = cell_count(words[..index])
+  spec size = words[index].cells.size
+
+  require index < words.size
+
+  claim first + size < joined.size and not joined[first] and not joined[first + size]
+  claim every cell in first + 1..first + size { joined[cell] }
+
+  spec before = words[..index].flat_map(word => joins(word))
+  spec after = words[index + 1..].flat_map(word => joins(word)) + [false]
+  prove words == words[..index] + [words[index]] + words[index + 1..]
+  flat_map_join(words[..index] + [words[index]], words[index + 1..], word => joins(word))
+  flat_map_join(words[..index], [words[index]], word => joins(word))
+  prove joined == before + joins(words[index]) + after
+  joins_of_words(words[..index])
+  joins_of_words(words[index + 1..])
+}
+
+proof fn joins_of_words(words: [Word]) {
+  spec joined = words.flat_map(word => joins(word))
+
+  claim joined.size == cell_count(words)
+  claim joined.size == 0 or not joined[0]
+
+  if words.size > 0 { joins_of_words(words[..words.size - 1]) }
+}
+
+spec fn cell_count(words: [Word]) -> Int { words.sum(word => word.cells.size + word.spaces.size) }
