@@ -40,7 +40,7 @@ test "a display needs a cell for text" {
 test "status cells on the left push the text and its buttons along" {
   var display = Display.new(translated("far away"), 8, Options { status_cells: 3 })
   display.set_status(spelled("12"))
-  expect shown(display) == "12_far__"
+  expect shown(display) == "12_far__" and display.text_cells() == 5
   expect display.press(2) == :status(2)
   expect display.press(3) == :text(Span { start: 0, end: 1 })
   expect display.pan(:forward) and shown(display) == "12_away_"
@@ -221,4 +221,12 @@ test "a document whose caret is past its end is refused" {
   var display = Display.new(translated("one"), 4)
   expect display.set_document(translated("up"), 3) fails :outside_text(3)
   expect shown(display) == "one_"
+}
+
+test "each problem says what's wrong" {
+  expect "{Problem.no_room_for_text}" == "the display has no cells for text"
+  expect "{Problem.no_such_button(40)}" == "the display has no button 40"
+  expect "{Problem.status_too_long}" == "the status is longer than Options.status_cells"
+  expect "{Problem.outside_text(9)}" == "position 9 is past the end of the text"
+  expect "{Problem.empty_message}" == "the message has no cells"
 }

@@ -1,0 +1,246 @@
+// Runs generated documents and events through a display and through a plain model of it, which
+// keeps each window as a list of cells and uses none of the package's logic.
+
+import braille { Cell, Direction, Display, Document, Dots, Options, Press, Side, Span, Word }
+
+type Few = Int where 0 <= it <= 2
+type Letters = Int where 0 <= it <= 7
+type TextCells = Int where 1 <= it <= 6
+type Position = Int where 0 <= it <= 30
+type Button = Int where 0 <= it <= 7
+
+// Sources are drawn freely, so they can be empty, overlap, leave gaps and come in any order.
+data DrawnCell { start: Position, size: Few }
+data DrawnWord { cells: List<DrawnCell>, spaces: Few }
+
+const text_size = 32
+
+type Event =
+  | pan(Direction)
+  | pan_to(Position)
+  | caret(Position?)
+  | select(Position, Position)
+  | follow
+  | press(Button)
+  | message(List<Letters>, Few?)
+  | dismiss
+  | wait_a_second
+  | refresh
+
+// Each cell gets other dots than its neighbors, so that a row shows which cells it has.
+fn words_of(drawn: [DrawnWord]) -> List<Word> {
+  var words = List<Word>(), count = 0
+  for word in drawn {
+    var cells = List<Cell>()
+    for DrawnCell { start, size } in word.cells {
+      cells.push(Cell { dots: u8(count % 63 + 1), source: Span { start, end: start + size } })
+      count += 1
+    }
+
+    space = Cell { dots: 0, source: Span { start: count % 31, end: count % 31 + 1 } }
+    words.push(Word { cells, spaces: List.filled(word.spaces, space) })
+  }
+
+  words
+}
+
+// Fills each window with whole pieces, and cuts up a piece only if no window could hold it.
+fn packed<T: Owned + Copy>(pieces: [List<T>], width: Int) -> List<List<T>> {
+  var windows: List<List<T>> = [[]]
+  for piece in pieces {
+    used = windows[windows.size - 1].size
+    if used > 0 and used + piece.size > width { windows.push([]) }
+    for item in piece {
+      if windows[windows.size - 1].size == width { windows.push([]) }
+      windows[windows.size - 1].push(item)
+    }
+  }
+
+  windows
+}
+
+data ModelMessage { windows: List<List<Dots>>, at: Int = 0, seconds_left: Int? }
+
+data Model {
+  width: Int,
+  windows: List<List<Cell>>,
+  at: Int = 0,
+  // A window, and a cell within it.
+  caret: (Int, Int)? = none,
+  selected: List<Int> = [],
+  is_waiting: Bool = false,
+  message: ModelMessage? = none,
+}
+
+fn Model.new(words: [Word], width: Int) -> Model {
+  var pieces = List<List<Cell>>()
+  for word in words {
+    pieces.push(word.cells)
+    for space in word.spaces { pieces.push([space]) }
+  }
+
+  pieces.push([Cell { dots: 0, source: Span { start: text_size, end: text_size } }])
+  Model { width, windows: packed(pieces, width) }
+}
+
+// A cell that has the position, and preferably one in view, or else the one for the next text.
+fn Model.find(self, position: Int) -> (Int, Int) {
+  var ranked = List<(Int, Int, Int)>()
+  for at, window in @windows {
+    for index, cell in window {
+      Span { start, end } = cell.source
+      if start <= position < end {
+        ranked.push((if at == @at { -2 } else { -1 }, at, index))
+      } else if start >= position {
+        ranked.push((start, at, index))
+      }
+    }
+  }
+
+  (_, at, index) = ranked.sorted()[0]
+  (at, index)
+}
+
+fn Model.set_caret(edit self, position: Int?) {
+  @caret = position.map(at => @find(at))
+  if @caret is some((at, _)) and not @is_waiting and @message is none { @at = at }
+}
+
+fn Model.pan(edit self, step: Int) -> Bool {
+  if edit @message is some(message) {
+    message.at += step
+    message.seconds_left = none
+    if message.windows.get(message.at) is none { @message = none }
+    return true
+  }
+
+  if @windows.get(@at + step) is none { return false }
+  @at += step
+  @is_waiting = true
+  true
+}
+
+fn Model.press(edit self, index: Int) -> Press {
+  if @message.take() is not none { return :message }
+  cell = @windows[@at].get(index) else return :nothing
+  @is_waiting = false
+  :text(cell.source)
+}
+
+fn Model.text_row(self) -> List<Dots> {
+  var row = List<Dots>()
+  if @message is some(message) {
+    row = message.windows[message.at]
+  } else {
+    for index, cell in @windows[@at] {
+      Span { start, end } = cell.source
+      is_selected = @selected.any(at => at == start or start < at < end)
+      mark: u8 = if @caret == (@at, index) { 0xc0 } else if is_selected { 0x80 } else { 0 }
+      row.push(cell.dots | mark)
+    }
+  }
+
+  row.grow_to(@width, 0)
+  row
+}
+
+test "a display agrees with the model" (
+  drawn: List<DrawnWord>,
+  width: TextCells,
+  status_cells: Few,
+  side: Side,
+  events: List<Event>,
+) {
+  words = words_of(drawn)
+  options = Options { status_cells, status_side: side }
+  var display = Display.new(Document.new(words, text_size), width + status_cells, options)
+  var model = Model.new(words, width), now = Clock.monotonic()
+  status = List.filled(status_cells, u8(0xff))
+  display.set_status(status)
+  for event in events {
+    match event {
+      :pan(direction) => {
+        expect display.pan(direction) == model.pan(if direction == :forward { 1 } else { -1 })
+      }
+      :pan_to(position) => {
+        display.pan_to(position)
+        model = Model { ..model, at: model.find(position).0, is_waiting: true, message: none }
+      }
+      :caret(position) => {
+        display.set_caret(position.map(at => Size(at)))
+        model.set_caret(position.map(at => Int(at)))
+      }
+      :select(a, b) => {
+        display.set_selection(Span.between(a, b))
+        model.selected = List.filled_by((a - b).abs(), i => min(a, b) + i)
+      }
+      :follow => {
+        display.follow_caret()
+        model = Model { ..model, is_waiting: false, message: none }
+        if model.caret is some((at, _)) { model.at = at }
+      }
+      :press(button) => {
+        index = if side == :left { button - status_cells } else { button }
+        if button >= width + status_cells {
+          expect display.press(button) fails :no_such_button(button)
+        } else if 0 <= index < width {
+          expect display.press(button) == model.press(index)
+        } else {
+          expect display.press(button)
+            == :status(if side == :left { button } else { button - width })
+        }
+      }
+      :message(sizes, seconds) => {
+        var pieces: List<List<Dots>> = [[9]]
+        for size in sizes { pieces.extend([[0], List.filled(size, u8(size))]) }
+        display.show_message(
+          pieces.flat_map(piece => piece),
+          seconds.map(count => now + 1s * count),
+        )
+        model.message = ModelMessage {
+          windows: packed(pieces, width),
+          seconds_left: seconds.map(count => Int(count)),
+        }
+      }
+      :dismiss => {
+        display.dismiss_message()
+        model.message = none
+      }
+      :wait_a_second => {
+        now += 1s
+        display.tick(now)
+        if edit model.message is some(message) and message.seconds_left is some(seconds) {
+          message.seconds_left = seconds - 1
+          if seconds <= 1 { model.message = none }
+        }
+      }
+      :refresh => {
+        display.set_document(Document.new(words, text_size), none)
+        model = Model { ..model, caret: none, selected: [] }
+      }
+    }
+
+    expect display.row()
+      == if side == :left { status + model.text_row() } else { model.text_row() + status }
+    expect display.window() == model.windows[model.at]
+    expect display.is_tracking == not model.is_waiting
+  }
+}
+
+test "words that are put in earlier don't change the window" (
+  added: List<DrawnWord>,
+  drawn: List<DrawnWord>,
+  width: TextCells,
+  pans: Letters,
+) {
+  words = words_of(drawn)
+  var display = Display.new(Document.new(words, text_size), width)
+  for _ in 0..=pans { _ = display.pan(:forward) }
+  if display.is_tracking { return }  // There's only one window, so nothing comes before it.
+
+  // No other cell has these dots, so the new words can't be mistaken for old ones.
+  marker = Word { cells: [Cell { dots: 0xff, source: Span { start: 0, end: 1 } }] }
+  before = display.row()
+  display.set_document(Document.new([marker] + words_of(added) + words, text_size), none)
+  expect display.row() == before
+}
