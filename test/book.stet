@@ -1,0 +1,63 @@
+// Reads a document of a million words, which is longer than most books, on a display of 40 cells.
+
+import braille { Cell, Display, Document, Span, Word }
+
+const word_count = 1_000_000
+const width = 40
+
+// There's a cell for each position in the text, and a few words are too long for the display.
+fn book() -> Document {
+  var words = List<Word>(), at = 0
+  for index in 0..word_count {
+    size = if index % 1000 == 0 { 100 } else { index % 9 + 1 }
+    cells = List.filled_by(size, i => cell_at(at + i, u8(index % 63 + 1)))
+    words.push(Word { cells, spaces: [cell_at(at + size, braille.blank)] })
+    at += size + 1
+  }
+
+  Document.new(words, at)
+}
+
+fn cell_at(start: Size, dots: u8) -> Cell { Cell { dots, source: Span { start, end: start + 1 } } }
+
+fn timed(task: Str, work: fn() fails braille.Problem) {
+  began = Clock.monotonic()
+  work()
+  Console.print("{task}: {Clock.monotonic() - began}")
+}
+
+fn press_every_button(edit display: Display) {
+  var position = 0
+  loop {
+    for button in 0..display.window().size {
+      :text(source) = display.press(button) else panic("a button led to no text")
+      if source.start != position { panic("a cell was skipped") }
+      position += 1
+    }
+
+    if display.row().size != width { panic("a row has the wrong size") }
+    if not display.pan(:forward) { break }
+  }
+
+  if position != display.document.text_size + 1 { panic("panning stopped early") }
+}
+
+fn jump_between_ends(edit display: Display) {
+  display.follow_caret()
+  for position in [0, display.document.text_size] {
+    display.set_caret(position)
+    if not display.window().any(cell => cell.source.start == position) { panic("lost the caret") }
+  }
+}
+
+fn main() {
+  document = book()
+  var display = Display.new(document, width)
+  timed("pressing every button", () => press_every_button(edit display))
+  timed("sending the caret to each end", () => jump_between_ends(edit display))
+
+  word = Word { cells: document.cells[..document.cells.size - 1] }
+  one_word = Document.new([word], document.text_size)
+  timed("replacing it with one word that's as long", () => display.set_document(one_word, 0))
+  timed("pressing every button of that", () => press_every_button(edit display))
+}
