@@ -80,7 +80,7 @@ pub fn Document.new(words: [Word], text_size: Size) -> Document fails BadLink {
 // Returns the index of the cell for a position in the text. If several cells stand for that text,
 // it's the first one from `start` up to `end`, or failing that the first of all. So a caret that's
 // sent to the second half of a split word doesn't pull the window back to the first.
-pub fn Document.locate(self, position: Size, start: Size, end: Size) -> Size {
+internal fn Document.locate(self, position: Size, start: Size, end: Size) -> Size {
   require position <= @text_size and start <= end <= @cells.size
   claim @is_cell_for(result, position)
   claim if any index in start..end { @cells[index].source.has(position) } { start <= result < end }
@@ -108,7 +108,7 @@ pub fn Document.locate(self, position: Size, start: Size, end: Size) -> Size {
 
 // Returns the index that one of an earlier version's cells has in this version. If the text changed
 // on both sides of that cell, this goes by its position in the text.
-pub fn Document.follow_edit(self, earlier: Document, cell: Size) -> Size {
+internal fn Document.follow_edit(self, earlier: Document, cell: Size) -> Size {
   require cell < earlier.cells.size
   claim result < @cells.size
   claim if @cells == earlier.cells { result == cell }
