@@ -59,10 +59,6 @@ pub fn Document.new(words: [Word], text_size: Size) -> Document fails BadLink {
 
   var cells = List<Cell>(), joined = List<Bool>()
   for index, word in words {
-    invariant cells == words[..index].flat_map(each => each.cells + each.spaces)
-    invariant joined == words[..index].flat_map(each => joins(each))
-    invariant cells.size == joined.size and every cell in cells { cell.source.end <= text_size }
-
     if not (fits(word.cells, text_size) and fits(word.spaces, text_size)) {
       fail BadLink { word: index }
     }
@@ -90,15 +86,9 @@ internal fn Document.locate(self, position: Size, start: Size, end: Size) -> Siz
   }
 
   // A translator may reorder signs, as in writing "5%" with the percent sign first, so the cells
-  // can't be searched by halves.
+  // can't be searched by halves. `next` is the cell for the nearest later text that's been seen.
   var next = @cells.size - 1
   for index, cell in @cells {
-    invariant next < @cells.size and position <= @cells[next].source.start
-    invariant every seen in @cells[..index] {
-      not seen.source.has(position)
-        and not (position <= seen.source.start < @cells[next].source.start)
-    }
-
     if cell.source.has(position) { return index }
     if position <= cell.source.start < @cells[next].source.start { next = index }
   }

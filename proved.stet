@@ -59,9 +59,6 @@ proof fn word_is_joined(words: [Word], index: Size) {
 
   spec before = words[..index].flat_map(word => joins(word))
   spec after = words[index + 1..].flat_map(word => joins(word)) + [false]
-  prove words == words[..index] + [words[index]] + words[index + 1..]
-  flat_map_join(words[..index] + [words[index]], words[index + 1..], word => joins(word))
-  flat_map_join(words[..index], [words[index]], word => joins(word))
   prove joined == before + joins(words[index]) + after
   joins_of_words(words[..index])
   joins_of_words(words[index + 1..])

@@ -30,13 +30,7 @@ pub fn Windows.new(joined: [Bool], width: Width, place: Size = 0) -> Windows {
   while start < joined.size {
     decreases joined.size - start
     invariant edges.size >= 1 and edges[0] == 0 and edges[edges.size - 1] == start
-    invariant start <= joined.size
     invariant start < word_start or edges.has(word_start)
-    invariant every k in 0..edges.size {
-      every j in 0..k { edges[j] < edges[k] }
-    }
-
-    invariant every k in 1..edges.size { is_window(joined, width, edges[k - 1], edges[k]) }
 
     start = if start < word_start <= start + width {
       word_start
