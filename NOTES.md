@@ -12,3 +12,14 @@
 4. Once I've panned, the caret doesn't move my window until I say so. Otherwise the window shows the caret when it moves.
 5. After a message I'm back at exactly the window that I was reading.
 6. A row is exactly as wide as my display. Text never covers the status cells, and a mark never takes away a dot.
+
+## Other rules
+- A word that's too long for the display begins a new window, and is cut every full window from there.
+- The document is one long line. A line break is just a space cell that the caller supplies.
+- If the last word fills its window, the blank cell for the end of the text gets a window of its own.
+- A pan that can't move changes nothing, so it doesn't make tracking wait. Panning onto the caret doesn't end the wait.
+- The caret is on one cell: the first in view that stands for its text, or else the first in the document. If no cell does, it's on the cell for the nearest later text.
+- A cell is selected if any of its text is. A cell with no text is selected along with the text that follows it.
+- A new message replaces the one that's showing. An empty message is refused.
+- Once the reader pans within a long message, it no longer times out. A status button leaves a message showing.
+- After an edit that's wholly before or after the window's first cell, the window begins at the same cell, as long as that cell's word is unchanged. The window before it may then be short. Text that's inserted exactly at the window's start is shown, so that it isn't skipped. If the text changed on both sides, the window goes to the word at its old position, or to the end if the text no longer reaches that far.
