@@ -24,6 +24,7 @@ pub fn Windows.new(joined: [Bool], width: Width, place: Size = 0) -> Windows {
   claim divides(result.edges, joined, width)
   claim result.start() <= place < result.end()
   claim if not joined[place] { result.start() == place }
+  claim terminates
 
   word_start = joined[..place + 1].find_last_where(is_joined => not is_joined) else 0
   var edges: List<Size> = [0], start: Size = 0
