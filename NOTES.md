@@ -22,4 +22,4 @@
 - A cell is selected if any of its text is. A cell with no text is selected along with the text that follows it.
 - A new message replaces the one that's showing. An empty message is refused.
 - Once the reader pans within a long message, it no longer times out. A status button leaves a message showing.
-- After an edit that's wholly before or after the window's first cell, the window begins at the same cell, as long as that cell's word is unchanged. The window before it may then be short. Text that's inserted exactly at the window's start is shown, so that it isn't skipped. If the text changed on both sides, the window goes to the word at its old position, or to the end if the text no longer reaches that far.
+- After an edit that's wholly before or after the window's first cell, the window begins at the same cell, as long as that cell's word is unchanged. If none of the window's words changed, it ends at the same cell too, unless it's following the caret, when it takes in whatever now fits. The other windows are divided afresh, and the one before it may be short. Text that's inserted exactly at the window's start is shown, so that it isn't skipped. If the text changed on both sides, the window goes to the word at its old position, or to the end if the text no longer reaches that far.

@@ -184,7 +184,15 @@ pub fn Display.set_document(edit self, take document: Document, caret: Size?) fa
   if caret is some(at) and at > document.text_size { fail :outside_text(at) }
   place = document.follow_edit(@document, @windows.start())
   if place != @windows.start() or document.joined != @document.joined {
-    @windows = Windows.new(document.joined, @layout.text_cells(), place)
+    // A window that's following the caret takes in all that fits, so that typing at its end stays
+    // in view. Any other is being held for the reader, and has to keep both of its ends.
+    stop = if caret is not none and @is_tracking and not @has_message() {
+      none
+    } else {
+      document.follow_end(@document, @windows.start(), @windows.end(), place)
+    }
+
+    @windows = Windows.new(document.joined, @layout.text_cells(), place, stop)
   }
 
   @document = document

@@ -182,6 +182,19 @@ test "the window follows the reader's typing, and stays put while it can" {
   expect display.pan(:back) and shown(display) == "one____"
 }
 
+test "a window that's following the caret grows to hold a space that's typed at its end" {
+  var display = Display.new(translated("one twine"), 8)
+  display.set_caret(3)
+  display.set_document(translated("one  twine"), 4)
+  expect shown(display) == "one_[_]___"
+}
+
+test "the last window takes in text that's added at the end" {
+  var display = Display.new(translated("one"), 8)
+  display.set_document(translated("one two"), none)
+  expect shown(display) == "one_two_"
+}
+
 test "an edit on either side leaves a waiting window on the same words" {
   var display = Display.new(translated("one two six ten far off"), 8)
   display.set_caret(8)

@@ -111,6 +111,25 @@ internal fn Document.follow_edit(self, earlier: Document, cell: Size) -> Size {
   @locate(min(earlier.cells[cell].source.start, @text_size), 0, 0)
 }
 
+// If an earlier version's cells from `start` up to `end` are now at `place`, returns where they
+// end. The cell for the end of the text doesn't count as the same as a space.
+internal fn Document.follow_end(
+  self,
+  earlier: Document,
+  start: Size,
+  end: Size,
+  place: Size,
+) -> Size? {
+  require start <= end <= earlier.cells.size and place < @cells.size
+
+  new_end = place + end - start
+  if new_end > @cells.size or (new_end == @cells.size) != (end == earlier.cells.size) {
+    return none
+  }
+
+  if have_same_dots(@cells[place..new_end], earlier.cells[start..end]) { new_end } else { none }
+}
+
 fn have_same_dots(a: [Cell], b: [Cell]) -> Bool {
   a.size == b.size and every i in 0..a.size { a[i].dots == b[i].dots }
 }

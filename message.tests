@@ -88,3 +88,54 @@ test "an empty message is refused" {
   expect display.show_message([]) fails :empty_message
   expect shown(display) == earlier_row
 }
+
+// An earlier edit has left "one " as a short window, though "tw " would now fit beside it.
+fn in_short_window() -> Display {
+  var display = Display.new(translated("far away one twine go far off"), 8)
+  display.pan_to(13)
+  display.set_document(translated("far away one tw go far off"), none)
+  expect display.pan(:back) and shown(display) == "_one____"
+  display
+}
+
+test "a short first window returns after a message, though a later word has changed" {
+  var display = Display.new(translated("one twine go far off"), 8)
+  expect display.pan(:forward)
+  display.set_document(translated("one tw go far off"), none)
+  expect display.pan(:back) and shown(display) == "one_____"
+  display.show_message(spelled("ok"))
+  display.set_document(translated("one tw go far offs"), none)
+  display.dismiss_message()
+  expect shown(display) == "one_____" and display.window().size == 4
+  expect display.pan(:forward) and shown(display) == "tw_go___"
+}
+
+test "a window returns after a message, though there's now room in it for the next word" {
+  var display = Display.new(translated("one twine"), 8)
+  display.set_caret(0)
+  display.show_message(spelled("ok"))
+  display.set_document(translated("one tw"), 0)
+  display.dismiss_message()
+  expect shown(display) == "[o]ne_____"
+  expect display.pan(:forward) and shown(display) == "tw______"
+}
+
+test "a short window outlasts an edit on either side, under a message or after a pan" {
+  var display = in_short_window()
+  if each(true, false) { display.show_message(spelled("ok")) }
+  text = each("so far away one tw go far off", "away one tw go far off", "far away one tw go")
+  display.set_document(translated(text), text.size)
+  display.dismiss_message()
+  expect shown(display) == "_one____"
+  start = text.find_bytes("one") else panic("each text has it")
+  expect display.press(1) == :text(Span { start, end: start + 1 })
+}
+
+test "if the window's own words change during a message, it returns with the new ones" {
+  var display = in_short_window()
+  display.show_message(spelled("ok"))
+  display.set_document(translated("far away two tw go far off"), none)
+  display.set_document(translated("far away a tw go far off"), none)
+  display.dismiss_message()
+  expect shown(display) == "_a_tw_go"
+}

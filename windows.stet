@@ -18,8 +18,9 @@ pub type Windows { pub readonly edges: List<Size>, pub readonly current: Size }
   }
 
 // Begins at the window that holds the cell `place`. A window starts where that cell's word does,
-// even if the one before had room for it, so that a reader's window can outlast an edit.
-pub fn Windows.new(joined: [Bool], width: Width, place: Size = 0) -> Windows {
+// even if the one before had room for it, so that a reader's window can outlast an edit. For the
+// same reason, a window that starts at `place` stops at `stop` if it may, even with room to spare.
+pub fn Windows.new(joined: [Bool], width: Width, place: Size = 0, stop: Size? = none) -> Windows {
   require place < joined.size
   claim divides(result.edges, joined, width)
   claim result.start() <= place < result.end()
@@ -35,6 +36,8 @@ pub fn Windows.new(joined: [Bool], width: Width, place: Size = 0) -> Windows {
 
     start = if start < word_start <= start + width {
       word_start
+    } else if start == place and stop is some(end) and can_stop(joined, width, start, end) {
+      end
     } else {
       window_end(joined, width, start)
     }
@@ -45,6 +48,11 @@ pub fn Windows.new(joined: [Bool], width: Width, place: Size = 0) -> Windows {
   var windows = Windows { edges, current: 0 }
   windows.show(place)
   windows
+}
+
+// Whether a window can run from `start` up to `end` without splitting the word that's there.
+fn can_stop(joined: [Bool], width: Width, start: Size, end: Size) -> Bool {
+  start < end <= min(start + width, joined.size) and not (joined.get(end) else false)
 }
 
 fn window_end(joined: [Bool], width: Width, start: Size) -> Size {

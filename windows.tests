@@ -35,3 +35,9 @@ test "any cell can be shown" {
   windows.show(cell)
   expect windows.start() == [0, 0, 2, 2, 2, 5][cell]
 }
+
+test "the first window stops where it's asked to, unless that splits a word or doesn't fit" {
+  joined = [false, true, false, false, true, false, false]  // "to be "
+  stop = each(0..=8)
+  expect Windows.new(joined, 5, 0, stop).end() == [5, 5, 2, 3, 5, 5, 5, 5, 5][stop]
+}
