@@ -181,6 +181,15 @@ pub fn Display.set_document(edit self, take document: Document, caret: Size?) fa
     @windows == old @windows
   }
 
+  // Unless it follows the caret, the window holds the cell that it began with, and still begins
+  // there if that's the start of a word.
+  claim if succeeds and not @follows(caret) {
+    any place in @start()..@end() {
+      @document.is_place_of(old @document, (old self).start(), place)
+        and (place == @start() or @document.joined[place])
+    }
+  }
+
   if caret is some(at) and at > document.text_size { fail :outside_text(at) }
   place = document.follow_edit(@document, @windows.start())
   if place != @windows.start() or document.joined != @document.joined {

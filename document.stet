@@ -102,6 +102,7 @@ internal fn Document.follow_edit(self, earlier: Document, cell: Size) -> Size {
   require cell < earlier.cells.size
   claim result < @cells.size
   claim if @cells == earlier.cells { result == cell }
+  claim @is_place_of(earlier, cell, result)
 
   if cell < @cells.size and have_same_dots(@cells[..cell], earlier.cells[..cell]) { return cell }
   rest = earlier.cells[cell..]
@@ -144,6 +145,37 @@ pub spec fn Document.is_cell_for(self, index: Int, position: Int) -> Bool {
     not (other.source.start <= position < other.source.end)
       and not (position <= other.source.start < source.start)
   }
+}
+
+// Whether `place` is where an earlier version's cell belongs now. Only dots are compared, since an
+// edit shifts the links of all the cells after it.
+pub spec fn Document.is_place_of(self, earlier: Document, cell: Int, place: Int) -> Bool {
+  shifted = cell + @cells.size - earlier.cells.size
+  if @begins_like(earlier, cell) {
+    place == cell
+  } else if @has_dots_of(earlier, cell, earlier.cells.size, shifted) {
+    place == shifted
+  } else {
+    earlier.cells.get(cell) is some(was) and @is_cell_for(place, min(was.source.start, @text_size))
+  }
+}
+
+// Whether there's still a cell at this index, and no dots have changed before it.
+pub spec fn Document.begins_like(self, earlier: Document, cell: Int) -> Bool {
+  cell < @cells.size and @has_dots_of(earlier, 0, cell, 0)
+}
+
+// Whether the dots that an earlier version had from `start` up to `end` are now at `place`.
+pub spec fn Document.has_dots_of(
+  self,
+  earlier: Document,
+  start: Int,
+  end: Int,
+  place: Int,
+) -> Bool {
+  0 <= start <= end <= earlier.cells.size
+    and 0 <= place <= @cells.size - (end - start)
+    and every i in 0..end - start { @cells[place + i].dots == earlier.cells[start + i].dots }
 }
 
 fn fits(cells: [Cell], text_size: Size) -> Bool { cells.all(cell => cell.source.end <= text_size) }
