@@ -10,7 +10,7 @@ part dots
 import ./document as documents
 import ./layout as layouts { Layout }
 import ./message as messages { Message }
-import ./windows as windowing { Windows, divides }
+import ./windows as windowing { Windows, cuts_are_regular, divides }
 
 pub type Span = documents.Span
 pub type Cell = documents.Cell
@@ -190,6 +190,18 @@ pub fn Display.set_document(edit self, take document: Document, caret: Size?) fa
     }
   }
 
+  // If the window's words are still there, it's exactly the same window.
+  spec start = (old self).start()
+  spec end = (old self).end()
+  spec new_start = (old document).follow_edit(old @document, start)
+
+  claim if succeeds
+      and not @follows(caret)
+      and @document.has_words_of(old @document, start, end, new_start) {
+    @start() == new_start and @end() == new_start + end - start
+  }
+
+  proof cuts_are_regular(@windows.edges, @document.joined, @layout.text_cells(), @windows.current)
   if caret is some(at) and at > document.text_size { fail :outside_text(at) }
   place = document.follow_edit(@document, @windows.start())
   if place != @windows.start() or document.joined != @document.joined {

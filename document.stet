@@ -1,6 +1,7 @@
 // Translated text, as one line of cells that each know which text produced them.
 
 import ./braille { Dots, blank }
+import ./windows { splits, start_of_word }
 
 // The text from `start` up to, but not including, `end`. Positions are in whatever unit the caller
 // counts in, such as bytes or characters.
@@ -45,6 +46,7 @@ pub type Document {
 } where 0 < cells.size == joined.size
   claim @cells[@cells.size - 1] == end_cell(@text_size)
   claim every cell in @cells { cell.source.end <= @text_size }
+  claim not @joined[0]
 
 pub fn Document.new(words: [Word], text_size: Size) -> Document fails BadLink {
   claim fails == any word in words {
@@ -122,6 +124,7 @@ internal fn Document.follow_end(
   place: Size,
 ) -> Size? {
   require start <= end <= earlier.cells.size and place < @cells.size
+  claim if @has_words_of(earlier, start, end, place) { result == some(place + end - start) }
 
   new_end = place + end - start
   if new_end > @cells.size or (new_end == @cells.size) != (end == earlier.cells.size) {
@@ -163,6 +166,24 @@ pub spec fn Document.is_place_of(self, earlier: Document, cell: Int, place: Int)
 // Whether there's still a cell at this index, and no dots have changed before it.
 pub spec fn Document.begins_like(self, earlier: Document, cell: Int) -> Bool {
   cell < @cells.size and @has_dots_of(earlier, 0, cell, 0)
+}
+
+// Whether an earlier version's window is whole at `place`. It has the same dots, the same words
+// begin and end at the same cells, and it holds the end of the text only if it did before.
+pub spec fn Document.has_words_of(
+  self,
+  earlier: Document,
+  start: Int,
+  end: Int,
+  place: Int,
+) -> Bool {
+  shift = place - start
+  first = start_of_word(earlier.joined, start)
+  @has_dots_of(earlier, start, end, place)
+    and (end + shift == @cells.size) == (end == earlier.cells.size)
+    and every cell in first..=end {
+      splits(@joined, cell + shift) == splits(earlier.joined, cell)
+    }
 }
 
 // Whether the dots that an earlier version had from `start` up to `end` are now at `place`.

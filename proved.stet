@@ -1,8 +1,9 @@
 // The rules that span several calls. This file is only here for its proofs, and the package's users
 // can't import it.
 
-import ./braille { Cell, Direction, Display, Word }
+import ./braille { Cell, Direction, Display, Document, Dots, Problem, Word }
 import ./document as documents { joins }
+import ./windows { start_of_word }
 
 // Panning forward shows every remaining cell once, in order, and gets to the end.
 pub fn read_to_end(edit display: Display) -> List<Cell> {
@@ -31,6 +32,54 @@ pub fn pan_there_and_back(edit display: Display, direction: Direction) {
     _ = display.pan(if direction == :forward { :back } else { :forward })
   }
 }
+
+// The same window returns after a message, though the document was edited in the meantime, if the
+// edit was wholly after the window or wholly before its words.
+pub fn edit_during_message(
+  edit display: Display,
+  message: [Dots],
+  take edited: Document,
+  caret: Size?,
+) fails Problem {
+  spec earlier = (old display).document
+  spec start = (old display).start()
+  spec end = (old display).end()
+  spec growth = (old edited).cells.size - earlier.cells.size
+
+  claim fails == (message.is_empty() or caret is some(at) and at > (old edited).text_size)
+  claim if succeeds and differs_only_after(earlier, old edited, end) {
+    display.start() == start and display.end() == end
+  }
+
+  claim if succeeds and differs_only_before(earlier, old edited, start) {
+    display.start() == start + growth and display.end() == end + growth
+  }
+
+  display.show_message(message)
+  display.set_document(edited, caret)
+  display.dismiss_message()
+}
+
+// Whether two versions are the same up to `end`, where both go on, and agree on whether a word
+// ends.
+spec fn differs_only_after(earlier: Document, edited: Document, end: Int) -> Bool {
+  0 <= end < min(earlier.cells.size, edited.cells.size)
+    and dots_of(edited)[..end] == dots_of(earlier)[..end]
+    and edited.joined[..end + 1] == earlier.joined[..end + 1]
+}
+
+// Whether two versions differ before `start`, and are the same from that cell's word on. If they
+// didn't differ before it, then text was put in or taken out at the window itself.
+spec fn differs_only_before(earlier: Document, edited: Document, start: Int) -> Bool {
+  kept = earlier.cells.size - start_of_word(earlier.joined, start)
+  0 <= start < earlier.cells.size
+    and kept <= edited.cells.size
+    and dots_of(edited).last_items(kept) == dots_of(earlier).last_items(kept)
+    and edited.joined.last_items(kept) == earlier.joined.last_items(kept)
+    and dots_of(edited).first_items(start) != dots_of(earlier).first_items(start)
+}
+
+spec fn dots_of(document: Document) -> [Dots] { document.cells.map(cell => cell.dots) }
 
 // If a window ends inside one of the caller's words, that word is too long for the display.
 pub proof fn only_long_words_are_split(display: Display, words: [Word], index: Size) {

@@ -25,6 +25,11 @@ pub fn Windows.new(joined: [Bool], width: Width, place: Size = 0, stop: Size? = 
   claim divides(result.edges, joined, width)
   claim result.start() <= place < result.end()
   claim if not joined[place] { result.start() == place }
+  claim if (place - start_of_word(joined, place)) % width == 0 { result.start() == place }
+  claim if result.start() == place and stop is some(end) and is_window(joined, width, place, end) {
+    result.end() == end
+  }
+
   claim terminates
 
   word_start = joined[..place + 1].find_last_where(is_joined => not is_joined) else 0
@@ -33,6 +38,9 @@ pub fn Windows.new(joined: [Bool], width: Width, place: Size = 0, stop: Size? = 
     decreases joined.size - start
     invariant edges.size >= 1 and edges[0] == 0 and edges[edges.size - 1] == start
     invariant start < word_start or edges.has(word_start)
+    invariant if stop is some(end) and is_window(joined, width, place, end) {
+      every k in 1..edges.size { edges[k - 1] != place or edges[k] == end }
+    }
 
     start = if start < word_start <= start + width {
       word_start
@@ -47,6 +55,9 @@ pub fn Windows.new(joined: [Bool], width: Width, place: Size = 0, stop: Size? = 
 
   var windows = Windows { edges, current: 0 }
   windows.show(place)
+  prove word_start == start_of_word(joined, place)
+  prove start_of_word(joined, windows.start()) == word_start
+  proof cuts_are_regular(windows.edges, joined, width, windows.current)
   windows
 }
 
@@ -128,3 +139,23 @@ pub spec fn is_window(joined: [Bool], width: Int, start: Int, end: Int) -> Bool 
 
 // Whether an edge just before this cell would be inside a word.
 pub spec fn splits(joined: [Bool], cell: Int) -> Bool { 0 <= cell < joined.size and joined[cell] }
+
+// The first cell of the word that this cell is in.
+pub spec fn start_of_word(joined: [Bool], cell: Int) -> Int {
+  claim 0 <= result <= max(cell, 0) and (result == 0 or not splits(joined, result))
+  claim every inside in result + 1..=cell { splits(joined, inside) }
+
+  if cell > 0 and splits(joined, cell) { start_of_word(joined, cell - 1) } else { max(cell, 0) }
+}
+
+// However the cells were divided, a long word is cut every full window from its start.
+pub proof fn cuts_are_regular(edges: [Size], joined: [Bool], width: Width, k: Size) {
+  require divides(edges, joined, width) and k < edges.size and edges[0] == 0
+  claim (edges[k] - start_of_word(joined, edges[k])) % width == 0
+
+  if k > 0 and splits(joined, edges[k]) {
+    prove is_window(joined, width, edges[k - 1], edges[k])
+    prove start_of_word(joined, edges[k]) == start_of_word(joined, edges[k - 1])
+    cuts_are_regular(edges, joined, width, k - 1)
+  }
+}
