@@ -26,6 +26,12 @@ type Event =
   | dismiss
   | wait_a_second
   | refresh
+  | revise(Changes, Position?)
+
+// Each takes out a few words, or a few of one word's cells, and puts others in their place. With
+// two of them in one version, the text can change on both sides of the window.
+type Change = words(Position, Few, List<DrawnWord>) | cells(Position, Letters, Few, DrawnWord)
+type Changes = List<Change> where it.size <= 2
 
 // Each cell gets other dots than its neighbors, so that a row shows which cells it has.
 fn words_of(drawn: [DrawnWord]) -> List<Word> {
@@ -44,12 +50,32 @@ fn words_of(drawn: [DrawnWord]) -> List<Word> {
   words
 }
 
-// Fills each window with whole pieces, and cuts up a piece only if no window could hold it.
-fn packed<T: Owned + Copy>(pieces: [List<T>], width: Int) -> List<List<T>> {
-  var windows: List<List<T>> = [[]]
+fn spliced<T: Owned + Copy>(items: [T], at: Int, removed: Int, added: [T]) -> List<T> {
+  start = at % (items.size + 1)
+  items[..start] + added + items[min(start + removed, items.size)..]
+}
+
+// New cells repeat the old ones' dots, so some changes can be read in more than one way.
+fn changed(words: [Word], change: Change) -> List<Word> {
+  match change {
+    :words(at, removed, added) => spliced(words, at, removed, words_of(added))
+    :cells(index, at, removed, added) => {
+      if words.is_empty() { return [] }
+      word = words[index % words.size]
+      cells = spliced(word.cells, at, removed, words_of([added])[0].cells)
+      spliced(words, index % words.size, 1, [Word { ..word, cells }])
+    }
+  }
+}
+
+// Fills each window with whole pieces, and cuts up a piece only if no window could hold it. A piece
+// that begins at one of the breaks gets a new window.
+fn packed<T: Owned + Copy>(pieces: [List<T>], width: Int, breaks: [Int] = []) -> List<List<T>> {
+  var windows: List<List<T>> = [[]], count = 0
   for piece in pieces {
     used = windows[windows.size - 1].size
-    if used > 0 and used + piece.size > width { windows.push([]) }
+    if used > 0 and (used + piece.size > width or breaks.has(count)) { windows.push([]) }
+    count += piece.size
     for item in piece {
       if windows[windows.size - 1].size == width { windows.push([]) }
       windows[windows.size - 1].push(item)
@@ -59,10 +85,23 @@ fn packed<T: Owned + Copy>(pieces: [List<T>], width: Int) -> List<List<T>> {
   windows
 }
 
+fn start_of(lists: [List<Cell>], index: Int) -> Int { lists[..index].sum(list => list.size) }
+
+fn index_holding(lists: [List<Cell>], cell: Int) -> Int {
+  var index = 0
+  while start_of(lists, index + 1) <= cell { index += 1 }
+  index
+}
+
+fn dots_of(lists: [List<Cell>]) -> List<Dots> {
+  lists.flat_map(list => list.map(cell => cell.dots))
+}
+
 data ModelMessage { windows: List<List<Dots>>, at: Int = 0, seconds_left: Int? }
 
 data Model {
   width: Int,
+  pieces: List<List<Cell>>,
   windows: List<List<Cell>>,
   at: Int = 0,
   // A window, and a cell within it.
@@ -75,12 +114,12 @@ data Model {
 fn Model.new(words: [Word], width: Int) -> Model {
   var pieces = List<List<Cell>>()
   for word in words {
-    pieces.push(word.cells)
+    if not word.cells.is_empty() { pieces.push(word.cells) }
     for space in word.spaces { pieces.push([space]) }
   }
 
   pieces.push([Cell { dots: 0, source: Span { start: text_size, end: text_size } }])
-  Model { width, windows: packed(pieces, width) }
+  Model { width, pieces, windows: packed(pieces, width) }
 }
 
 // A cell that has the position, and preferably one in view, or else the one for the next text.
@@ -104,6 +143,42 @@ fn Model.find(self, position: Int) -> (Int, Int) {
 fn Model.set_caret(edit self, position: Int?) {
   @caret = position.map(at => @find(at))
   if @caret is some((at, _)) and not @is_waiting and @message is none { @at = at }
+}
+
+// The index in a newer version of the window's first cell.
+fn Model.place_in(self, newer: Model) -> Int {
+  (was, now, start) = (dots_of(@windows), dots_of(newer.windows), start_of(@windows, @at))
+  if now.size > start and now.starts_with(was[..start]) { return start }
+  if now.ends_with(was[start..]) { return now.size - (was.size - start) }
+  (at, index) = Model { ..newer, at: -1 }.find(@windows[@at][0].source.start)
+  start_of(newer.windows, at) + index
+}
+
+fn Model.set_document(edit self, words: [Word], caret: Int?) {
+  newer = Model.new(words, @width)
+  place = @place_in(newer)
+  var breaks = List<Int>()
+  if place == start_of(@windows, @at)
+      and newer.pieces.map(piece => piece.size) == @pieces.map(piece => piece.size) {
+    // No word has moved, so no window does.
+    breaks = List.filled_by(@windows.size, at => start_of(@windows, at))
+  } else {
+    breaks.push(start_of(newer.pieces, index_holding(newer.pieces, place)))
+    windows = packed(newer.pieces, @width, breaks)
+    is_held = caret is none or @is_waiting or @message is not none
+    if is_held
+        and @at < @windows.size - 1
+        and start_of(windows, index_holding(windows, place)) == place
+        and dots_of(windows)[place..].starts_with(dots_of([@windows[@at]])) {
+      breaks.push(place + @windows[@at].size)
+    }
+  }
+
+  @pieces = newer.pieces
+  @windows = packed(newer.pieces, @width, breaks)
+  @at = index_holding(@windows, place)
+  @selected = []
+  @set_caret(caret)
 }
 
 fn Model.pan(edit self, step: Int) -> Bool {
@@ -151,7 +226,7 @@ test "a display agrees with the model" (
   side: Side,
   events: List<Event>,
 ) {
-  words = words_of(drawn)
+  var words = words_of(drawn)
   options = Options { status_cells, status_side: side }
   var display = Display.new(Document.new(words, text_size), width + status_cells, options)
   var model = Model.new(words, width), now = Clock.monotonic()
@@ -217,6 +292,11 @@ test "a display agrees with the model" (
       :refresh => {
         display.set_document(Document.new(words, text_size), none)
         model = Model { ..model, caret: none, selected: [] }
+      }
+      :revise(changes, caret) => {
+        for change in changes { words = changed(words, change) }
+        display.set_document(Document.new(words, text_size), caret.map(at => Size(at)))
+        model.set_document(words, caret.map(at => Int(at)))
       }
     }
 
