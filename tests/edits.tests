@@ -1,0 +1,98 @@
+// Edits a text in which every cell has dots of its own, so the test can tell which cells the reader
+// has under their fingers without working out any windows.
+
+import braille { Cell, Direction, Display, Document, Dots, Span, Word }
+
+type Few = Int where 0 <= it <= 4
+type Position = Int where 0 <= it <= 40
+type TextCells = Int where 1 <= it <= 8
+
+// A word's size is drawn, and a space follows it. The limits keep the dots from running out.
+type WordSize = Int where 0 <= it <= 9
+type WordSizes = List<WordSize> where it.size <= 12
+type Typed = List<Bool> where it.size <= 6
+type Steps = List<Step> where it.size <= 16
+
+// In `typed`, true is a space and false is a letter.
+data Edit { at: Position, removed: Few, typed: Typed }
+type Step = pan(Direction) | revise(Edit) | revise_under_message(Edit, Position)
+
+// There's one of these for each position in the text. The cell for the end of the text is blank.
+data Sign { dots: Dots, is_space: Bool }
+data Editor { text: List<Sign> = [], signs_made: Int = 0 }
+
+fn Editor.replace(edit self, start: Int, end: Int, typed: [Bool]) {
+  signs =
+    List.filled_by(typed.size, i => Sign { dots: u8(@signs_made + i + 1), is_space: typed[i] })
+  @signs_made += typed.size
+  @text = @text[..start] + signs + @text[end..]
+}
+
+fn Editor.document(self) -> Document {
+  var words = List<Word>(), cells = List<Cell>()
+  for start, sign in @text {
+    cell = Cell { dots: sign.dots, source: Span { start, end: start + 1 } }
+    if sign.is_space {
+      words.push(Word { cells: replace(edit cells, []), spaces: [cell] })
+    } else {
+      cells.push(cell)
+    }
+  }
+
+  Document.new(words + [Word { cells }], @text.size)
+}
+
+// Whether replacing this part of the text leaves a space between it and the window's words.
+fn Editor.is_apart(self, start: Int, end: Int, window: [Cell]) -> Bool {
+  (first, last) = (window[0].source.start, window[window.size - 1].source.start)
+  (end < first and @text[end..first].any(sign => sign.is_space))
+    or (last < start and @text[last..start].any(sign => sign.is_space))
+}
+
+// Makes the edit, and checks that it disturbed the reader no more than it had to.
+fn revise(edit display: Display, edit editor: Editor, change: Edit, caret: Position?) {
+  start = change.at % (editor.text.size + 1)
+  end = min(start + change.removed, editor.text.size)
+  window = copy display.window()
+  first = window[0].source.start
+  is_apart = editor.is_apart(start, end, window)
+  editor.replace(start, end, change.typed)
+  display.set_document(editor.document(), caret.map(at => Size(at % (editor.text.size + 1))))
+
+  // Nothing that the reader has yet to read gets behind them.
+  if start >= first { expect display.window()[0].source.start <= first }
+  if is_apart {
+    expect display.window().map(cell => cell.dots) == window.map(cell => cell.dots)
+  }
+}
+
+test "an edit apart from the window doesn't change it, and buttons lead to the new text" (
+  sizes: WordSizes,
+  width: TextCells,
+  steps: Steps,
+) {
+  var editor = Editor {}
+  editor.replace(0, 0, sizes.flat_map(size => List.filled(size, false) + [true]))
+  var display = Display.new(editor.document(), width)
+  for step in steps {
+    match step {
+      :pan(direction) => _ = display.pan(direction)
+      :revise(change) => revise(edit display, edit editor, change, none)
+      :revise_under_message(change, caret) => {
+        display.show_message([1])
+        revise(edit display, edit editor, change, caret)
+        expect display.press(0) == :message
+      }
+    }
+
+    // A copy's buttons are pressed, since a press would end the reader's panning.
+    var probe = copy display
+    for button, dots in display.row(with_caret: false) {
+      if probe.press(button) is :text(source) {
+        expect dots == (editor.text.get(source.start)?.dots else braille.blank)
+      } else {
+        expect dots == braille.blank
+      }
+    }
+  }
+}
