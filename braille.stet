@@ -70,6 +70,11 @@ pub type Display {
   claim divides(@windows.edges, @document.joined, @layout.text_cells())
   claim if @message is some(message) { message.fits(@layout.text_cells()) }
   claim @status.size <= @layout.status_cells
+  claim every pub method {
+    @layout == old @layout
+      and @caret_dots == old @caret_dots
+      and @selection_dots == old @selection_dots
+  }
   // During a message, and once the reader has panned, the window moves only if they ask it to.
   claim every pub method except [pan_to, follow_caret, set_document] {
     if (old self).has_message() { @windows == old @windows }
@@ -90,6 +95,14 @@ pub fn Display.new(take document: Document, width: Size, options: Options = Opti
       and result.layout.width == width
       and result.layout.status_cells == options.status_cells
       and result.layout.status_side == options.status_side
+  }
+
+  claim if succeeds {
+    result.caret_dots == options.caret_dots
+      and result.selection_dots == options.selection_dots
+      and result.caret is none
+      and result.selection is none
+      and result.status.is_empty()
   }
 
   if width <= options.status_cells { fail :no_room_for_text }
@@ -330,6 +343,13 @@ pub fn Display.row(self, with_caret: Bool = true) -> List<Dots> {
       }
   }
 
+  // A mark never takes away a dot.
+  claim if @message is none {
+    every index, cell in @window() {
+      (result[@layout.first_text_column() + index] & cell.dots) == cell.dots
+    }
+  }
+
   List.filled_by(@layout.width, column => match @layout.slot(column) {
     :status(index) => @status.get(index) else blank
     :text(index) => @text_dots(index, with_caret)
@@ -345,6 +365,16 @@ fn Display.text_dots(self, index: Size, with_caret: Bool) -> Dots {
 // The dots that are added to one of the document's cells.
 fn Display.marks(self, cell: Size, with_caret: Bool) -> Dots {
   require cell < @document.cells.size
+
+  spec has_caret = with_caret and @caret == cell
+  spec is_selected = @selection is some(span) and @document.cells[cell].is_selected(span)
+
+  claim result == match (has_caret, is_selected) {
+    (true, true) => @caret_dots | @selection_dots
+    (true, false) => @caret_dots
+    (false, true) => @selection_dots
+    (false, false) => blank
+  }
 
   caret = if with_caret and @caret == cell { @caret_dots } else { blank }
   span = @selection else return caret
@@ -401,7 +431,7 @@ pub spec fn Display.end(self) -> Int { @windows.end() }
 
 pub spec fn Display.has_caret_at(self, position: Size?) -> Bool {
   at = position else return @caret is none
-  @caret is some(cell) and @document.is_cell_for(cell, at)
+  @caret is some(cell) and @document.is_first_cell_for(cell, at, @start(), @end())
 }
 
 // Whether the window should move to a caret that's just been set.

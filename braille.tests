@@ -146,6 +146,16 @@ test "a cell is marked if any of its text is selected, and the caret shows withi
   expect shown(display) == ",on_!_[g]o_"
 }
 
+test "the selection can have another shape, which adds to the caret's and outlasts its blink" {
+  options = Options { caret_dots: 0x10, selection_dots: 0x21 }
+  var display = Display.new(translated("abd"), 3, options)
+  display.set_selection(Span.between(0, 2))
+  expect display.row() == [0x21, 0x23, 4]
+  display.set_caret(1)
+  expect display.row() == [0x21, 0x33, 4]
+  expect display.row(with_caret: false) == [0x21, 0x23, 4]
+}
+
 test "a selection stays marked in every window, and doesn't move the window" {
   var display = Display.new(translated("one two"), 4)
   display.set_selection(Span.between(5, 6))

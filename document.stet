@@ -80,7 +80,7 @@ pub fn Document.new(words: [Word], text_size: Size) -> Document fails BadLink {
 // sent to the second half of a split word doesn't pull the window back to the first.
 internal fn Document.locate(self, position: Size, start: Size, end: Size) -> Size {
   require position <= @text_size and start <= end <= @cells.size
-  claim @is_cell_for(result, position)
+  claim @is_first_cell_for(result, position, start, end)
   claim if any index in start..end { @cells[index].source.has(position) } { start <= result < end }
 
   if @cells[start..end].find_where(cell => cell.source.has(position)) is some(offset) {
@@ -148,6 +148,27 @@ pub spec fn Document.is_cell_for(self, index: Int, position: Int) -> Bool {
     not (other.source.start <= position < other.source.end)
       and not (position <= other.source.start < source.start)
   }
+}
+
+// Whether this is the cell for a position that the reader should get. Of those that stand for its
+// text, that's the first from `start` up to `end`, or if none is there, the first of all.
+pub spec fn Document.is_first_cell_for(
+  self,
+  index: Int,
+  position: Int,
+  start: Int,
+  end: Int,
+) -> Bool {
+  @is_cell_for(index, position)
+    and if any other in start..end { @stands_for(other, position) } {
+      start <= index < end and every other in start..index { not @stands_for(other, position) }
+    } else {
+      every other in 0..index { not @stands_for(other, position) }
+    }
+}
+
+spec fn Document.stands_for(self, index: Int, position: Int) -> Bool {
+  0 <= index < @cells.size and @cells[index].source.start <= position < @cells[index].source.end
 }
 
 // Whether `place` is where an earlier version's cell belongs now. Only dots are compared, since an

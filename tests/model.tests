@@ -202,7 +202,7 @@ fn Model.press(edit self, index: Int) -> Press {
   :text(cell.source)
 }
 
-fn Model.text_row(self) -> List<Dots> {
+fn Model.text_row(self, caret_dots: Dots, selection_dots: Dots) -> List<Dots> {
   var row = List<Dots>()
   if @message is some(message) {
     row = message.windows[message.at]
@@ -210,8 +210,10 @@ fn Model.text_row(self) -> List<Dots> {
     for index, cell in @windows[@at] {
       Span { start, end } = cell.source
       is_selected = @selected.any(at => at == start or start < at < end)
-      mark: u8 = if @caret == (@at, index) { 0xc0 } else if is_selected { 0x80 } else { 0 }
-      row.push(cell.dots | mark)
+      var dots = cell.dots
+      if @caret == (@at, index) { dots |= caret_dots }
+      if is_selected { dots |= selection_dots }
+      row.push(dots)
     }
   }
 
@@ -224,10 +226,13 @@ test "a display agrees with the model" (
   width: TextCells,
   status_cells: Few,
   side: Side,
+  marks: (Dots, Dots)?,
   events: List<Event>,
 ) {
   var words = words_of(drawn)
-  options = Options { status_cells, status_side: side }
+  var options = Options { status_cells, status_side: side }
+  (caret_dots, selection_dots) = marks else (u8(0xc0), u8(0x80))
+  if marks is not none { options = Options { ..options, caret_dots, selection_dots } }
   var display = Display.new(Document.new(words, text_size), width + status_cells, options)
   var model = Model.new(words, width), now = Clock.monotonic()
   status = List.filled(status_cells, u8(0xff))
@@ -300,8 +305,11 @@ test "a display agrees with the model" (
       }
     }
 
-    expect display.row()
-      == if side == :left { status + model.text_row() } else { model.text_row() + status }
+    for with_caret in [true, false] {
+      text = model.text_row(if with_caret { caret_dots } else { 0 }, selection_dots)
+      expect display.row(with_caret) == if side == :left { status + text } else { text + status }
+    }
+
     expect display.window() == model.windows[model.at]
     expect display.is_tracking == not model.is_waiting
   }
