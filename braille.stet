@@ -68,7 +68,7 @@ pub type Display {
 }
   claim if @caret is some(cell) { cell < @document.cells.size }
   claim divides(@windows.edges, @document.joined, @layout.text_cells())
-  claim if @message is some(message) { message.fits(@layout.text_cells()) }
+  claim if @message is some(message) { message.is_divided(@layout.text_cells()) }
   claim @status.size <= @layout.status_cells
   claim every pub method {
     @layout == old @layout
@@ -142,6 +142,14 @@ pub fn Display.pan(edit self, direction: Direction) -> Bool {
     self == old self and match direction {
       :forward => @end() == @document.cells.size
       :back => @start() == 0
+    }
+  }
+
+  claim if old @message is some(earlier) {
+    if earlier.has_more(direction) {
+      @message is some(message) and message.is_pan_of(earlier, direction)
+    } else {
+      @message is none
     }
   }
 
@@ -310,7 +318,11 @@ pub fn Display.dismiss_message(edit self) {
 }
 
 // When `tick` next needs to be called, if it does.
-pub fn Display.deadline(self) -> MonotonicTime? { (try @message).deadline }
+pub fn Display.deadline(self) -> MonotonicTime? {
+  claim if @message is some(message) { result == message.deadline } else { result is none }
+
+  (try @message).deadline
+}
 
 // Dismisses a message whose deadline has come.
 pub fn Display.tick(edit self, now: MonotonicTime) {
@@ -428,6 +440,24 @@ pub fn Display.press(edit self, button: Int) -> Press fails Problem {
 // The window is the document's cells from `start` up to `end`.
 pub spec fn Display.start(self) -> Int { @windows.start() }
 pub spec fn Display.end(self) -> Int { @windows.end() }
+
+// The message that's showing, if there is one, is these cells from `message_start` up to
+// `message_end`.
+pub spec fn Display.message_cells(self) -> [Dots] {
+  if @message is some(message) { message.cells } else { [] }
+}
+
+pub spec fn Display.message_start(self) -> Int {
+  if @message is some(message) { message.start() } else { 0 }
+}
+
+pub spec fn Display.message_end(self) -> Int {
+  if @message is some(message) { message.end() } else { 0 }
+}
+
+pub spec fn Display.is_same_under_message(self, other: Display) -> Bool {
+  Display { ..self, message: none } == Display { ..other, message: none }
+}
 
 pub spec fn Display.has_caret_at(self, position: Size?) -> Bool {
   at = position else return @caret is none

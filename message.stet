@@ -2,7 +2,7 @@
 // touches the document's.
 
 import ./braille { Dots, blank }
-import ./windows { Direction, Width, Windows }
+import ./windows { Direction, Width, Windows, divides }
 
 pub type Message {
   pub readonly cells: List<Dots>,
@@ -15,25 +15,53 @@ pub type Message {
 pub fn Message.new(cells: [Dots], width: Width, deadline: MonotonicTime?) -> Message {
   require not cells.is_empty()
   claim result.cells == cells and result.deadline == deadline and result.windows.start() == 0
-  claim result.fits(width)
+  claim result.is_divided(width)
 
   joined = List.filled_by(cells.size, i => i > 0 and cells[i - 1] != blank and cells[i] != blank)
+  prove joined == joins(cells)
   Message { cells, windows: Windows.new(joined, width), deadline }
 }
 
-pub fn Message.window(self) -> [Dots] { @cells[@windows.start()..@windows.end()] }
+pub fn Message.window(self) -> [Dots] {
+  claim result == @cells[@start()..@end()]
+
+  @cells[@windows.start()..@windows.end()]
+}
 
 // Returns false if that would leave the message. Once the reader has panned within it, they're
 // reading it, so it no longer times out.
 pub fn Message.pan(edit self, direction: Direction) -> Bool {
   claim @cells == old @cells and @windows.edges == old @windows.edges
+  claim result == (old self).has_more(direction)
+  claim if result { @is_pan_of(old self, direction) } else { self == old self }
 
   if not @windows.pan(direction) { return false }
   @deadline = none
   true
 }
 
-// Whether each of the message's windows fits in this many cells.
-pub spec fn Message.fits(self, width: Int) -> Bool {
-  every k in 1..@windows.edges.size { @windows.edges[k] - @windows.edges[k - 1] <= width }
+// What's showing is the message's cells from `start` up to `end`.
+pub spec fn Message.start(self) -> Int { @windows.start() }
+pub spec fn Message.end(self) -> Int { @windows.end() }
+
+pub spec fn Message.has_more(self, direction: Direction) -> Bool {
+  if direction == :forward { @end() < @cells.size } else { @start() > 0 }
+}
+
+// Whether this is the same message, one window along, and with no deadline.
+pub spec fn Message.is_pan_of(self, earlier: Message, direction: Direction) -> Bool {
+  @cells == earlier.cells
+    and @windows.edges == earlier.windows.edges
+    and @deadline is none
+    and if direction == :forward { @start() == earlier.end() } else { @end() == earlier.start() }
+}
+
+// Whether each of the message's windows fits in this many cells, and ends where it may.
+pub spec fn Message.is_divided(self, width: Int) -> Bool {
+  divides(@windows.edges, joins(@cells), width)
+}
+
+// Whether each cell is in the same word as the one before it.
+spec fn joins(cells: [Dots]) -> [Bool] {
+  range_list(0, cells.size).map(i => i > 0 and cells[i - 1] != blank and cells[i] != blank)
 }

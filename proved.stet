@@ -1,7 +1,7 @@
 // The rules that span several calls. This file is only here for its proofs, and the package's users
 // can't import it.
 
-import ./braille { Cell, Direction, Display, Document, Dots, Problem, Word }
+import ./braille { Cell, Direction, Display, Document, Dots, Problem, Word, blank }
 import ./document as documents { joins }
 import ./windows { start_of_word }
 
@@ -31,6 +31,42 @@ pub fn pan_there_and_back(edit display: Display, direction: Direction) {
   if display.pan(direction) {
     _ = display.pan(if direction == :forward { :back } else { :forward })
   }
+}
+
+// Panning forward shows each of a message's cells once, in order, and then leaves the display just
+// as it was.
+pub fn read_message(edit display: Display, cells: [Dots]) -> ProofOnly<Bool> fails Problem {
+  require not display.has_message() and not cells.is_empty()
+  claim succeeds and result and display == old display
+  claim terminates
+
+  display.show_message(cells)
+  spec var seen = cells[..0]
+  while display.has_message() {
+    decreases if display.has_message() { cells.size - display.message_start() } else { 0 }
+    invariant display.is_same_under_message(old display)
+    invariant if display.has_message() {
+      display.message_cells() == cells and seen == cells[..display.message_start()]
+    } else {
+      seen == cells
+    }
+
+    spec seen = seen + display.message_cells()[display.message_start()..display.message_end()]
+    _ = display.pan(:forward)
+  }
+
+  proof_only(seen == cells)
+}
+
+// If a message's window ends inside a run of cells with no blank, that word is too long for the
+// display.
+pub proof fn only_long_message_words_are_split(display: Display, first: Size, end: Size) {
+  spec cells = display.message_cells()
+
+  require first < end <= cells.size and every i in first..end { cells[i] != blank }
+  require (first == 0 or cells[first - 1] == blank) and (end == cells.size or cells[end] == blank)
+
+  claim if first < display.message_end() < end { end - first > display.text_cells() }
 }
 
 // The same window returns after a message, though the document was edited in the meantime, if the
