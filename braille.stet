@@ -82,6 +82,14 @@ pub type Display {
   claim every pub method except [pan, pan_to, follow_caret, set_document] {
     if not old @is_tracking { @windows == old @windows }
   }
+  // Only the reader ends the wait after a pan.
+  claim every pub method except [press, follow_caret] {
+    if not old @is_tracking { not @is_tracking }
+  }
+  // However the reader moves about, they meet the same windows until there's a new document.
+  claim every pub method except [set_document] {
+    @document == old @document and @windows.edges == old @windows.edges
+  }
 
 // Begins at the top of the document. The width counts all of the cells, including those for status.
 pub fn Display.new(take document: Document, width: Size, options: Options = Options {}) -> Display
