@@ -6,8 +6,8 @@ const word_count = 1_000_000
 const width = 40
 
 // There's a cell for each position in the text, and a few words are too long for the display.
-fn book() -> Document {
-  var words = List<Word>(), at = 0
+fn book(take heading: List<Word> = []) -> Document {
+  var words = heading, at = 0
   for index in 0..word_count {
     size = if index % 1000 == 0 { 100 } else { index % 9 + 1 }
     cells = List.filled_by(size, i => cell_at(at + i, u8(index % 63 + 1)))
@@ -50,11 +50,25 @@ fn jump_between_ends(edit display: Display) {
   }
 }
 
+// Every word moves by a cell, so the whole document is compared and divided again.
+fn edit_during_message(edit display: Display, take edited: Document) {
+  display.pan_to(display.document.text_size / 2)
+  before = copy display.window()
+  display.show_message([1])
+  display.set_document(edited, 0)
+  display.dismiss_message()
+  if display.window() != before { panic("a different window returned") }
+  display.follow_caret()
+}
+
 fn main() {
   document = book()
   var display = Display.new(document, width)
   timed("pressing every button", () => press_every_button(edit display))
   timed("sending the caret to each end", () => jump_between_ends(edit display))
+
+  edited = book([Word { cells: [], spaces: [cell_at(0, braille.blank)] }])
+  timed("editing its start during a message", () => edit_during_message(edit display, edited))
 
   word = Word { cells: document.cells[..document.cells.size - 1] }
   one_word = Document.new([word], document.text_size)
