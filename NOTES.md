@@ -3,6 +3,8 @@
 ## Open questions
 - **When has the reader stopped panning?** SPEC.md doesn't say. Tracking waits until the reader presses a button over the text or the caller asks for the caret. No timer ends the wait, since that would pull the text away from a slow reader.
 - **What if the caret moves during a message?** "Following the caret" and "the earlier window returns exactly" then disagree. The earlier window wins, and tracking catches up at the caret's next move.
+- **What if the window's own words are edited during a message?** The earlier window is then gone, and showing it anyway would have its buttons lead to text that's no longer there. The reader returns to the same place, with the new words. Text that's put in right at the window's start counts as such an edit, since it would otherwise be skipped.
+- **What if two versions don't show where the edit was?** The caller gives whole documents, and the window is found by what they have in common at their starts and ends. So where text repeats, an edit that could have been at the window's start is taken to be there. And if one version differs on both sides of the window's first cell, as when a deletion runs into the window or a log loses its top and gains a line, the window goes by its old position. That can bring back other words after a message, or pass over some that weren't read. Edits on separate sides are followed exactly if each is given in a call of its own. Should `set_document` be told what changed?
 - **Is a space a cell that can't be skipped?** Yes. So a window can begin with a space, or hold nothing else if it falls between two words that each fill the display.
 
 ## Rules that must always hold

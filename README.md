@@ -47,13 +47,20 @@ A position, link, button or status that's out of range makes the call fail and c
 Panning, `press` and `row` take time only for the cells in view. `set_document`, and finding a position that's out of view, look through the document. With a million words, those take about 150 ms and 70 ms.
 
 ## What's proved
-- Panning forward brings every remaining cell of the document into the window once, in order, and gets to the end. Panning the other way undoes a pan.
+- Panning forward brings every remaining cell of the document into the window once, in order, and gets to the end. Panning the other way undoes a pan, and only `set_document` changes where the windows are.
 - A window ends inside one of your words only if that word is longer than the room for text.
 - A row is as wide as the display, and the status cells hold the status. The other cells have the message if there is one, and otherwise the window's dots with any marks added.
+- The caret's dots go on the caret's cell alone, and the selection's on just the selected cells. They're the dots in your `Options`, and never take away a cell's own. Where several cells stand for the caret's text, it's put on the first in view, or else the first in the document.
 - The button above a document's cell returns the span that you gave for that cell. A button above a status cell, a message or an unused cell returns no text.
-- Setting the caret doesn't move the window while the reader has panned or a message is showing. At any other time, it brings the caret's cell into the window.
-- Nothing moves the window under a message except `pan_to`, `follow_caret` and `set_document` with a changed document. So otherwise the same window returns.
+- Setting the caret doesn't move the window while the reader has panned or a message is showing. At any other time, it brings the caret's cell into the window. Only a button over the text or `follow_caret` ends the wait after a pan.
+- A message pans by one window, and panning past either end dismisses it. Panning forward brings each of its cells into its window once, in order, and then leaves the display as it was. One of its words is split only if it's longer than the room for text.
+- The same window returns after a message, unless you call `pan_to`, `follow_caret` or `set_document`. With `set_document` it still does, if the edit is wholly after the window or wholly before its words. That stops short of an edit to the window's own words, text that's put in or taken out right at its start, and a version that differs on both sides of it (see NOTES.md).
+- After any edit, a window that isn't following the caret holds the reader's place. That's its first cell's old index if no dots changed before it, or else that cell's new index if none changed from there on, or else the cell for its old position in the text.
 - No index or sum in the package can go out of range.
 
 ## What's only tested
-Which cells get the caret's and the selection's dots, how a long message pans, keeping the reader's place after an edit, and the Unicode conversions. Generated documents and events are compared with a plain model, and test/book.stet reads a million words.
+- That a window of text or of a message takes in as many words as fit, and so where it ends after an edit to its own words.
+- Which window shows the caret after an edit. That one does is proved.
+- The default dots for the marks, `Span.between`, which word a `BadLink` names, the wording of failures, and the Unicode conversions.
+
+tests/model.tests compares generated documents, edits and events with a plain model. tests/edits.tests follows the cells under the reader's fingers through generated edits, and test/book.stet reads and edits a million words.

@@ -188,7 +188,8 @@ pub fn Display.pan_to(edit self, position: Size) fails Problem {
 }
 
 // Replaces the document with a newer version of it, and clears the selection. The window stays on
-// the same words, and then follows the caret just as in `set_caret`.
+// the same words, and then follows the caret just as in `set_caret`. If you've edited the text on
+// both sides of the window, pass a version for each edit, or it may move to other words.
 pub fn Display.set_document(edit self, take document: Document, caret: Size?) fails Problem {
   claim fails == (caret is some(at) and at > (old document).text_size)
   claim if succeeds {
