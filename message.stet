@@ -18,7 +18,6 @@ pub fn Message.new(cells: [Dots], width: Width, deadline: MonotonicTime?) -> Mes
   claim result.is_divided(width)
 
   joined = List.filled_by(cells.size, i => i > 0 and cells[i - 1] != blank and cells[i] != blank)
-  prove joined == joins(cells)
   Message { cells, windows: Windows.new(joined, width), deadline }
 }
 

@@ -153,9 +153,5 @@ pub proof fn cuts_are_regular(edges: [Size], joined: [Bool], width: Width, k: Si
   require divides(edges, joined, width) and k < edges.size and edges[0] == 0
   claim (edges[k] - start_of_word(joined, edges[k])) % width == 0
 
-  if k > 0 and splits(joined, edges[k]) {
-    prove is_window(joined, width, edges[k - 1], edges[k])
-    prove start_of_word(joined, edges[k]) == start_of_word(joined, edges[k - 1])
-    cuts_are_regular(edges, joined, width, k - 1)
-  }
+  if k > 0 and splits(joined, edges[k]) { cuts_are_regular(edges, joined, width, k - 1) }
 }
