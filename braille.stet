@@ -231,6 +231,7 @@ pub fn Display.set_document(edit self, take document: Document, caret: Size?) fa
     @start() == new_start and @end() == new_start + end - start
   }
 
+  // A window that begins inside a long word begins at a cut that the new windows make too.
   proof cuts_are_regular(@windows.edges, @document.joined, @layout.text_cells(), @windows.current)
   if caret is some(at) and at > document.text_size { fail :outside_text(at) }
   place = document.follow_edit(@document, @windows.start())
