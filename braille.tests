@@ -231,6 +231,13 @@ test "text that's added at the end isn't skipped by a reader who had got there" 
   expect shown(display) == "two_"
 }
 
+test "a deletion that runs into the window doesn't skip the text that follows it" {
+  var display = Display.new(translated("one two six ten far off end"), 8)
+  expect display.pan(:forward) and shown(display) == "six_ten_"
+  display.set_document(translated("ten far off end"), none)
+  expect shown(display) == "ten_far_"
+}
+
 test "if the text changes all around the window, it keeps its position or goes to the end" {
   var display = Display.new(translated("one two six"), 4)
   display.pan_to(4)
