@@ -220,9 +220,18 @@ pub fn Display.set_document(edit self, take document: Document, caret: Size?) fa
     }
   }
 
-  // If the window's words are still there, it's exactly the same window.
   spec start = (old self).start()
   spec end = (old self).end()
+  spec growth = (old document).cells.size - (old @document).cells.size
+
+  // Whatever happens to the earlier text, the unread text after the last change isn't skipped.
+  claim if succeeds and not @follows(caret) and not @document.begins_like(old @document, start) {
+    every unread in start..(old @document).cells.size {
+      if @document.ends_like(old @document, unread + growth) { @start() <= unread + growth }
+    }
+  }
+
+  // If the window's words are still there, it's exactly the same window.
   spec new_start = (old document).follow_edit(old @document, start)
 
   claim if succeeds

@@ -189,6 +189,11 @@ pub spec fn Document.begins_like(self, earlier: Document, cell: Int) -> Bool {
   cell < @cells.size and @has_dots_of(earlier, 0, cell, 0)
 }
 
+// Whether the cells from this index on have the dots that an earlier version ended with.
+pub spec fn Document.ends_like(self, earlier: Document, cell: Int) -> Bool {
+  @has_dots_of(earlier, cell + earlier.cells.size - @cells.size, earlier.cells.size, cell)
+}
+
 // Whether an earlier version's window is whole at `place`. It has the same dots, the same words
 // begin and end at the same cells, and it holds the end of the text only if it did before.
 pub spec fn Document.has_words_of(

@@ -56,11 +56,14 @@ fn revise(edit display: Display, edit editor: Editor, change: Edit, caret: Posit
   window = copy display.window()
   first = window[0].source.start
   is_apart = editor.is_apart(start, end, window)
+  unread = editor.text[first..].map(sign => sign.dots)
   editor.replace(start, end, change.typed)
   display.set_document(editor.document(), caret.map(at => Size(at % (editor.text.size + 1))))
 
   // Nothing that the reader has yet to read gets behind them.
-  if start >= first { expect display.window()[0].source.start <= first }
+  behind = editor.text[..display.window()[0].source.start]
+  expect not behind.any(sign => unread.has(sign.dots))
+  if start >= first { expect behind.size <= first }
   if is_apart {
     expect display.window().map(cell => cell.dots) == window.map(cell => cell.dots)
   }
