@@ -99,7 +99,7 @@ internal fn Document.locate(self, position: Size, start: Size, end: Size) -> Siz
 }
 
 // Returns the index that one of an earlier version's cells has in this version. If the text changed
-// on both sides of that cell, this goes by its position in the text.
+// on both sides of that cell, this goes by its position, but never past the last change.
 internal fn Document.follow_edit(self, earlier: Document, cell: Size) -> Size {
   require cell < earlier.cells.size
   claim result < @cells.size
@@ -107,11 +107,13 @@ internal fn Document.follow_edit(self, earlier: Document, cell: Size) -> Size {
   claim @is_place_of(earlier, cell, result)
 
   if cell < @cells.size and have_same_dots(@cells[..cell], earlier.cells[..cell]) { return cell }
-  rest = earlier.cells[cell..]
-  if have_same_dots(@cells.last_items(rest.size), rest) { return @cells.size - rest.size }
+  rest = earlier.cells.size - cell
+  unchanged = @dots().common_suffix(earlier.dots()).size
+  if rest <= unchanged { return @cells.size - rest }
 
   // If the text no longer reaches that far, its end is the nearest place.
-  @locate(min(earlier.cells[cell].source.start, @text_size), 0, 0)
+  by_position = @locate(min(earlier.cells[cell].source.start, @text_size), 0, 0)
+  min(by_position, @cells.size - unchanged)
 }
 
 // If an earlier version's cells from `start` up to `end` are now at `place`, returns where they
@@ -133,6 +135,8 @@ internal fn Document.follow_end(
 
   if have_same_dots(@cells[place..new_end], earlier.cells[start..end]) { new_end } else { none }
 }
+
+fn Document.dots(self) -> List<Dots> { @cells.map(cell => cell.dots) }
 
 fn have_same_dots(a: [Cell], b: [Cell]) -> Bool {
   a.size == b.size and every i in 0..a.size { a[i].dots == b[i].dots }
@@ -177,10 +181,16 @@ pub spec fn Document.is_place_of(self, earlier: Document, cell: Int, place: Int)
   shifted = cell + @cells.size - earlier.cells.size
   if @begins_like(earlier, cell) {
     place == cell
-  } else if @has_dots_of(earlier, cell, earlier.cells.size, shifted) {
+  } else if @ends_like(earlier, shifted) {
     place == shifted
   } else {
-    earlier.cells.get(cell) is some(was) and @is_cell_for(place, min(was.source.start, @text_size))
+    // It stops short of its old position only where the text that's unchanged begins.
+    earlier.cells.get(cell) is some(was)
+      and not @ends_like(earlier, place - 1)
+      and any by_position in place..@cells.size {
+        @is_cell_for(by_position, min(was.source.start, @text_size))
+          and (place == by_position or @ends_like(earlier, place))
+      }
   }
 }
 

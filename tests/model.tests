@@ -151,7 +151,9 @@ fn Model.place_in(self, newer: Model) -> Int {
   if now.size > start and now.starts_with(was[..start]) { return start }
   if now.ends_with(was[start..]) { return now.size - (was.size - start) }
   (at, index) = Model { ..newer, at: -1 }.find(@windows[@at][0].source.start)
-  start_of(newer.windows, at) + index
+  var place = start_of(newer.windows, at) + index
+  while place > 0 and was.ends_with(now[place - 1..]) { place -= 1 }
+  place
 }
 
 fn Model.set_document(edit self, words: [Word], caret: Int?) {
