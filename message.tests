@@ -139,3 +139,22 @@ test "if the window's own words change during a message, it returns with the new
   display.dismiss_message()
   expect shown(display) == "_a_tw_go"
 }
+
+test "the window returns after a message, though a log has lost its top and gained a line" {
+  var display = Display.new(translated("one two six ten far off"), 8)
+  expect display.pan(:forward) and shown(display) == "six_ten_"
+  display.show_message(spelled("ok"))
+  display.set_document(translated("two six ten far off new row"), none)
+  display.dismiss_message()
+  expect shown(display) == "six_ten_"
+  expect display.press(0) == :text(Span { start: 4, end: 5 })
+}
+
+test "a log's last window returns after a message, and takes in the new line" {
+  var display = Display.new(translated("one two six "), 8)
+  expect display.pan(:forward) and shown(display) == "six_____"
+  display.show_message(spelled("ok"))
+  display.set_document(translated("two six ten "), none)
+  display.dismiss_message()
+  expect shown(display) == "six_ten_"
+}
