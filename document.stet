@@ -204,6 +204,25 @@ pub spec fn Document.ends_like(self, earlier: Document, cell: Int) -> Bool {
   @has_dots_of(earlier, cell + earlier.cells.size - @cells.size, earlier.cells.size, cell)
 }
 
+// Whether each version has the dots of the earlier one's window just once, and this one has them at
+// `place`. The cell for the end of the text is left out, since more text may have come.
+pub spec fn Document.has_only_copy(
+  self,
+  earlier: Document,
+  start: Int,
+  end: Int,
+  place: Int,
+) -> Bool {
+  text_end = min(end, earlier.cells.size - 1)
+  @has_dots_of(earlier, start, text_end, place)
+    and every other in 0..@cells.size {
+      other == place or not @has_dots_of(earlier, start, text_end, other)
+    }
+    and every other in 0..earlier.cells.size {
+      other == start or not earlier.has_dots_of(earlier, start, text_end, other)
+    }
+}
+
 // Whether an earlier version's window is whole at `place`. It has the same dots, the same words
 // begin and end at the same cells, and it holds the end of the text only if it did before.
 pub spec fn Document.has_words_of(

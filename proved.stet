@@ -70,7 +70,8 @@ pub proof fn only_long_message_words_are_split(display: Display, first: Size, en
 }
 
 // The same window returns after a message, though the document was edited in the meantime, if the
-// edit was wholly after the window or wholly before its words.
+// edit was wholly after the window or wholly before its words. It also does after any number of
+// edits that leave its words alone, if no other text has the same dots.
 pub fn edit_during_message(
   edit display: Display,
   message: [Dots],
@@ -89,6 +90,16 @@ pub fn edit_during_message(
 
   claim if succeeds and differs_only_before(earlier, old edited, start) {
     display.start() == start + growth and display.end() == end + growth
+  }
+
+  // If nothing changed before the window, it keeps its index, and shows what was put in there.
+  claim if succeeds and not (old edited).begins_like(earlier, start) {
+    every place in 0..(old edited).cells.size {
+      if (old edited).has_only_copy(earlier, start, end, place)
+          and (old edited).has_words_of(earlier, start, end, place) {
+        display.start() == place and display.end() == place + end - start
+      }
+    }
   }
 
   display.show_message(message)

@@ -11,6 +11,7 @@ type TextCells = Int where 1 <= it <= 8
 type WordSize = Int where 0 <= it <= 9
 type WordSizes = List<WordSize> where it.size <= 12
 type Typed = List<Bool> where it.size <= 6
+type Edits = List<Edit> where it.size <= 4
 type Steps = List<Step> where it.size <= 16
 
 // In `typed`, true is a space and false is a letter.
@@ -98,4 +99,28 @@ test "an edit apart from the window doesn't change it, and buttons lead to the n
       }
     }
   }
+}
+
+test "edits on both sides of the window, all in one version, leave the same cells in it" (
+  sizes: WordSizes,
+  width: TextCells,
+  at: Position,
+  changes: Edits,
+) {
+  var editor = Editor {}
+  editor.replace(0, 0, sizes.flat_map(size => List.filled(size, false) + [true]))
+  var display = Display.new(editor.document(), width)
+  display.pan_to(at % (editor.text.size + 1))
+  before = copy display.window()
+  var window = copy before
+  for change in changes {
+    start = change.at % (editor.text.size + 1)
+    end = min(start + change.removed, editor.text.size)
+    if not editor.is_apart(start, end, window) { continue }
+    editor.replace(start, end, change.typed)
+    window = editor.document().cells.filter(cell => before.any(was => was.dots == cell.dots))
+  }
+
+  display.set_document(editor.document(), none)
+  expect display.window() == window
 }
