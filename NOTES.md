@@ -4,7 +4,7 @@
 - **When has the reader stopped panning?** SPEC.md doesn't say. Tracking waits until the reader presses a button over the text or the caller asks for the caret. No timer ends the wait, since that would pull the text away from a slow reader.
 - **What if the caret moves during a message?** "Following the caret" and "the earlier window returns exactly" then disagree. The earlier window wins, and tracking catches up at the caret's next move.
 - **What if the window's own words are edited during a message?** The earlier window is then gone, and showing it anyway would have its buttons lead to text that's no longer there. The reader returns to the same place, with the new words. Text that's put in right at the window's start counts as such an edit, since it would otherwise be skipped.
-- **What if two versions don't show where the edit was?** The caller gives whole documents, and the window is found by what they have in common at their starts and ends. So where text repeats, an edit that could have been at the window's start is taken to be there. And if one version differs on both sides of the window's first cell, as when a log loses its top and gains a line, the window goes by its old position. That can bring back other words after a message, or pass over some that weren't read. Edits on separate sides are followed exactly if each is given in a call of its own. Should `set_document` be told what changed?
+- **What if two versions don't show where the edit was?** The caller gives whole documents, so the window is found by comparing their dots. Where text repeats, an edit that could have been at the window's start is taken to be there. And if one version differs on both sides of the window's first cell, the window is found only if each version has its dots just once. Otherwise it goes by its old position, which can bring back other words after a message, or pass over some that weren't read. That happens in a scrolling log if the window holds a repeated line, or has itself scrolled off the top. A reader on the blank window at a log's very end stays at the end, and misses the new line. Edits on separate sides are followed exactly if each is given in a call of its own. Should `set_document` be told what changed?
 - **Is a space a cell that can't be skipped?** Yes. So a window can begin with a space, or hold nothing else if it falls between two words that each fill the display.
 
 ## Rules that must always hold
@@ -24,4 +24,4 @@
 - A cell is selected if any of its text is. A cell with no text is selected along with the text that follows it.
 - A new message replaces the one that's showing. An empty message is refused.
 - Once the reader pans within a long message, it no longer times out. A status button leaves a message showing.
-- After an edit that's wholly before or after the window's first cell, the window begins at the same cell, as long as that cell's word is unchanged. If none of the window's words changed, it ends at the same cell too, unless it's following the caret, when it takes in whatever now fits. The other windows are divided afresh, and the one before it may be short. Text that's inserted exactly at the window's start is shown, so that it isn't skipped. If the text changed on both sides, the window goes to the word at its old position, or to where the last change ends if that comes first.
+- After an edit that's wholly before or after the window's first cell, the window begins at the same cell, as long as that cell's word is unchanged. If none of the window's words changed, it ends at the same cell too, unless it's following the caret, when it takes in whatever now fits. The other windows are divided afresh, and the one before it may be short. Text that's inserted exactly at the window's start is shown, so that it isn't skipped. If the text changed on both sides, the window stays on its own dots if each version has them just once. Otherwise it goes to the word at its old position, or to where the last change ends if that comes first.

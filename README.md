@@ -54,8 +54,12 @@ Panning, `press` and `row` take time only for the cells in view. `set_document`,
 - The button above a document's cell returns the span that you gave for that cell. A button above a status cell, a message or an unused cell returns no text.
 - Setting the caret doesn't move the window while the reader has panned or a message is showing. At any other time, it brings the caret's cell into the window. Only a button over the text or `follow_caret` ends the wait after a pan.
 - A message pans by one window, and panning past either end dismisses it. Panning forward brings each of its cells into its window once, in order, and then leaves the display as it was. One of its words is split only if it's longer than the room for text.
-- The same window returns after a message, unless you call `pan_to`, `follow_caret` or `set_document`. With `set_document` it still does, if the edit is wholly after the window or wholly before its words. That stops short of an edit to the window's own words, an edit that could be read as putting text in or taking it out right at its start, and a version that differs on both sides of it (see NOTES.md).
-- After any edit, a window that isn't following the caret holds the reader's place. That's its first cell's old index if no dots changed before it, or else that cell's new index if none changed from there on, or else the cell for its old position in the text. In that last case it never goes past the last change, so a deletion that runs into the window skips none of the text after it.
+- The same window returns after a message, unless you call `pan_to`, `follow_caret` or `set_document`. With `set_document` it still does, if the edit is wholly after the window or wholly before its words. It also does after edits on both sides, if each version has the window's dots just once. That stops short of an edit to the window's own words, an edit that could be read as putting text in or taking it out right at its start, and text that's added at the end while the last window is showing (see NOTES.md).
+- After any edit, a window that isn't following the caret holds the reader's place. That's the first of these that applies:
+  - its first cell's old index, if no dots changed before that cell
+  - that cell's new index, if none changed from there on
+  - where the window's dots are now, if each version has them just once
+  - the cell for its old position in the text, or the end of the last change if that comes first. So a deletion that runs into the window skips none of the text after it.
 - No index or sum in the package can go out of range.
 
 ## What's only tested

@@ -188,8 +188,9 @@ pub fn Display.pan_to(edit self, position: Size) fails Problem {
 }
 
 // Replaces the document with a newer version of it, and clears the selection. The window stays on
-// the same words, and then follows the caret just as in `set_caret`. If you've edited the text on
-// both sides of the window, pass a version for each edit, or it may move to other words.
+// the same words, and then follows the caret just as in `set_caret`. After edits on both sides of
+// the window, it may move to other words if its own have changed or are repeated elsewhere. To
+// avoid that, pass a version for each edit.
 pub fn Display.set_document(edit self, take document: Document, caret: Size?) fails Problem {
   claim fails == (caret is some(at) and at > (old document).text_size)
   claim if succeeds {
@@ -215,7 +216,7 @@ pub fn Display.set_document(edit self, take document: Document, caret: Size?) fa
   // there if that's the start of a word.
   claim if succeeds and not @follows(caret) {
     any place in @start()..@end() {
-      @document.is_place_of(old @document, (old self).start(), place)
+      @document.is_place_of(old @document, (old self).start(), (old self).end(), place)
         and (place == @start() or @document.joined[place])
     }
   }
@@ -232,7 +233,7 @@ pub fn Display.set_document(edit self, take document: Document, caret: Size?) fa
   }
 
   // If the window's words are still there, it's exactly the same window.
-  spec new_start = (old document).follow_edit(old @document, start)
+  spec new_start = (old document).follow_edit(old @document, start, end)
 
   claim if succeeds
       and not @follows(caret)
@@ -243,7 +244,7 @@ pub fn Display.set_document(edit self, take document: Document, caret: Size?) fa
   // A window that begins inside a long word begins at a cut that the new windows make too.
   proof cuts_are_regular(@windows.edges, @document.joined, @layout.text_cells(), @windows.current)
   if caret is some(at) and at > document.text_size { fail :outside_text(at) }
-  place = document.follow_edit(@document, @windows.start())
+  place = document.follow_edit(@document, @windows.start(), @windows.end())
   if place != @windows.start() or document.joined != @document.joined {
     // A window that's following the caret takes in all that fits, so that typing at its end stays
     // in view. Any other is being held for the reader, and has to keep both of its ends.

@@ -238,6 +238,14 @@ test "a deletion that runs into the window doesn't skip the text that follows it
   expect shown(display) == "ten_far_"
 }
 
+test "a window whose words are repeated in either version isn't sent to the other copy" {
+  (was, now) = each(("one two six two a", "red fox den two b"), ("one two six", "two fox two b"))
+  var display = Display.new(translated(was), 4)
+  display.pan_to(4)
+  display.set_document(translated(now), none)
+  expect shown(display) == "fox_"
+}
+
 test "if the text changes all around the window, it keeps its position or goes to the end" {
   var display = Display.new(translated("one two six"), 4)
   display.pan_to(4)

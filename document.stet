@@ -98,22 +98,70 @@ internal fn Document.locate(self, position: Size, start: Size, end: Size) -> Siz
   next
 }
 
-// Returns the index that one of an earlier version's cells has in this version. If the text changed
-// on both sides of that cell, this goes by its position, but never past the last change.
-internal fn Document.follow_edit(self, earlier: Document, cell: Size) -> Size {
-  require cell < earlier.cells.size
+// Returns the index in this version of the first cell of an earlier version's window. If the text
+// changed on both sides of that cell, this looks for the window's dots. Failing that, it goes by
+// the cell's position, but never past the last change.
+internal fn Document.follow_edit(self, earlier: Document, start: Size, end: Size) -> Size {
+  require start < end <= earlier.cells.size
   claim result < @cells.size
-  claim if @cells == earlier.cells { result == cell }
-  claim @is_place_of(earlier, cell, result)
+  claim if @cells == earlier.cells { result == start }
+  claim @is_place_of(earlier, start, end, result)
+  claim if not @begins_like(earlier, start) {
+    every cell in 0..result {
+      not @ends_like(earlier, cell) or cell + earlier.cells.size - @cells.size < start
+    }
+  }
 
-  if cell < @cells.size and have_same_dots(@cells[..cell], earlier.cells[..cell]) { return cell }
-  rest = earlier.cells.size - cell
+  if start < @cells.size and have_same_dots(@cells[..start], earlier.cells[..start]) {
+    return start
+  }
+
+  rest = earlier.cells.size - start
   unchanged = @dots().common_suffix(earlier.dots()).size
   if rest <= unchanged { return @cells.size - rest }
 
+  // The cell for the end of the text is left out, since more text may have come. If the dots repeat
+  // in either version, what's found could be other text.
+  text_end = min(end, earlier.cells.size - 1)
+  if earlier.find_once(earlier, start, text_end) is not none
+      and @find_once(earlier, start, text_end) is some(place) {
+    // A copy in the unchanged ending would have been in the earlier version too, as a second one.
+    spec earlier_place = place + earlier.cells.size - @cells.size
+    prove if place >= @cells.size - unchanged {
+      earlier.has_dots_of(earlier, start, text_end, earlier_place)
+    }
+
+    prove place < @cells.size - unchanged
+    return place
+  }
+
   // If the text no longer reaches that far, its end is the nearest place.
-  by_position = @locate(min(earlier.cells[cell].source.start, @text_size), 0, 0)
+  by_position = @locate(min(earlier.cells[start].source.start, @text_size), 0, 0)
   min(by_position, @cells.size - unchanged)
+}
+
+// Returns where the dots that an earlier version had from `start` up to `end` are in this one, if
+// they're here exactly once.
+fn Document.find_once(self, earlier: Document, start: Size, end: Size) -> Size? {
+  require start < end <= earlier.cells.size
+  claim if result is some(place) {
+    @has_once(earlier, start, end, place)
+  } else {
+    every place in 0..@cells.size { not @has_once(earlier, start, end, place) }
+  }
+
+  dots = @dots()
+  wanted = earlier.cells[start..end].map(cell => cell.dots)
+  prove every at in 0..dots.size {
+    appears_at(dots, wanted, at) == @has_dots_of(earlier, start, end, at)
+  }
+
+  first = try dots.find_bytes(wanted)
+  prove every at in first + 1..dots.size {
+    appears_at(dots, wanted, at) == appears_at(dots[first + 1..], wanted, at - first - 1)
+  }
+
+  if dots[first + 1..].find_bytes(wanted) is none { first } else { none }
 }
 
 // If an earlier version's cells from `start` up to `end` are now at `place`, returns where they
@@ -175,17 +223,25 @@ spec fn Document.stands_for(self, index: Int, position: Int) -> Bool {
   0 <= index < @cells.size and @cells[index].source.start <= position < @cells[index].source.end
 }
 
-// Whether `place` is where an earlier version's cell belongs now. Only dots are compared, since an
-// edit shifts the links of all the cells after it.
-pub spec fn Document.is_place_of(self, earlier: Document, cell: Int, place: Int) -> Bool {
-  shifted = cell + @cells.size - earlier.cells.size
-  if @begins_like(earlier, cell) {
-    place == cell
+// Whether `place` is where the first cell of an earlier version's window belongs now. Only dots are
+// compared, since an edit shifts the links of all the cells after it.
+pub spec fn Document.is_place_of(
+  self,
+  earlier: Document,
+  start: Int,
+  end: Int,
+  place: Int,
+) -> Bool {
+  shifted = start + @cells.size - earlier.cells.size
+  if @begins_like(earlier, start) {
+    place == start
   } else if @ends_like(earlier, shifted) {
     place == shifted
+  } else if any found in 0..@cells.size { @has_only_copy(earlier, start, end, found) } {
+    @has_only_copy(earlier, start, end, place)
   } else {
     // It stops short of its old position only where the text that's unchanged begins.
-    earlier.cells.get(cell) is some(was)
+    earlier.cells.get(start) is some(was)
       and not @ends_like(earlier, place - 1)
       and any by_position in place..@cells.size {
         @is_cell_for(by_position, min(was.source.start, @text_size))
@@ -214,13 +270,14 @@ pub spec fn Document.has_only_copy(
   place: Int,
 ) -> Bool {
   text_end = min(end, earlier.cells.size - 1)
-  @has_dots_of(earlier, start, text_end, place)
-    and every other in 0..@cells.size {
-      other == place or not @has_dots_of(earlier, start, text_end, other)
-    }
-    and every other in 0..earlier.cells.size {
-      other == start or not earlier.has_dots_of(earlier, start, text_end, other)
-    }
+  earlier.has_once(earlier, start, text_end, start) and @has_once(earlier, start, text_end, place)
+}
+
+// Whether the dots that an earlier version had from `start` up to `end` are at `place` alone.
+spec fn Document.has_once(self, earlier: Document, start: Int, end: Int, place: Int) -> Bool {
+  @has_dots_of(earlier, start, end, place) and every other in 0..@cells.size {
+    other == place or not @has_dots_of(earlier, start, end, other)
+  }
 }
 
 // Whether an earlier version's window is whole at `place`. It has the same dots, the same words

@@ -5,16 +5,21 @@ import braille { Cell, Display, Document, Span, Word }
 const word_count = 1_000_000
 const width = 40
 
+// The book's dots repeat, except in one word near its middle, which has these.
+const landmark: u8 = 0xff
+
 // There's a cell for each position in the text, and a few words are too long for the display.
-fn book(take heading: List<Word> = []) -> Document {
+fn book(take heading: List<Word> = [], ending: [Word] = []) -> Document {
   var words = heading, at = 0
   for index in 0..word_count {
     size = if index % 1000 == 0 { 100 } else { index % 9 + 1 }
-    cells = List.filled_by(size, i => cell_at(at + i, u8(index % 63 + 1)))
+    dots = if index == word_count / 2 + 5 { landmark } else { u8(index % 63 + 1) }
+    cells = List.filled_by(size, i => cell_at(at + i, dots))
     words.push(Word { cells, spaces: [cell_at(at + size, braille.blank)] })
     at += size + 1
   }
 
+  words.extend(ending)
   Document.new(words, at)
 }
 
@@ -51,8 +56,8 @@ fn jump_between_ends(edit display: Display) {
 }
 
 // Every word moves by a cell, so the whole document is compared and divided again.
-fn edit_during_message(edit display: Display, take edited: Document) {
-  display.pan_to(display.document.text_size / 2)
+fn edit_during_message(edit display: Display, position: Size, take edited: Document) {
+  display.pan_to(position)
   before = copy display.window()
   display.show_message([1])
   display.set_document(edited, 0)
@@ -67,8 +72,17 @@ fn main() {
   timed("pressing every button", () => press_every_button(edit display))
   timed("sending the caret to each end", () => jump_between_ends(edit display))
 
-  edited = book([Word { cells: [], spaces: [cell_at(0, braille.blank)] }])
-  timed("editing its start during a message", () => edit_during_message(edit display, edited))
+  space = Word { cells: [], spaces: [cell_at(0, braille.blank)] }
+  edited = book([space])
+  middle = document.text_size / 2
+  timed(
+    "editing its start during a message",
+    () => edit_during_message(edit display, middle, edited),
+  )
+
+  scrolled = book([], [Word { cells: [cell_at(0, 1)] }])
+  marked = document.cells.find_where(cell => cell.dots == landmark) else panic("the book has it")
+  timed("editing both of its ends", () => edit_during_message(edit display, marked, scrolled))
 
   word = Word { cells: document.cells[..document.cells.size - 1] }
   one_word = Document.new([word], document.text_size)

@@ -97,6 +97,10 @@ fn dots_of(lists: [List<Cell>]) -> List<Dots> {
   lists.flat_map(list => list.map(cell => cell.dots))
 }
 
+fn places_of(run: [Dots], dots: [Dots]) -> List<Int> {
+  List.filled_by(dots.size, at => Int(at)).filter(at => dots[at..].starts_with(run))
+}
+
 data ModelMessage { windows: List<List<Dots>>, at: Int = 0, seconds_left: Int? }
 
 data Model {
@@ -150,6 +154,8 @@ fn Model.place_in(self, newer: Model) -> Int {
   (was, now, start) = (dots_of(@windows), dots_of(newer.windows), start_of(@windows, @at))
   if now.size > start and now.starts_with(was[..start]) { return start }
   if now.ends_with(was[start..]) { return now.size - (was.size - start) }
+  window = was[start..min(start + @windows[@at].size, was.size - 1)]
+  if places_of(window, was).size == 1 and places_of(window, now) is [only] { return only }
   (at, index) = Model { ..newer, at: -1 }.find(@windows[@at][0].source.start)
   var place = start_of(newer.windows, at) + index
   while place > 0 and was.ends_with(now[place - 1..]) { place -= 1 }
