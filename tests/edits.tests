@@ -124,3 +124,30 @@ test "edits on both sides of the window, all in one version, leave the same cell
   display.set_document(editor.document(), none)
   expect display.window() == window
 }
+
+test "deleting backward brings the text before the caret into view, if there's room" (
+  sizes: WordSizes,
+  width: TextCells,
+  word: Position,
+  deletions: List<Few>,
+) {
+  var editor = Editor {}
+  editor.replace(0, 0, sizes.flat_map(size => List.filled(size, false) + [true]))
+  var display = Display.new(editor.document(), width)
+
+  // The caret is on a space or at the end, so its cell needs no others beside it.
+  var caret = editor.text.size
+  if word < sizes.size { caret = sizes[..word + 1].sum(size => size + 1) - 1 }
+  display.set_caret(caret)
+  for count in deletions {
+    was_first = display.window()[0].source.start == caret
+    start = max(caret - count - 1, 0)
+    editor.replace(start, caret, [])
+    caret = start
+    display.set_document(editor.document(), caret)
+    var probe = copy display
+    if was_first and display.window()[0].source.start == caret and probe.pan(:back) {
+      expect probe.window().size == width
+    }
+  }
+}
