@@ -25,3 +25,4 @@
 - A new message replaces the one that's showing. An empty message is refused.
 - Once the reader pans within a long message, it no longer times out. A status button leaves a message showing.
 - After an edit that's wholly before or after the window's first cell, the window begins at the same cell, as long as that cell's word is unchanged. If none of the window's words changed, it ends at the same cell too, unless it's following the caret, when it takes in whatever now fits. The other windows are divided afresh, and the one before it may be short. Text that's inserted exactly at the window's start is shown, so that it isn't skipped. If the text changed on both sides, the window stays on its own dots if each version has them just once. Otherwise it goes to the word at its old position, or to where the last change ends if that comes first.
+- A window that's following the caret gives up its start if an edit leaves it no text, or if the caret deletes the cells just before it. The windows are then divided from the top, so the reader feels what they're deleting.

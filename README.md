@@ -64,7 +64,7 @@ Panning, `press` and `row` take time only for the cells in view. `set_document`,
 
 ## What's only tested
 - That a window of text or of a message takes in as many words as fit, and so where it ends after an edit to its own words.
-- Which window shows the caret after an edit. That one does is proved.
+- Which window shows the caret after an edit, such as one that deletes backward past the window's start. That some window does is proved.
 - The default dots for the marks, `Span.between`, which word a `BadLink` names, the wording of failures, and the Unicode conversions.
 
 tests/model.tests compares generated documents, edits and events with a plain model. tests/edits.tests follows the cells under the reader's fingers through generated edits, and test/book.stet reads and edits a million words.

@@ -247,14 +247,15 @@ pub fn Display.set_document(edit self, take document: Document, caret: Size?) fa
   place = document.follow_edit(@document, @windows.start(), @windows.end())
   if place != @windows.start() or document.joined != @document.joined {
     // A window that's following the caret takes in all that fits, so that typing at its end stays
-    // in view. Any other is being held for the reader, and has to keep both of its ends.
-    stop = if caret is not none and @is_tracking and not @has_message() {
-      none
+    // in view, and gives up its start if that would hide what the reader is deleting. Any other is
+    // being held for the reader, and has to keep both of its ends.
+    @windows = if caret is some(at) and @is_tracking and not @has_message() {
+      gives_way = document.hides_edit(@document, @windows.start(), place, at)
+      Windows.new(document.joined, @layout.text_cells(), if gives_way { 0 } else { place })
     } else {
-      document.follow_end(@document, @windows.start(), @windows.end(), place)
+      stop = document.follow_end(@document, @windows.start(), @windows.end(), place)
+      Windows.new(document.joined, @layout.text_cells(), place, stop)
     }
-
-    @windows = Windows.new(document.joined, @layout.text_cells(), place, stop)
   }
 
   @document = document

@@ -211,6 +211,15 @@ test "deleting backward from the window's first cell shows the word that's being
   expect shown(display) == "one_twi[_]"
 }
 
+test "a window that's following the caret keeps its start through a deletion elsewhere" {
+  var display = Display.new(translated("a one twin far"), 10)
+  display.set_caret(10)
+  (text, caret, row) =
+    each(("one twin far", 8, "[_]far______"), ("a one twi far", 10, "_[f]ar______"))
+  display.set_document(translated(text), caret)
+  expect shown(display) == row
+}
+
 test "a short text that replaces a longer one is shown, along with its caret" {
   var display = Display.new(translated("one two six"), 8)
   display.set_caret(11)

@@ -184,6 +184,23 @@ internal fn Document.follow_end(
   if have_same_dots(@cells[place..new_end], earlier.cells[start..end]) { new_end } else { none }
 }
 
+// Whether a window would hide the edit at the caret, if it kept the first cell that has moved from
+// `start` to `place`. It would if it had no text left, or the caret is deleting just before it.
+internal fn Document.hides_edit(
+  self,
+  earlier: Document,
+  start: Size,
+  place: Size,
+  caret: Size,
+) -> Bool {
+  require start < earlier.cells.size and place < @cells.size
+
+  if place == @cells.size - 1 { return true }
+  place < start
+    and caret <= @cells[place].source.start
+    and have_same_dots(@cells[..place], earlier.cells[..place])
+}
+
 fn Document.dots(self) -> List<Dots> { @cells.map(cell => cell.dots) }
 
 fn have_same_dots(a: [Cell], b: [Cell]) -> Bool {

@@ -162,18 +162,28 @@ fn Model.place_in(self, newer: Model) -> Int {
   place
 }
 
+// Whether the newer version has no text from `place` on, or has lost the cells just before that one
+// to a caret that isn't past it.
+fn Model.gives_way(self, newer: Model, place: Int, caret: Int) -> Bool {
+  cells = newer.windows.flat_map(window => window)
+  is_deletion = dots_of(@windows[..@at]).starts_with(dots_of([cells[..place]]))
+    and place != start_of(@windows, @at)
+  place == cells.size - 1 or (is_deletion and caret <= cells[place].source.start)
+}
+
 fn Model.set_document(edit self, words: [Word], caret: Int?) {
   newer = Model.new(words, @width)
-  place = @place_in(newer)
-  var breaks = List<Int>()
+  is_held = caret is none or @is_waiting or @message is not none
+  var place = @place_in(newer), breaks = List<Int>()
   if place == start_of(@windows, @at)
       and newer.pieces.map(piece => piece.size) == @pieces.map(piece => piece.size) {
     // No word has moved, so no window does.
     breaks = List.filled_by(@windows.size, at => start_of(@windows, at))
+  } else if not is_held and caret is some(at) and @gives_way(newer, place, at) {
+    place = 0
   } else {
     breaks.push(start_of(newer.pieces, index_holding(newer.pieces, place)))
     windows = packed(newer.pieces, @width, breaks)
-    is_held = caret is none or @is_waiting or @message is not none
     if is_held
         and @at < @windows.size - 1
         and start_of(windows, index_holding(windows, place)) == place
