@@ -48,7 +48,7 @@ Panning, `press` and `row` take time only for the cells in view. `set_document`,
 
 ## What's proved
 - Panning forward brings every remaining cell of the document into the window once, in order, and gets to the end. Panning the other way undoes a pan, and only `set_document` changes where the windows are.
-- A window ends inside one of your words only if that word is longer than the room for text.
+- A window ends inside one of your words only if that word is longer than the room for text. Until you call `set_document`, each window takes in as many words as fit. A message's always do.
 - A row is as wide as the display, and the status cells hold the status. The other cells have the message if there is one, and otherwise the window's dots with any marks added.
 - The caret's dots go on the caret's cell alone, and the selection's on just the selected cells. They're the dots in your `Options`, and never take away a cell's own. Where several cells stand for the caret's text, it's put on the first in view, or else the first in the document.
 - The button above a document's cell returns the span that you gave for that cell. A button above a status cell, a message or an unused cell returns no text.
@@ -63,7 +63,7 @@ Panning, `press` and `row` take time only for the cells in view. `set_document`,
 - No index or sum in the package can go out of range.
 
 ## What's only tested
-- That a window of text or of a message takes in as many words as fit, and so where it ends after an edit to its own words.
+- How many words the windows take in after an edit, and so where one ends if its own words changed.
 - Which window shows the caret after an edit, such as one that deletes backward past the window's start. That some window does is proved.
 - The default dots for the marks, `Span.between`, which word a `BadLink` names, the wording of failures, and the Unicode conversions.
 

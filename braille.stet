@@ -10,7 +10,7 @@ part dots
 import ./document as documents
 import ./layout as layouts { Layout }
 import ./message as messages { Message }
-import ./windows as windowing { Windows, cuts_are_regular, divides }
+import ./windows as windowing { Windows, are_full, cuts_are_regular, divides }
 
 pub type Span = documents.Span
 pub type Cell = documents.Cell
@@ -111,6 +111,10 @@ pub fn Display.new(take document: Document, width: Size, options: Options = Opti
       and result.caret is none
       and result.selection is none
       and result.status.is_empty()
+  }
+
+  claim if succeeds {
+    are_full(result.windows.edges, result.document.joined, result.text_cells())
   }
 
   if width <= options.status_cells { fail :no_room_for_text }
@@ -323,6 +327,7 @@ pub fn Display.show_message(edit self, cells: [Dots], deadline: MonotonicTime? =
       and message.cells == cells
       and message.deadline == deadline
       and message.windows.start() == 0
+      and message.is_packed(@layout.text_cells())
   }
 
   // With nothing to read, the reader would take it for a blank part of the document.

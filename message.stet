@@ -2,7 +2,7 @@
 // touches the document's.
 
 import ./braille { Dots, blank }
-import ./windows { Direction, Width, Windows, divides }
+import ./windows { Direction, Width, Windows, are_full, divides }
 
 pub type Message {
   pub readonly cells: List<Dots>,
@@ -15,7 +15,7 @@ pub type Message {
 pub fn Message.new(cells: [Dots], width: Width, deadline: MonotonicTime?) -> Message {
   require not cells.is_empty()
   claim result.cells == cells and result.deadline == deadline and result.windows.start() == 0
-  claim result.is_divided(width)
+  claim result.is_divided(width) and result.is_packed(width)
 
   joined = List.filled_by(cells.size, i => i > 0 and cells[i - 1] != blank and cells[i] != blank)
   Message { cells, windows: Windows.new(joined, width), deadline }
@@ -58,6 +58,11 @@ pub spec fn Message.is_pan_of(self, earlier: Message, direction: Direction) -> B
 // Whether each of the message's windows fits in this many cells, and ends where it may.
 pub spec fn Message.is_divided(self, width: Int) -> Bool {
   divides(@windows.edges, joins(@cells), width)
+}
+
+// Whether each of the message's windows takes in as many words as fit in this many cells.
+pub spec fn Message.is_packed(self, width: Int) -> Bool {
+  are_full(@windows.edges, joins(@cells), width)
 }
 
 // Whether each cell is in the same word as the one before it.

@@ -30,6 +30,7 @@ pub fn Windows.new(joined: [Bool], width: Width, place: Size = 0, stop: Size? = 
     result.end() == end
   }
 
+  claim if place == 0 and stop is none { are_full(result.edges, joined, width) }
   claim terminates
 
   word_start = joined[..place + 1].find_last_where(is_joined => not is_joined) else 0
@@ -38,6 +39,7 @@ pub fn Windows.new(joined: [Bool], width: Width, place: Size = 0, stop: Size? = 
     decreases joined.size - start
     invariant edges.size >= 1 and edges[0] == 0 and edges[edges.size - 1] == start
     invariant start < word_start or edges.has(word_start)
+    invariant if place == 0 and stop is none { are_full(edges, joined, width) }
     invariant if stop is some(end) and is_window(joined, width, place, end) {
       every k in 1..edges.size { edges[k - 1] != place or edges[k] == end }
     }
@@ -69,9 +71,7 @@ fn can_stop(joined: [Bool], width: Width, start: Size, end: Size) -> Bool {
 fn window_end(joined: [Bool], width: Width, start: Size) -> Size {
   require start < joined.size
   claim is_window(joined, width, start, result)
-
-  // No further word would fit.
-  claim every later in result + 1..=start + width { later > joined.size or splits(joined, later) }
+  claim is_full(joined, width, start, result)
 
   if joined.size - start <= width { return joined.size }
   for end in reverse start + 1..start + width + 1 {
@@ -135,6 +135,16 @@ pub spec fn is_window(joined: [Bool], width: Int, start: Int, end: Int) -> Bool 
     and if splits(joined, end) {
       end == start + width and every inside in start + 1..end { splits(joined, inside) }
     }
+}
+
+// Whether no further word would fit in this window.
+pub spec fn is_full(joined: [Bool], width: Int, start: Int, end: Int) -> Bool {
+  every later in end + 1..=start + width { later > joined.size or splits(joined, later) }
+}
+
+// Whether each of the windows between these edges takes in as many words as fit.
+pub spec fn are_full(edges: [Size], joined: [Bool], width: Int) -> Bool {
+  every k in 1..edges.size { is_full(joined, width, edges[k - 1], edges[k]) }
 }
 
 // Whether an edge just before this cell would be inside a word.
