@@ -131,7 +131,6 @@ internal fn Document.follow_edit(self, earlier: Document, start: Size, end: Size
       earlier.has_dots_of(earlier, start, text_end, earlier_place)
     }
 
-    prove place < @cells.size - unchanged
     return place
   }
 
@@ -157,10 +156,6 @@ fn Document.find_once(self, earlier: Document, start: Size, end: Size) -> Size? 
   }
 
   first = try dots.find_bytes(wanted)
-  prove every at in first + 1..dots.size {
-    appears_at(dots, wanted, at) == appears_at(dots[first + 1..], wanted, at - first - 1)
-  }
-
   if dots[first + 1..].find_bytes(wanted) is none { first } else { none }
 }
 

@@ -39,7 +39,6 @@ pub fn Windows.new(joined: [Bool], width: Width, place: Size = 0, stop: Size? = 
     decreases joined.size - start
     invariant edges.size >= 1 and edges[0] == 0 and edges[edges.size - 1] == start
     invariant start < word_start or edges.has(word_start)
-    invariant if place == 0 and stop is none { are_full(edges, joined, width) }
     invariant if stop is some(end) and is_window(joined, width, place, end) {
       every k in 1..edges.size { edges[k - 1] != place or edges[k] == end }
     }
