@@ -32,7 +32,7 @@ A pattern is a byte whose lowest bit is dot 1, as in Unicode, and `from_unicode`
 | `row()` | Returns the dots for every cell. Call it after each event. To blink the caret, alternate with `row(with_caret: false)`. |
 | `press(button)` | Returns `:text(span)`, `:status(index)`, `:message` or `:nothing`. Buttons count from 0 at the left. Moving the caret is up to you. |
 | `pan(:forward)`, `pan(:back)` | Moves by one window, or returns false at that end of the document. |
-| `pan_to(position)` | Pans straight to some text, such as the top of a new document. |
+| `pan_to(position)` | Pans straight to some text, such as a bookmark. Cells with no text that come before it, such as a bullet, may be left in the window before, even at position 0. |
 | `set_caret(position)` | Marks the caret, and follows it unless the reader has panned or a message is showing. `none` removes it. |
 | `follow_caret()` | Returns to the caret and follows it again, dismissing any message. **Call it whenever the reader types or moves the caret by a key.** A button over the text also resumes tracking. |
 | `set_selection(span)` | Marks a selection. `Span.between(a, b)` takes its ends in either order. |
@@ -44,7 +44,7 @@ A pattern is a byte whose lowest bit is dot 1, as in Unicode, and `from_unicode`
 
 A position, link, button or status that's out of range makes the call fail and change nothing. Positions are Sizes, so they can't be negative, and a `Span` can't end before it starts.
 
-Panning, `press` and `row` take time only for the cells in view. `set_document`, and finding a position that's out of view, look through the document. With a million words, those take about 150 ms and 70 ms.
+Panning, `press` and `row` take time only for the cells in view. `set_document`, and finding a position that no cell in view stands for (including the end of the text), look through the document. With a million words, those take about 150 ms and 70 ms.
 
 ## What's proved
 - Panning forward brings every remaining cell of the document into the window once, in order, and gets to the end. Panning the other way undoes a pan, and only `set_document` changes where the windows are.

@@ -175,7 +175,8 @@ pub fn Display.pan(edit self, direction: Direction) -> Bool {
   true
 }
 
-// Pans straight to a position, such as the top or a bookmark, dismissing any message.
+// Pans straight to the text at a position, such as a bookmark, dismissing any message. Position 0
+// may not be in the first window, if the document begins with cells that stand for no text.
 pub fn Display.pan_to(edit self, position: Size) fails Problem {
   claim fails == (position > @document.text_size)
   claim if succeeds {
