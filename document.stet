@@ -106,6 +106,8 @@ internal fn Document.follow_edit(self, earlier: Document, start: Size, end: Size
   claim result < @cells.size
   claim if @cells == earlier.cells { result == start }
   claim @is_place_of(earlier, start, end, result)
+
+  // No unread cell of the unchanged ending comes before the result.
   claim if not @begins_like(earlier, start) {
     every cell in 0..result {
       not @ends_like(earlier, cell) or cell + earlier.cells.size - @cells.size < start
