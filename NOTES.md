@@ -1,14 +1,9 @@
 # Notes
 
 ## Open questions
-- **When has the reader stopped panning?** SPEC.md doesn't say. Tracking waits until the reader presses a button over the text or the caller asks for the caret. No timer ends the wait, since that would pull the text away from a slow reader.
-- **What if the caret moves during a message?** "Following the caret" and "the earlier window returns exactly" then disagree. The earlier window wins, and tracking catches up at the caret's next move.
-- **What if the window's own words are edited during a message?** The earlier window is then gone, and showing it anyway would have its buttons lead to text that's no longer there. The reader returns to the same place, with the new words. Text that's put in right at the window's start counts as such an edit, since it would otherwise be skipped.
 - **What if two versions don't show where the edit was?** The caller gives whole documents, so the window is found by comparing their dots. Where text repeats, an edit that could have been at the window's start is taken to be there. And if one version differs on both sides of the window's first cell, the window is found only if each version has its dots just once. Otherwise it goes by its old position, which can bring back other words after a message, or pass over some that weren't read. That happens in a scrolling log if the window holds a repeated line, or has itself scrolled off the top. A reader on the blank window at a log's very end stays at the end, and misses the new line. Edits on separate sides are followed exactly if each is given in a call of its own. Should `set_document` be told what changed?
 - **Should `pan_to` go to the text, or to the label before it?** It goes to the text. So if a document begins with a bullet or a heading's label that doesn't share a window with the first word, `pan_to(0)` leaves that behind, and only panning back reaches the top. Going to the label instead could leave the text that was asked for out of view.
 - **What should a reader who has panned get if the text is cut off before their window?** They get a blank window at the end of the text, and have to pan back, even after `follow_caret`. The last words could be shown instead, but they may have read those.
-- **What if a cell already has the dots of a mark?** A mark only adds dots. So in eight-dot braille, the caret or the selection can't be felt on such a cell, even if the caret blinks. Blinking could lower those dots instead, but that would take away a cell's own.
-- **Is a space a cell that can't be skipped?** Yes. So a window can begin with a space, or hold nothing else if it falls between two words that each fill the display.
 
 ## Rules that must always hold
 1. Panning forward shows me every cell once, in order, and panning back retraces the same windows.
@@ -20,12 +15,17 @@
 
 ## Other rules
 - A word that's too long for the display begins a new window, and is cut every full window from there.
+- A space is a cell like any other, and is never skipped. So a window can begin with a space, or hold nothing else if it falls between two words that each fill the display.
 - The document is one long line. A line break is just a space cell that the caller supplies.
 - If the last word fills its window, the blank cell for the end of the text gets a window of its own.
+- After a pan, tracking waits until the reader presses a button over the text or the caller asks for the caret. No timer ends the wait.
 - A pan that can't move changes nothing, so it doesn't make tracking wait. Panning onto the caret doesn't end the wait.
 - The caret is on one cell: the first in view that stands for its text, or else the first in the document. If no cell does, it's on the cell for the nearest later text.
 - A cell is selected if any of its text is. A cell with no text is selected along with the text that follows it.
+- A mark only adds dots. So in eight-dot braille, the caret or the selection can't be felt on a cell that already has its dots, even if the caret blinks.
 - A new message replaces the one that's showing. An empty message is refused.
 - Once the reader pans within a long message, it no longer times out. A status button leaves a message showing.
+- If the caret moves during a message, the earlier window still returns, and tracking catches up at the caret's next move.
+- If the window's own words are edited during a message, the reader returns to the same place, with the new words. Text that's put in right at the window's start counts as such an edit.
 - After an edit that's wholly before or after the window's first cell, the window begins at the same cell, as long as that cell's word is unchanged. If none of the window's words changed, it ends at the same cell too, unless it's following the caret, when it takes in whatever now fits. The other windows are divided afresh, and the one before it may be short. Text that's inserted exactly at the window's start is shown, so that it isn't skipped. If the text changed on both sides, the window stays on its own dots if each version has them just once. Otherwise it goes to the word at its old position, or to where the last change ends if that comes first.
 - A window that's following the caret gives up its start if an edit leaves it no text, or if the caret deletes the cells just before it. The windows are then divided from the top, so the reader feels what they're deleting.
