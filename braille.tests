@@ -1,4 +1,4 @@
-import ./samples { shown, spelled, translated }
+import ./samples { bulleted, shown, spelled, translated }
 
 test "panning goes from word to word, and stops at each end" {
   var display = Display.new(translated("Over the hills"), 8)
@@ -179,6 +179,28 @@ test "panning to a position holds the window there, as any pan does" {
   expect display.pan_to(12) fails :outside_text(12)
   display.pan_to(5)
   expect shown(display) == "two_"
+}
+
+test "position 0 shows a leading bullet, and other positions and the caret go to their text" {
+  var display = Display.new(bulleted(["welcome"]), 8)
+  expect display.pan(:forward) and shown(display) == "welcome_"
+  display.pan_to(0)
+  expect shown(display) == "0_______" and not display.pan(:back)
+  if each(true, false) {
+    display.pan_to(1)
+    expect shown(display) == "welcome_"
+  } else {
+    display.set_caret(0)
+    display.follow_caret()
+    expect shown(display) == "[w]elcome_"
+  }
+}
+
+test "position 0 shows the first window, though a later one has a cell for it too" {
+  var display = Display.new(translated("Up"), 1)
+  expect display.pan(:forward) and shown(display) == "u"
+  display.pan_to(0)
+  expect shown(display) == ","
 }
 
 test "the window follows the reader's typing, and stays put while it can" {

@@ -11,11 +11,14 @@ pub fn spelled(text: Str) -> List<Dots> {
 
 // Has a cell for each letter, except that "the" is contracted to "!", and a capital letter is
 // written as "," and the small letter.
-pub fn translated(text: Str) -> Document {
+pub fn translated(text: Str) -> Document { Document.new(words_of(text, 0), text.size) }
+
+fn words_of(text: Str, offset: Size) -> List<Word> {
   var words = List<Word>(), cells = List<Cell>(), at = 0
   while at < text.size {
     is_contracted = text[at..].starts_with("the")
-    source = Span { start: at, end: at + if is_contracted { 3 } else { 1 } }
+    size = if is_contracted { 3 } else { 1 }
+    source = Span { start: offset + at, end: offset + at + size }
     if text[at] == ' ' {
       words.push(Word { cells: replace(edit cells, []), spaces: [Cell { dots: 0, source }] })
     } else {
@@ -24,11 +27,25 @@ pub fn translated(text: Str) -> Document {
       for dots in spelled(capital_sign + letter) { cells.push(Cell { dots, source }) }
     }
 
-    at = source.end
+    at += size
   }
 
-  words.push(Word { cells })
-  Document.new(words, text.size)
+  words + [Word { cells }]
+}
+
+// A list whose items each begin with a bullet, written as "0", and a space. Neither stands for any
+// text.
+pub fn bulleted(items: [Text]) -> Document {
+  var words = List<Word>(), at = 0
+  for item in items {
+    source = Span { start: at, end: at }
+    bullet = Cell { dots: spelled("0")[0], source }
+    words.push(Word { cells: [bullet], spaces: [Cell { dots: 0, source }] })
+    words.extend(words_of(item, at))
+    at += item.size
+  }
+
+  Document.new(words, at)
 }
 
 // The row as text, with "_" for a blank cell. A cell with dots 7 and 8 is in square brackets, and
