@@ -181,7 +181,11 @@ pub fn Display.pan_to(edit self, position: Size) fails Problem {
   claim fails == (position > @document.text_size)
   claim if succeeds {
     self == Display { ..old self, windows: @windows, is_tracking: false, message: none }
-      and any cell in @start()..@end() { @document.is_cell_for(cell, position) }
+      and if position == 0 {
+        @start() == 0
+      } else {
+        any cell in @start()..@end() { @document.is_cell_for(cell, position) }
+      }
   } else {
     self == old self
   }

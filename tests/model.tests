@@ -262,7 +262,8 @@ test "a display agrees with the model" (
       }
       :pan_to(position) => {
         display.pan_to(position)
-        model = Model { ..model, at: model.find(position).0, is_waiting: true, message: none }
+        at = if position == 0 { 0 } else { model.find(position).0 }
+        model = Model { ..model, at, is_waiting: true, message: none }
       }
       :caret(position) => {
         display.set_caret(position.map(at => Size(at)))
