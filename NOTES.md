@@ -2,7 +2,6 @@
 
 ## Open questions
 - **What if two versions don't show where the edit was?** The caller gives whole documents, so the window is found by comparing their dots. Where text repeats, an edit that could have been at the window's start is taken to be there. And if one version differs on both sides of the window's first cell, the window is found only if each version has its dots just once. Otherwise it goes by its old position, which can bring back other words after a message, or pass over some that weren't read. That happens in a scrolling log if the window holds a repeated line, or has itself scrolled off the top. A reader on the blank window at a log's very end stays at the end, and misses the new line. Edits on separate sides are followed exactly if each is given in a call of its own. Should `set_document` be told what changed?
-- **Should `pan_to` go to the text, or to the label before it?** It goes to the text. So if a document begins with a bullet or a heading's label that doesn't share a window with the first word, `pan_to(0)` leaves that behind, and only panning back reaches the top. Going to the label instead could leave the text that was asked for out of view.
 - **What should a reader who has panned get if the text is cut off before their window?** They get a blank window at the end of the text, and have to pan back, even after `follow_caret`. The last words could be shown instead, but they may have read those.
 
 ## Rules that must always hold

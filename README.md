@@ -32,7 +32,7 @@ A pattern is a byte whose lowest bit is dot 1, as in Unicode, and `from_unicode`
 | `row()` | Returns the dots for every cell. Call it after each event. To blink the caret, alternate with `row(with_caret: false)`. |
 | `press(button)` | Returns `:text(span)`, `:status(index)`, `:message` or `:nothing`. Buttons count from 0 at the left. Moving the caret is up to you. |
 | `pan(:forward)`, `pan(:back)` | Moves by one window, or returns false at that end of the document. |
-| `pan_to(position)` | Pans straight to some text, such as a bookmark. Cells with no text that come before it, such as a bullet, may be left in the window before, even at position 0. |
+| `pan_to(position)` | Pans straight to some text, such as a bookmark. Position 0 always shows the first window. Elsewhere, cells with no text, such as a bullet, may be left in the window before. |
 | `set_caret(position)` | Marks the caret, and follows it unless the reader has panned or a message is showing. `none` removes it. |
 | `follow_caret()` | Returns to the caret and follows it again, dismissing any message. **Call it whenever the reader types or moves the caret by a key.** A button over the text also resumes tracking. |
 | `set_selection(span)` | Marks a selection. `Span.between(a, b)` takes its ends in either order. |
@@ -48,6 +48,7 @@ Panning, `press` and `row` take time only for the cells in view. `set_document`,
 
 ## What's proved
 - Panning forward brings every remaining cell of the document into the window once, in order, and gets to the end. Panning the other way undoes a pan, and only `set_document` changes where the windows are.
+- `pan_to(0)` shows the first window, and any other position shows a cell for its text.
 - A window ends inside one of your words only if that word is longer than the room for text. Until you call `set_document`, each window takes in as many words as fit. A message's always do.
 - A row is as wide as the display, and the status cells hold the status. The other cells have the message if there is one, and otherwise the window's dots with any marks added.
 - The caret's dots go on the caret's cell alone, and the selection's on just the selected cells. They're the dots in your `Options`, and never take away a cell's own. Where several cells stand for the caret's text, it's put on the first in view, or else the first in the document.

@@ -176,7 +176,7 @@ pub fn Display.pan(edit self, direction: Direction) -> Bool {
 }
 
 // Pans straight to the text at a position, such as a bookmark, dismissing any message. Position 0
-// may not be in the first window, if the document begins with cells that stand for no text.
+// is always the first window, even if that has only cells that stand for no text.
 pub fn Display.pan_to(edit self, position: Size) fails Problem {
   claim fails == (position > @document.text_size)
   claim if succeeds {
@@ -193,7 +193,13 @@ pub fn Display.pan_to(edit self, position: Size) fails Problem {
   if position > @document.text_size { fail :outside_text(position) }
   @message = none
   @is_tracking = false
-  @windows.show(@document.locate(position, @windows.start(), @windows.end()))
+  cell = if position == 0 {
+    0
+  } else {
+    @document.locate(position, @windows.start(), @windows.end())
+  }
+
+  @windows.show(cell)
 }
 
 // Replaces the document with a newer version of it, and clears the selection. The window stays on
