@@ -295,6 +295,30 @@ test "a deletion that runs into the window doesn't skip the text that follows it
   expect shown(display) == "ten_far_"
 }
 
+test "if the text is cut off before a held window, its last words are shown" {
+  var display = Display.new(translated("one two six ten far off"), 8)
+  expect display.pan(:forward) and display.pan(:forward)
+  display.set_document(translated("one two six"), 11)
+  expect shown(display) == "six[_]____" and not display.is_tracking
+  expect display.pan(:back) and shown(display) == "one_two_"
+}
+
+test "after a cut, the end of the text is left out if the last words fill their window" {
+  var display = Display.new(translated("one two six ten far off"), 8)
+  expect display.pan(:forward) and display.pan(:forward)
+  display.set_document(translated("one two "), 8)
+  expect shown(display) == "one_two_"
+  expect display.pan(:forward) and shown(display) == "[_]_______"
+}
+
+test "a cut leaves a blank window if it was blank already, or there's no text" {
+  var display = Display.new(translated("one two six ten "), 8)
+  (position, text) = each((16, "one two "), (8, ""))
+  display.pan_to(position)
+  display.set_document(translated(text), none)
+  expect shown(display) == "________" and display.window().size == 1
+}
+
 test "a window whose words are repeated in either version isn't sent to the other copy" {
   (was, now) = each(("one two six two a", "red fox den two b"), ("one two six", "two fox two b"))
   var display = Display.new(translated(was), 4)

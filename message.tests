@@ -158,3 +158,13 @@ test "a log's last window returns after a message, and takes in the new line" {
   display.dismiss_message()
   expect shown(display) == "six_ten_"
 }
+
+test "a message stays through a cut, and then the last words are shown" {
+  var display = Display.new(translated("one two six ten far off"), 8)
+  display.set_caret(16)
+  display.show_message(spelled("ok"))
+  display.set_document(translated("one two six"), 0)
+  expect shown(display) == "ok______"
+  display.dismiss_message()
+  expect shown(display) == "six_____" and display.is_tracking
+}
