@@ -10,7 +10,7 @@ part dots
 import ./document as documents
 import ./layout as layouts { Layout }
 import ./message as messages { Message }
-import ./windows as windowing { Windows, are_full, cuts_are_regular, divides }
+import ./windows as windowing { Windows, are_full, cuts_are_regular, divides, splits }
 
 pub type Span = documents.Span
 pub type Cell = documents.Cell
@@ -227,18 +227,20 @@ pub fn Display.set_document(edit self, take document: Document, caret: Size?) fa
     @windows == old @windows
   }
 
-  // Unless it follows the caret, the window holds the cell that it began with, and still begins
-  // there if that's the start of a word.
-  claim if succeeds and not @follows(caret) {
-    any place in @start()..@end() {
-      @document.is_place_of(old @document, (old self).start(), (old self).end(), place)
-        and (place == @start() or @document.joined[place])
-    }
-  }
-
   spec start = (old self).start()
   spec end = (old self).end()
   spec growth = (old document).cells.size - (old @document).cells.size
+
+  // A held window that had something to read isn't left with nothing, unless the document is empty.
+  claim if succeeds and not @follows(caret) and not (old self).is_past_text() {
+    not @is_past_text() or @document.cells.size == 1
+  }
+
+  claim if succeeds and not @follows(caret) {
+    any place in 0..@document.cells.size {
+      @document.is_place_of(old @document, start, end, place) and @is_held_at(old self, place)
+    }
+  }
 
   // Whatever happens to the earlier text, the unread text after the last change isn't skipped.
   claim if succeeds and not @follows(caret) and not @document.begins_like(old @document, start) {
@@ -507,3 +509,18 @@ pub spec fn Display.follows(self, caret: Size?) -> Bool {
 }
 
 pub spec fn Display.shows_caret(self) -> Bool { @caret is some(cell) and @start() <= cell < @end() }
+
+// Whether the window has nothing but the cell for the end of the text.
+pub spec fn Display.is_past_text(self) -> Bool { @start() == @document.cells.size - 1 }
+
+// Whether this is the window for a reader whose place is at a cell, after an edit. It holds that
+// cell, and begins there if that's the start of a word. But if the rest of the text was cut off,
+// the windows are divided from the top, and it's the last one that has any.
+pub spec fn Display.is_held_at(self, earlier: Display, place: Int) -> Bool {
+  if place == @document.cells.size - 1 and not earlier.is_past_text() {
+    are_full(@windows.edges, @document.joined, @layout.text_cells())
+      and @start() <= max(place - 1, 0) < @end()
+  } else {
+    @start() <= place < @end() and (place == @start() or splits(@document.joined, place))
+  }
+}

@@ -65,6 +65,9 @@ fn revise(edit display: Display, edit editor: Editor, change: Edit, caret: Posit
   behind = editor.text[..display.window()[0].source.start]
   expect not behind.any(sign => unread.has(sign.dots))
   if start >= first { expect behind.size <= first }
+
+  // Nor are they left with a blank display, if they had text and there's still some.
+  if not (unread.is_empty() or editor.text.is_empty()) { expect behind.size < editor.text.size }
   if is_apart {
     expect display.window().map(cell => cell.dots) == window.map(cell => cell.dots)
   }

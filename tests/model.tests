@@ -171,6 +171,11 @@ fn Model.gives_way(self, newer: Model, place: Int, caret: Int) -> Bool {
   place == cells.size - 1 or (is_deletion and caret <= cells[place].source.start)
 }
 
+// Whether the window had more than the cell for the end of the text, and would now have only that.
+fn Model.is_cut_off(self, newer: Model, place: Int) -> Bool {
+  dots_of(@windows[@at..]).size > 1 and dots_of(newer.windows)[place..].size == 1
+}
+
 fn Model.set_document(edit self, words: [Word], caret: Int?) {
   newer = Model.new(words, @width)
   is_held = caret is none or @is_waiting or @message is not none
@@ -181,6 +186,8 @@ fn Model.set_document(edit self, words: [Word], caret: Int?) {
     breaks = List.filled_by(@windows.size, at => start_of(@windows, at))
   } else if not is_held and caret is some(at) and @gives_way(newer, place, at) {
     place = 0
+  } else if is_held and @is_cut_off(newer, place) {
+    place = max(place - 1, 0)
   } else {
     breaks.push(start_of(newer.pieces, index_holding(newer.pieces, place)))
     windows = packed(newer.pieces, @width, breaks)
