@@ -2,7 +2,6 @@
 
 ## Open questions
 - **What if two versions don't show where the edit was?** The caller gives whole documents, so the window is found by comparing their dots. Where text repeats, an edit that could have been at the window's start is taken to be there. And if one version differs on both sides of the window's first cell, the window is found only if each version has its dots just once. Otherwise it goes by its old position, which can bring back other words after a message, or pass over some that weren't read. That happens in a scrolling log if the window holds a repeated line, or has itself scrolled off the top. A reader on the blank window at a log's very end stays at the end, and misses the new line. Edits on separate sides are followed exactly if each is given in a call of its own. Should `set_document` be told what changed?
-- **What should a reader who has panned get if the text is cut off before their window?** They get a blank window at the end of the text, and have to pan back, even after `follow_caret`. The last words could be shown instead, but they may have read those.
 
 ## Rules that must always hold
 1. Panning forward shows me every cell once, in order, and panning back retraces the same windows.
@@ -27,4 +26,5 @@
 - If the caret moves during a message, the earlier window still returns, and tracking catches up at the caret's next move.
 - If the window's own words are edited during a message, the reader returns to the same place, with the new words. Text that's put in right at the window's start counts as such an edit.
 - After an edit that's wholly before or after the window's first cell, the window begins at the same cell, as long as that cell's word is unchanged. If none of the window's words changed, it ends at the same cell too, unless it's following the caret, when it takes in whatever now fits. The other windows are divided afresh, and the one before it may be short. Text that's inserted exactly at the window's start is shown, so that it isn't skipped. If the text changed on both sides, the window stays on its own dots if each version has them just once. Otherwise it goes to the word at its old position, or to where the last change ends if that comes first.
+- If an edit leaves a held window (one that isn't following the caret) nothing but the cell for the end of the text, and it had more before, the windows are divided from the top, and the last one that has any other cell is shown. The wait goes on, and a message stays. An empty document is blank.
 - A window that's following the caret gives up its start if an edit leaves it no text, or if the caret deletes the cells just before it. The windows are then divided from the top, so the reader feels what they're deleting.

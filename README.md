@@ -61,6 +61,7 @@ Panning, `press` and `row` take time only for the cells in view. `set_document`,
   - that cell's new index, if none changed from there on
   - where the window's dots are now, if each version has them just once
   - the cell for its old position in the text, or the end of the last change if that comes first. So a deletion that runs into the window skips none of the text after it.
+- If that place is the end of the text, and the window had more before, it shows the last words instead, with the windows divided from the top. So it goes blank only if the document is empty.
 - No index or sum in the package can go out of range.
 
 ## What's only tested

@@ -266,12 +266,17 @@ pub fn Display.set_document(edit self, take document: Document, caret: Size?) fa
     // A window that's following the caret takes in all that fits, so that typing at its end stays
     // in view, and gives up its start if that would hide what the reader is deleting. Any other is
     // being held for the reader, and has to keep both of its ends.
-    @windows = if caret is some(at) and @is_tracking and not @has_message() {
+    if caret is some(at) and @is_tracking and not @has_message() {
       gives_way = document.hides_edit(@document, @windows.start(), place, at)
-      Windows.new(document.joined, @layout.text_cells(), if gives_way { 0 } else { place })
+      @windows =
+        Windows.new(document.joined, @layout.text_cells(), if gives_way { 0 } else { place })
+    } else if place == document.cells.size - 1 and @windows.start() < @document.cells.size - 1 {
+      // Its text was cut off, and a blank display would feel like an empty document.
+      @windows = Windows.new(document.joined, @layout.text_cells())
+      @windows.show(max(place - 1, 0))
     } else {
       stop = document.follow_end(@document, @windows.start(), @windows.end(), place)
-      Windows.new(document.joined, @layout.text_cells(), place, stop)
+      @windows = Windows.new(document.joined, @layout.text_cells(), place, stop)
     }
   }
 

@@ -333,7 +333,7 @@ test "if the text changes all around the window, it keeps its position or goes t
   display.set_document(translated("red fox den"), none)
   expect shown(display) == "fox_"
   display.set_document(translated("up"), 2)
-  expect shown(display) == "[_]___"
+  expect shown(display) == "up[_]_"
 }
 
 test "a document whose caret is past its end is refused" {
