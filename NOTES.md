@@ -25,6 +25,7 @@
 - Once the reader pans within a long message, it no longer times out. A status button leaves a message showing.
 - If the caret moves during a message, the earlier window still returns, and tracking catches up at the caret's next move.
 - If the window's own words are edited during a message, the reader returns to the same place, with the new words. Text that's put in right at the window's start counts as such an edit.
+- `set_document` may be given a list of changes. They come in the text's order, may touch but not overlap, lie within the old text, and account for the new text's size. Otherwise the call fails and changes nothing.
 - After an edit that's wholly before or after the window's first cell, the window begins at the same cell, as long as that cell's word is unchanged. If none of the window's words changed, it ends at the same cell too, unless it's following the caret, when it takes in whatever now fits. The other windows are divided afresh, and the one before it may be short. Text that's inserted exactly at the window's start is shown, so that it isn't skipped. If the text changed on both sides, the window stays on its own dots if each version has them just once. Otherwise it goes to the word at its old position, or to where the last change ends if that comes first.
 - If an edit leaves a held window (one that isn't following the caret) nothing but the cell for the end of the text, and it had more before, the windows are divided from the top, and the last one that has any other cell is shown. The wait goes on, and a message stays. An empty document is blank.
 - A window that's following the caret gives up its start if an edit leaves it no text, or if the caret deletes the cells just before it. The windows are then divided from the top, so the reader feels what they're deleting.

@@ -7,6 +7,7 @@ must only panic explicitly
 
 part dots
 
+import ./changes as changing { are_possible }
 import ./document as documents
 import ./layout as layouts { Layout }
 import ./message as messages { Message }
@@ -17,6 +18,7 @@ pub type Cell = documents.Cell
 pub type Word = documents.Word
 pub type Document = documents.Document
 pub type BadLink = documents.BadLink
+pub type Change = changing.Change
 pub type Side = layouts.Side
 pub type Direction = windowing.Direction
 
@@ -36,6 +38,7 @@ pub type Problem =
   | status_too_long
   | outside_text(Size)
   | empty_message
+  | bad_changes
 
 Problem is Shown {
   fn text(self) -> Text {
@@ -45,6 +48,7 @@ Problem is Shown {
       :status_too_long => "the status is longer than Options.status_cells"
       :outside_text(position) => "position {position} is past the end of the text"
       :empty_message => "the message has no cells"
+      :bad_changes => "the changes overlap, are out of order, or don't fit the old and new text"
     }
   }
 }
@@ -206,8 +210,16 @@ pub fn Display.pan_to(edit self, position: Size) fails Problem {
 // the same words, and then follows the caret just as in `set_caret`. After edits on both sides of
 // the window, it may move to other words if its own have changed or are repeated elsewhere. To
 // avoid that, pass a version for each edit.
-pub fn Display.set_document(edit self, take document: Document, caret: Size?) fails Problem {
-  claim fails == (caret is some(at) and at > (old document).text_size)
+pub fn Display.set_document(
+  edit self,
+  take document: Document,
+  caret: Size?,
+  changes: [Change]? = none,
+) fails Problem {
+  claim fails
+    == ((caret is some(at) and at > (old document).text_size)
+      or (changes is some(list)
+        and not are_possible(list, (old @document).text_size, (old document).text_size)))
   claim if succeeds {
     @has_caret_at(caret)
       and self == Display {
@@ -261,6 +273,10 @@ pub fn Display.set_document(edit self, take document: Document, caret: Size?) fa
   // A window that begins inside a long word begins at a cut that the new windows make too.
   proof cuts_are_regular(@windows.edges, @document.joined, @layout.text_cells(), @windows.current)
   if caret is some(at) and at > document.text_size { fail :outside_text(at) }
+  if changes is some(list) and not are_possible(list, @document.text_size, document.text_size) {
+    fail :bad_changes
+  }
+
   place = document.follow_edit(@document, @windows.start(), @windows.end())
   if place != @windows.start() or document.joined != @document.joined {
     // A window that's following the caret takes in all that fits, so that typing at its end stays

@@ -1,6 +1,6 @@
 // Documents that are easy to write and read in a test.
 
-import ./braille { Cell, Display, Document, Dots, Span, Word }
+import ./braille { Cell, Change, Display, Document, Dots, Span, Word }
 
 // A cell's dots 1 to 6 are its character's index here, which leaves dots 7 and 8 for the marks.
 const alphabet = "_abcdefghijklmnopqrstuvwxyz0123456789,!"
@@ -46,6 +46,10 @@ pub fn bulleted(items: [Text]) -> Document {
   }
 
   Document.new(words, at)
+}
+
+pub fn change(start: Size, end: Size, size: Size) -> Change {
+  Change { span: Span { start, end }, size }
 }
 
 // The row as text, with "_" for a blank cell. A cell with dots 7 and 8 is in square brackets, and
