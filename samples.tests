@@ -3,24 +3,30 @@
 import ./braille { Cell, Change, Display, Document, Dots, Span, Word }
 
 // A cell's dots 1 to 6 are its character's index here, which leaves dots 7 and 8 for the marks.
-const alphabet = "_abcdefghijklmnopqrstuvwxyz0123456789,!"
+const alphabet = "_abcdefghijklmnopqrstuvwxyz0123456789,!%"
 
 pub fn spelled(text: Str) -> List<Dots> {
   text.bytes.map(char => u8(alphabet.find(char) else panic("it's in the alphabet")))
 }
 
 // Has a cell for each letter, except that "the" is contracted to "!", and a capital letter is
-// written as "," and the small letter.
+// written as "," and the small letter. A "%" is written first in its word.
 pub fn translated(text: Str) -> Document { Document.new(words_of(text, 0), text.size) }
 
-fn words_of(text: Str, offset: Size) -> List<Word> {
+pub fn uncontracted(text: Str) -> Document {
+  Document.new(words_of(text, 0, contracts: false), text.size)
+}
+
+fn words_of(text: Str, offset: Size, contracts: Bool = true) -> List<Word> {
   var words = List<Word>(), cells = List<Cell>(), at = 0
   while at < text.size {
-    is_contracted = text[at..].starts_with("the")
+    is_contracted = contracts and text[at..].starts_with("the")
     size = if is_contracted { 3 } else { 1 }
     source = Span { start: offset + at, end: offset + at + size }
     if text[at] == ' ' {
       words.push(Word { cells: replace(edit cells, []), spaces: [Cell { dots: 0, source }] })
+    } else if text[at] == '%' {
+      cells.insert(0, Cell { dots: spelled("%")[0], source })
     } else {
       capital_sign = if text[at] is 'A'..='Z' { "," } else { "" }
       letter = if is_contracted { "!" } else { text[at..at + 1].lower_ascii() }
