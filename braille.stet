@@ -11,6 +11,7 @@ import ./changes as changing { are_possible }
 import ./document as documents
 import ./layout as layouts { Layout }
 import ./message as messages { Message }
+import ./place as places { end_without_end_cell, has_same_words, is_place_after, is_unread }
 import ./windows as windowing { Windows, are_full, cuts_are_regular, divides, splits }
 
 pub type Span = documents.Span
@@ -207,9 +208,11 @@ pub fn Display.pan_to(edit self, position: Size) fails Problem {
 }
 
 // Replaces the document with a newer version of it, and clears the selection. The window stays on
-// the same words, and then follows the caret just as in `set_caret`. After edits on both sides of
-// the window, it may move to other words if its own have changed or are repeated elsewhere. To
-// avoid that, pass a version for each edit.
+// the same words, and then follows the caret just as in `set_caret`.
+//
+// If you know what changed, list it in the text's order. An empty list says that the text is the
+// same. With no list, the reader's place is guessed from the dots, and after edits on both sides of
+// the window, that can skip text if its words have changed, gone or are repeated elsewhere.
 pub fn Display.set_document(
   edit self,
   take document: Document,
@@ -235,7 +238,7 @@ pub fn Display.set_document(
 
   claim if succeeds and @follows(caret) {
     @shows_caret()
-  } else if @document == old @document {
+  } else if @document == old @document and (changes is none or changes == some([])) {
     @windows == old @windows
   }
 
@@ -248,14 +251,20 @@ pub fn Display.set_document(
     not @is_past_text() or @document.cells.size == 1
   }
 
-  claim if succeeds and not @follows(caret) {
+  // The rest is about a window that's being held for the reader.
+  spec is_guessed = changes is none and not (old self).follows(caret)
+  spec is_listed = changes is not none and not (old self).follows(caret)
+  spec list = changes else []
+  spec text_end = end_without_end_cell(old @document, start, end)
+
+  claim if succeeds and is_guessed {
     any place in 0..@document.cells.size {
       @document.is_place_of(old @document, start, end, place) and @is_held_at(old self, place)
     }
   }
 
   // Whatever happens to the earlier text, the unread text after the last change isn't skipped.
-  claim if succeeds and not @follows(caret) and not @document.begins_like(old @document, start) {
+  claim if succeeds and is_guessed and not @document.begins_like(old @document, start) {
     every unread in start..(old @document).cells.size {
       if @document.ends_like(old @document, unread + growth) { @start() <= unread + growth }
     }
@@ -265,9 +274,32 @@ pub fn Display.set_document(
   spec new_start = (old document).follow_edit(old @document, start, end)
 
   claim if succeeds
-      and not @follows(caret)
+      and is_guessed
       and @document.has_words_of(old @document, start, end, new_start) {
     @start() == new_start and @end() == new_start + end - start
+  }
+
+  // With a list, it keeps exactly its cells if its words are unchanged, though the last window may
+  // take in more. Otherwise it goes to its first cell's text, and no unread text gets behind it.
+  claim if succeeds and is_listed {
+    if any place in 0..@document.cells.size {
+      has_same_words(old @document, @document, list, start, text_end, place)
+    } {
+      has_same_words(old @document, @document, list, start, text_end, @start())
+        and if end == text_end {
+          @end() == @start() + end - start
+        } else {
+          @end() >= @start() + text_end - start
+        }
+    } else {
+      (every cell in 0..@start() {
+        not is_unread(old @document, list, start, @document.cells[cell])
+      })
+        and any place in 0..@document.cells.size {
+          is_place_after(old @document, @document, list, start, place)
+            and @is_held_at(old self, place)
+        }
+    }
   }
 
   // A window that begins inside a long word begins at a cut that the new windows make too.

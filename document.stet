@@ -12,6 +12,8 @@ pub fn Span.between(a: Size, b: Size) -> Span { Span { start: min(a, b), end: ma
 
 pub fn Span.has(self, position: Size) -> Bool { @start <= position < @end }
 
+internal fn Span.size(self) -> Size { @end - @start }
+
 // One cell may stand for several letters, and several cells for the same text. A cell that stands
 // for no text, such as a list's bullet, has an empty source at the place where it belongs.
 pub data Cell { dots: Dots, source: Span }
@@ -46,7 +48,7 @@ pub type Document {
 } where 0 < cells.size == joined.size
   claim @cells[@cells.size - 1] == end_cell(@text_size)
   claim every cell in @cells { cell.source.end <= @text_size }
-  claim not @joined[0]
+  claim not @joined[0] and not @joined[@joined.size - 1]
 
 pub fn Document.new(words: [Word], text_size: Size) -> Document fails BadLink {
   claim fails == any word in words {

@@ -40,6 +40,11 @@ test "a position leads to its cell, or else to the cell for the next text" {
   expect document.locate(position, 0, 0) == [1, 0, 4, 4, 4, 3, 3, 5, 5][position]
 }
 
+test "the end of the text has its own cell, though a cell with no text is there too" {
+  document = Document.new([Word { cells: [cell(1, 2, 2)] }], 2)
+  expect document.locate(each(0, 2), 0, 0) == 1
+}
+
 test "of the cells for the same text, those in the given range come first" {
   document = Document.new([Word { cells: [cell(1, 0, 1), cell(2, 0, 1), cell(3, 1, 2)] }], 2)
   expect document.locate(0, 1, 3) == 1

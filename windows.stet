@@ -30,6 +30,10 @@ pub fn Windows.new(joined: [Bool], width: Width, place: Size = 0, stop: Size? = 
     result.end() == end
   }
 
+  claim if result.start() == place and stop != result.end() {
+    is_full(joined, width, place, result.end())
+  }
+
   claim if place == 0 and stop is none { are_full(result.edges, joined, width) }
   claim terminates
 
@@ -41,6 +45,10 @@ pub fn Windows.new(joined: [Bool], width: Width, place: Size = 0, stop: Size? = 
     invariant start < word_start or edges.has(word_start)
     invariant if stop is some(end) and is_window(joined, width, place, end) {
       every k in 1..edges.size { edges[k - 1] != place or edges[k] == end }
+    }
+
+    invariant every k in 1..edges.size {
+      edges[k - 1] != place or stop == edges[k] or is_full(joined, width, place, edges[k])
     }
 
     start = if start < word_start <= start + width {
@@ -155,6 +163,15 @@ pub spec fn start_of_word(joined: [Bool], cell: Int) -> Int {
   claim every inside in result + 1..=cell { splits(joined, inside) }
 
   if cell > 0 and splits(joined, cell) { start_of_word(joined, cell - 1) } else { max(cell, 0) }
+}
+
+// The first edge, from this one on, that isn't inside a word.
+pub spec fn end_of_word(joined: [Bool], edge: Int) -> Int {
+  claim edge <= result <= max(edge, joined.size) and not splits(joined, result)
+  claim every inside in edge..result { splits(joined, inside) }
+  decreases joined.size - edge
+
+  if splits(joined, edge) { end_of_word(joined, edge + 1) } else { edge }
 }
 
 // However the cells were divided, a long word is cut every full window from its start.

@@ -27,11 +27,54 @@ type Event =
   | wait_a_second
   | refresh
   | revise(Changes, Position?)
+  | revise_as_listed(Listed, Changes, Position?)
 
 // Each takes out a few words, or a few of one word's cells, and puts others in their place. With
 // two of them in one version, the text can change on both sides of the window.
 type Change = words(Position, Few, List<DrawnWord>) | cells(Position, Letters, Few, DrawnWord)
 type Changes = List<Change> where it.size <= 2
+
+// Two changes to the text. The second gives back what the first took, so the text keeps its size.
+data Listed { start: Position, removed: Letters, gap: Letters, typed: Letters }
+
+fn Listed.changes(self) -> List<braille.Change> {
+  second = @start + @removed + @gap
+  if second + @typed > text_size { return [] }
+  [
+    braille.Change { span: Span { start: @start, end: @start + @removed }, size: @typed },
+    braille.Change { span: Span { start: second, end: second + @typed }, size: @removed },
+  ]
+}
+
+// Walks through the old text up to a position, and counts the new text that it passes.
+fn relinked(position: Int, changes: [braille.Change]) -> Int {
+  kept =
+    List.filled_by(position, at => at).count(at => not changes.any(change => change.span.has(at)))
+  kept + changes
+    .filter(change => change.span.start < position and change.span.end <= position)
+    .sum(change => change.size)
+}
+
+fn is_intact(span: Span, changes: [braille.Change], is_begun: Bool) -> Bool {
+  changes.all(change => {
+    Span { start, end } = change.span
+    if start == end {
+      change.size == 0 or not span.has(start) or (is_begun and start == span.start)
+    } else {
+      end <= span.start or span.end <= start
+    }
+  })
+}
+
+fn relinked_cells(cells: [Cell], changes: [braille.Change]) -> List<Cell> {
+  cells.map(cell => Cell {
+    ..cell,
+    source: Span {
+      start: relinked(cell.source.start, changes),
+      end: relinked(cell.source.end, changes),
+    },
+  })
+}
 
 // Each cell gets other dots than its neighbors, so that a row shows which cells it has.
 fn words_of(drawn: [DrawnWord]) -> List<Word> {
@@ -140,7 +183,12 @@ fn Model.find(self, position: Int) -> (Int, Int) {
     }
   }
 
-  (_, at, index) = ranked.sorted()[0]
+  // The cell for the end of the text comes before any other that's there.
+  (rank, at, index) = ranked.sorted()[0]
+  if rank == text_size {
+    return (@windows.size - 1, @windows[@windows.size - 1].size - 1)
+  }
+
   (at, index)
 }
 
@@ -162,6 +210,77 @@ fn Model.place_in(self, newer: Model) -> Int {
   place
 }
 
+fn Model.cells(self) -> List<Cell> { @pieces.flat_map(piece => piece) }
+
+fn Model.begins_piece(self, cell: Int) -> Bool {
+  start_of(@pieces, index_holding(@pieces, cell)) == cell
+}
+
+// The first cell of each run of pieces that's the same as this one.
+fn Model.copies(self, run: [List<Cell>], is_last: Bool) -> List<Int> {
+  List
+    .filled_by(@pieces.size, at => at)
+    .filter(at => @pieces[at..].starts_with(run) and (at + run.size == @pieces.size) == is_last)
+    .map(at => start_of(@pieces, at))
+}
+
+fn size_of(cell: Cell) -> Int { cell.source.end - cell.source.start }
+
+// The index in a newer version of the window's first cell, if the caller has listed the changes.
+fn Model.listed_place_in(self, newer: Model, changes: [braille.Change]) -> Int {
+  (was, now, start) = (@cells(), newer.cells(), start_of(@windows, @at))
+  moved = relinked_cells(was, changes)
+  ahead = max(was.size - 1 - start, 1)
+  first = index_holding(@pieces, start)
+  last = index_holding(@pieces, start + min(@windows[@at].size, ahead) - 1)
+  (words, is_last) = (@pieces[first..last + 1], last == @pieces.size - 1)
+  lead = start - start_of(@pieces, first)
+  shifted = words.map(word => word.map(cell => {
+    end = relinked(cell.source.end, changes)
+    Cell { ..cell, source: Span { start: max(end - size_of(cell), 0), end } }
+  }))
+
+  copies = newer.copies(shifted, is_last)
+  are_intact = every cell in start - lead..start_of(@pieces, last + 1) {
+    is_begun = cell < start or was.get(start - 1)?.source == was[cell].source
+    is_intact(was[cell].source, changes, is_begun)
+  }
+
+  if are_intact and not copies.is_empty() {
+    rank = @copies(words, is_last).count(at => at < start - lead)
+    return copies[min(rank, copies.size - 1)] + lead
+  }
+
+  position = moved[start].source.start
+  labels = List.filled_by(was.size, i => size_of(was[i]) == 0 and moved[i].source.start == position)
+  kept =
+    List.filled_by(text_size, at => at).filter(at => not changes.any(change => change.span.has(at)))
+  next_kept =
+    kept.map(at => relinked(at + 1, changes) - 1).filter(at => at >= position).min() else text_size
+  is_new = next_kept > position
+  unread = moved[start..].map(cell => cell.source) + [Span { start: position, end: next_kept }]
+  shows_label = labels[start..start + ahead].has(true) or (is_new and labels.get(start - 1) != true)
+  (at, index) = Model { ..newer, at: -1 }.find(position)
+  var place = start_of(newer.windows, at) + index
+  for cell in reverse 0..place {
+    Span { start: from, end: to } = now[cell].source
+    is_unread = unread.any(span => max(from, span.start) < min(to, span.end))
+    is_label = from == position == to and (newer.begins_piece(cell) or not @begins_piece(start))
+    if is_unread or (shows_label and is_label) { place = cell }
+  }
+
+  // Cells for the same text as the window's first may have been read already.
+  var read = 0
+  while read < start and was[start - read - 1].source == was[start].source { read += 1 }
+  next = now.get(place + read) else return place
+  is_same_text = size_of(was[start]) == 0 or (next.source.has(position) and not is_new)
+  if is_same_text and now[place..].starts_with(moved[start - read..start]) {
+    place + read
+  } else {
+    place
+  }
+}
+
 // Whether the newer version has no text from `place` on, or has lost the cells just before that one
 // to a caret that isn't past it.
 fn Model.gives_way(self, newer: Model, place: Int, caret: Int) -> Bool {
@@ -176,10 +295,11 @@ fn Model.is_cut_off(self, newer: Model, place: Int) -> Bool {
   dots_of(@windows[@at..]).size > 1 and dots_of(newer.windows)[place..].size == 1
 }
 
-fn Model.set_document(edit self, words: [Word], caret: Int?) {
+fn Model.set_document(edit self, words: [Word], caret: Int?, changes: [braille.Change]? = none) {
   newer = Model.new(words, @width)
   is_held = caret is none or @is_waiting or @message is not none
-  var place = @place_in(newer), breaks = List<Int>()
+  var place = if changes is some(list) { @listed_place_in(newer, list) } else { @place_in(newer) }
+  var breaks = List<Int>()
   if place == start_of(@windows, @at)
       and newer.pieces.map(piece => piece.size) == @pieces.map(piece => piece.size) {
     // No word has moved, so no window does.
@@ -328,6 +448,17 @@ test "a display agrees with the model" (
         for change in changes { words = changed(words, change) }
         display.set_document(Document.new(words, text_size), caret.map(at => Size(at)))
         model.set_document(words, caret.map(at => Int(at)))
+      }
+      :revise_as_listed(listed, translations, caret) => {
+        changes = listed.changes()
+        words = words.map(word => Word {
+          cells: relinked_cells(word.cells, changes),
+          spaces: relinked_cells(word.spaces, changes),
+        })
+
+        for change in translations { words = changed(words, change) }
+        display.set_document(Document.new(words, text_size), caret.map(at => Size(at)), changes)
+        model.set_document(words, caret.map(at => Int(at)), changes)
       }
     }
 
