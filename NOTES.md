@@ -1,7 +1,7 @@
 # Notes
 
 ## Open questions
-- **What if two versions don't show where the edit was?** The caller gives whole documents, so the window is found by comparing their dots. Where text repeats, an edit that could have been at the window's start is taken to be there. And if one version differs on both sides of the window's first cell, the window is found only if each version has its dots just once. Otherwise it goes by its old position, which can bring back other words after a message, or pass over some that weren't read. That happens in a scrolling log if the window holds a repeated line, or has itself scrolled off the top. A reader on the blank window at a log's very end stays at the end, and misses the new line. Edits on separate sides are followed exactly if each is given in a call of its own. Should `set_document` be told what changed?
+- **What if a new translation moves unread text to before a window whose own words are unchanged?** Rules 7 and 8 then disagree, and the window keeps its words. It takes a translator that reorders whole words.
 
 ## Rules that must always hold
 1. Panning forward shows me every cell once, in order, and panning back retraces the same windows.
@@ -10,6 +10,8 @@
 4. Once I've panned, the caret doesn't move my window until I say so. Otherwise the window shows the caret when it moves.
 5. After a message I'm back at exactly the window that I was reading.
 6. A row is exactly as wide as my display. Text never covers the status cells, and a mark never takes away a dot.
+7. When I say what changed, an edit elsewhere never changes the words in a held window (one that isn't following the caret), with or without a message.
+8. When I say what changed, no text that the reader had yet to read gets behind them.
 
 ## Other rules
 - A word that's too long for the display begins a new window, and is cut every full window from there.
@@ -26,6 +28,11 @@
 - If the caret moves during a message, the earlier window still returns, and tracking catches up at the caret's next move.
 - If the window's own words are edited during a message, the reader returns to the same place, with the new words. Text that's put in right at the window's start counts as such an edit.
 - `set_document` may be given a list of changes. They come in the text's order, may touch but not overlap, lie within the old text, and account for the new text's size. Otherwise the call fails and changes nothing.
-- After an edit that's wholly before or after the window's first cell, the window begins at the same cell, as long as that cell's word is unchanged. If none of the window's words changed, it ends at the same cell too, unless it's following the caret, when it takes in whatever now fits. The other windows are divided afresh, and the one before it may be short. Text that's inserted exactly at the window's start is shown, so that it isn't skipped. If the text changed on both sides, the window stays on its own dots if each version has them just once. Otherwise it goes to the word at its old position, or to where the last change ends if that comes first.
-- If an edit leaves a held window (one that isn't following the caret) nothing but the cell for the end of the text, and it had more before, the windows are divided from the top, and the last one that has any other cell is shown. The wait goes on, and a message stays. An empty document is blank.
+- With a list, a held window whose words are unchanged keeps exactly its cells. A word has changed if any of its text was replaced, or it's translated differently, even in a part that's outside the window. The last window takes in text that's added at the end.
+- Text that's put in exactly at the window's start is shown. A replacement that ends there isn't, since it replaced what had been read. Nor is text that's put in before unchanged words, if the window began partway through the cells for their first piece of text.
+- With a list, a window whose words changed goes to the word that now holds its first cell's text, or to that part of a long word. If that text was replaced, it goes to where the replacement begins, or after a plain deletion to what followed. If the translator has put unread text earlier than that, it goes there.
+- It also goes back for a bullet or a label at that place, if the reader had yet to reach it or it came with new text. One that was just before the window stays behind.
+- With no list, after an edit that's wholly before or after the window's first cell, the window begins at the same cell, as long as that cell's word is unchanged. If none of the window's words changed, it ends at the same cell too, unless it's following the caret, when it takes in whatever now fits. Where text repeats, an edit that could have been at the window's start is taken to be there. If the text changed on both sides, the window stays on its own dots if each version has them just once. Otherwise it goes to the word at its old position, or to where the last change ends if that comes first.
+- After any edit, the other windows are divided afresh, and the one before the reader's may be short.
+- If an edit leaves a held window nothing but the cell for the end of the text, and it had more before, the windows are divided from the top, and the last one that has any other cell is shown. The wait goes on, and a message stays. An empty document is blank.
 - A window that's following the caret gives up its start if an edit leaves it no text, or if the caret deletes the cells just before it. The windows are then divided from the top, so the reader feels what they're deleting.

@@ -36,15 +36,37 @@ A pattern is a byte whose lowest bit is dot 1, as in Unicode, and `from_unicode`
 | `set_caret(position)` | Marks the caret, and follows it unless the reader has panned or a message is showing. `none` removes it. |
 | `follow_caret()` | Returns to the caret and follows it again, dismissing any message. **Call it whenever the reader types or moves the caret by a key.** A button over the text also resumes tracking. |
 | `set_selection(span)` | Marks a selection. `Span.between(a, b)` takes its ends in either order. |
-| `set_document(document, caret)` | Takes an edited text, keeps the reader's place, and clears the selection. |
+| `set_document(document, caret, changes)` | Takes an edited text, keeps the reader's place, and clears the selection. The list of changes is optional (see below). If the text is cut off before the reader's window, they get its last words. |
 | `set_status(cells)` | Fills the status cells. |
 | `show_message(cells, deadline)` | Covers the text until the reader presses a button over it or pans past either of its ends, or until the optional deadline. |
 | `deadline()`, `tick(now)`, `dismiss_message()` | Say when to call `tick`, end a message that's due, and end one now. |
 | `window()`, `text_cells()`, `has_message()`, `is_tracking` | Give the document's cells that are in the window, the room for text, and the display's state. |
 
-A position, link, button or status that's out of range makes the call fail and change nothing. Positions are Sizes, so they can't be negative, and a `Span` can't end before it starts.
+A position, link, button or status that's out of range, or an impossible list of changes, makes the call fail and change nothing. Positions are Sizes, so they can't be negative, and a `Span` can't end before it starts.
 
-Panning, `press` and `row` take time only for the cells in view. `set_document`, and finding a position that no cell in view stands for (including the end of the text), look through the document. With a million words, those take about 150 ms and 70 ms.
+Panning, `press` and `row` take time only for the cells in view. `set_document`, and finding a position that no cell in view stands for (including the end of the text), look through the document. With a million words, those take about 150 ms and 70 ms. With a list of changes, `set_document` takes up to about 300 ms.
+
+## Saying what changed
+Give `set_document` a list of changes whenever you have one. Each `Change` is a span of the old text, and the size of the text that replaced it. Either may be empty. They come in the text's order, may touch but not overlap, must lie within the old text, and must account for the new text's size. An empty list says that the text is the same, though you may have translated it anew.
+
+```stet
+import local/braille { Change, Display, Span }
+
+// Drops the top of a log, and adds a line at its end. `translate` is yours, as in demo/main.stet.
+fn scroll(edit display: Display, edit log: Text, dropped: Size, line: Str) {
+  changes = [
+    Change { span: Span { start: 0, end: dropped }, size: 0 },
+    Change { span: Span { start: log.size, end: log.size }, size: line.size },
+  ]
+
+  log = log[dropped..] + line
+  display.set_document(translate(log), none, changes)
+}
+```
+
+A reader who has panned, or is reading a message, then keeps exactly their window, however often its words occur elsewhere. If those words changed or scrolled off, they get what replaced or followed them.
+
+**With no list, the reader's place is a guess** from the two versions' dots. If the text changed on both sides of the window, that finds it only if each version has its dots just once. Otherwise it goes by its old position, and can skip unread text or bring back other words after a message. In a scrolling log, that happens if the window holds a repeated line, has scrolled off the top, or is the blank one at the end.
 
 ## What's proved
 - Panning forward brings every remaining cell of the document into the window once, in order, and gets to the end. Panning the other way undoes a pan, and only `set_document` changes where the windows are.
@@ -55,18 +77,22 @@ Panning, `press` and `row` take time only for the cells in view. `set_document`,
 - The button above a document's cell returns the span that you gave for that cell. A button above a status cell, a message or an unused cell returns no text.
 - Setting the caret doesn't move the window while the reader has panned or a message is showing. At any other time, it brings the caret's cell into the window. Only a button over the text or `follow_caret` ends the wait after a pan.
 - A message pans by one window, and panning past either end dismisses it. Panning forward brings each of its cells into its window once, in order, and then leaves the display as it was. One of its words is split only if it's longer than the room for text.
-- The same window returns after a message, unless you call `pan_to`, `follow_caret` or `set_document`. With `set_document` it still does, if the edit is wholly after the window or wholly before its words. It also does after edits on both sides, if each version has the window's dots just once. That stops short of an edit to the window's own words, an edit that could be read as putting text in or taking it out right at its start, and text that's added at the end while the last window is showing (see NOTES.md).
-- After any edit, a window that isn't following the caret holds the reader's place. That's the first of these that applies:
+- The same window returns after a message, unless you call `pan_to`, `follow_caret` or `set_document`. With `set_document` and no list it still does, if the edit is wholly after the window or wholly before its words. It also does after edits on both sides, if each version has the window's dots just once. That stops short of an edit to the window's own words, an edit that could be read as putting text in or taking it out right at its start, and text that's added at the end while the last window is showing (see NOTES.md).
+- After an edit with no list, a window that isn't following the caret holds the reader's place. That's the first of these that applies:
   - its first cell's old index, if no dots changed before that cell
   - that cell's new index, if none changed from there on
   - where the window's dots are now, if each version has them just once
   - the cell for its old position in the text, or the end of the last change if that comes first. So a deletion that runs into the window skips none of the text after it.
-- If that place is the end of the text, and the window had more before, it shows the last words instead, with the windows divided from the top. So it goes blank only if the document is empty.
+- A list of changes is refused just if it's out of order, overlaps, runs past the old text or doesn't account for the new size. The call then changes nothing.
+- With a list, a window that isn't following the caret keeps exactly its cells, under a message or not, if its words are unchanged. That is, no change replaces their text or puts text in at the window's start, and they're translated as before. The last window keeps its words, and may take in more.
+- If its words did change, no cell before the window stands for text that the reader had yet to begin, or for text that was put in at its start. The window has a cell for what has become of its first cell's text, a label there or the cell after one, or a cell for text that was in or after it.
+- With or without a list, if the reader's place becomes the end of the text and the window had more before, it shows the last words instead, with the windows divided from the top. So such a window is left with only the end of the text just if the document is empty.
 - No index or sum in the package can go out of range.
 
 ## What's only tested
 - How many words the windows take in after an edit, and so where one ends if its own words changed.
+- With a list, that no unread text gets behind a window whose words are unchanged, and which copy it stays on if several have the same dots and links. If its words changed, which of the cells above it goes to, and so whether a bullet is shown.
 - Which window shows the caret after an edit, such as one that deletes backward past the window's start. That some window does is proved.
 - The default dots for the marks, `Span.between`, which word a `BadLink` names, the wording of failures, and the Unicode conversions.
 
-tests/model.tests compares generated documents, edits and events with a plain model. tests/edits.tests follows the cells under the reader's fingers through generated edits, and test/book.stet reads and edits a million words.
+tests/model.tests compares generated documents, edits and events with a plain model. tests/edits.tests follows the cells under the reader's fingers through generated edits, tests/listed.tests does that with lists of changes and dots that repeat, and test/book.stet reads and edits a million words.

@@ -7,11 +7,13 @@ must only panic explicitly
 
 part dots
 
-import ./changes as changing { are_possible }
+import ./changes as changing { Revision, are_possible }
 import ./document as documents
 import ./layout as layouts { Layout }
 import ./message as messages { Message }
-import ./place as places { end_without_end_cell, has_same_words, is_place_after, is_unread }
+import ./place as places {
+  end_without_end_cell, follow_changes, has_same_words, is_place_after, is_unread, window_is_whole,
+}
 import ./windows as windowing { Windows, are_full, cuts_are_regular, divides, splits }
 
 pub type Span = documents.Span
@@ -309,7 +311,14 @@ pub fn Display.set_document(
     fail :bad_changes
   }
 
-  place = document.follow_edit(@document, @windows.start(), @windows.end())
+  place = if changes is some(list) {
+    revision = Revision.new(list, @document.text_size, document.text_size)
+    follow_changes(@document, document, revision, @windows.start(), @windows.end())
+  } else {
+    document.follow_edit(@document, @windows.start(), @windows.end())
+  }
+
+  proof window_is_whole(@document, document, changes else [], start, text_end, place)
   if place != @windows.start() or document.joined != @document.joined {
     // A window that's following the caret takes in all that fits, so that typing at its end stays
     // in view, and gives up its start if that would hide what the reader is deleting. Any other is

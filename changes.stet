@@ -29,6 +29,83 @@ pub fn are_possible(changes: [Change], old_size: Size, new_size: Size) -> Bool {
   size == new_size
 }
 
+// A list of changes, in which a position can be looked up without reading all of them.
+pub type Revision {
+  pub readonly changes: List<Change>,
+  // Where each replacement begins in the new text.
+  starts: List<Size>,
+  pub readonly old_size: Size,
+  pub readonly new_size: Size,
+} where starts.size == changes.size
+  claim are_in_order(@changes, @old_size) and @old_size + growth(@changes) == @new_size
+  claim every k in 0..@changes.size { @starts[k] == @changes[k].span.start + growth(@changes[..k]) }
+
+pub fn Revision.new(changes: [Change], old_size: Size, new_size: Size) -> Revision {
+  require are_possible(changes, old_size, new_size)
+  claim result.changes == changes and result.old_size == old_size and result.new_size == new_size
+
+  var starts = List<Size>(), shift = 0
+  for index, change in changes {
+    invariant shift == growth(changes[..index]) and starts.size == index
+    invariant every k in 0..index { starts[k] == changes[k].span.start + growth(changes[..k]) }
+
+    proof replacement_fits(changes, old_size, index)
+    starts.push(change.span.start + shift)
+    shift += change.size - (change.span.end - change.span.start)
+  }
+
+  Revision { changes, starts, old_size, new_size }
+}
+
+// Returns where a position in the old text is in the new one.
+pub fn Revision.follow(self, position: Size) -> Size {
+  require position <= @old_size
+  claim result == moved(@changes, position) and result <= @new_size
+
+  count = @changes.partition_point(change => change.span.start < position)
+  proof later_changes_move_nothing(@changes, count, position)
+  proof keeps_order(@changes, @old_size, position, position)
+  if count == 0 { return position }
+  (change, start) = (@changes[count - 1], @starts[count - 1])
+  if position < change.span.end { start } else { start + change.size + position - change.span.end }
+}
+
+// Returns what has become of a span. That includes any text that was put in at its start.
+pub fn Revision.follow_span(self, span: Span) -> Span {
+  require span.end <= @old_size
+  claim result.start == moved(@changes, span.start) and result.end == moved(@changes, span.end)
+
+  proof keeps_order(@changes, @old_size, span.start, span.end)
+  Span { start: @follow(span.start), end: @follow(span.end) }
+}
+
+pub fn Revision.alters(self, span: Span, is_begun: Bool) -> Bool {
+  claim result == @changes.any(change => change.alters(span, is_begun))
+
+  first = @changes.partition_point(change => change.span.end < span.start)
+  for change in @changes[first..] {
+    if change.span.start >= span.end { break }
+    if change.alters(span, is_begun) { return true }
+  }
+
+  false
+}
+
+// Returns the text that the changes put at a position in the new version, which may be empty.
+pub fn Revision.put_in_at(self, position: Size) -> Span {
+  claim result.start == position and result.end == end_of_put_in(@changes, position)
+
+  var end = position
+  for index, start in @starts {
+    invariant end == end_of_put_in(@changes[..index], position)
+
+    proof replacement_fits(@changes, @old_size, index)
+    if start == end { end += @changes[index].size }
+  }
+
+  Span { start: position, end }
+}
+
 // Whether the changes lie within the old text, and each ends by the time that the next begins.
 pub spec fn are_in_order(changes: [Change], old_size: Int) -> Bool {
   every k in 0..changes.size {
@@ -62,4 +139,41 @@ pub spec fn end_of_put_in(changes: [Change], position: Int) -> Int {
   before = changes[..changes.size - 1]
   end = end_of_put_in(before, position)
   if end == last.span.start + growth(before) { end + last.size } else { end }
+}
+
+proof fn later_changes_move_nothing(changes: [Change], count: Int, position: Int) {
+  require 0 <= count <= changes.size
+  require every k in count..changes.size { position <= changes[k].span.start }
+  claim moved(changes, position) == moved(changes[..count], position)
+
+  if count < changes.size {
+    later_changes_move_nothing(changes[..changes.size - 1], count, position)
+  }
+}
+
+// Positions stay in order, and within the new text.
+proof fn keeps_order(changes: [Change], old_size: Int, a: Int, b: Int) {
+  require are_in_order(changes, old_size) and 0 <= a <= b <= old_size
+  claim 0 <= moved(changes, a) <= moved(changes, b) <= old_size + growth(changes)
+
+  if changes.last() is some(last) {
+    start = last.span.start
+    keeps_order(changes[..changes.size - 1], start, min(a, start), min(b, start))
+  }
+}
+
+// A replacement lies within the new text.
+proof fn replacement_fits(changes: [Change], old_size: Int, index: Int) {
+  spec start = changes[index].span.start + growth(changes[..index])
+
+  require are_in_order(changes, old_size) and 0 <= index < changes.size
+
+  claim 0 <= start and start + changes[index].size <= old_size + growth(changes)
+
+  (before, last) = (changes[..changes.size - 1], changes[changes.size - 1])
+  if index < before.size {
+    replacement_fits(before, last.span.start, index)
+  } else {
+    keeps_order(before, last.span.start, 0, 0)
+  }
 }

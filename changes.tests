@@ -135,6 +135,20 @@ test "a window that begins halfway through a letter's cells stays there" {
   expect shown(display) == "hij_off_"
 }
 
+test "text that's put in before a letter that the reader has begun is behind them" {
+  var display = Display.new(translated("I"), 1)
+  expect display.pan(:forward)
+  display.set_document(translated("so I"), none, [change(0, 0, 3)])
+  expect shown(display) == "i"
+}
+
+test "a window that begins halfway through a letter's cells goes back if that's replaced" {
+  var display = Display.new(translated("I"), 1)
+  expect display.pan(:forward)
+  display.set_document(translated("I"), none, [change(0, 1, 1)])
+  expect shown(display) == ","
+}
+
 test "text isn't skipped when the sign that was written before it is changed" {
   var display = reading("one two 5% off")
   expect shown(display) == "%5_off__"
@@ -146,6 +160,18 @@ test "text isn't skipped when the sign that was written before it is changed" {
 
   display.set_document(translated(text), none, [edit_made])
   expect shown(display) == row
+}
+
+test "a new line is shown from its first cell, though that isn't for its first letter" {
+  var display = reading("one two ")
+  display.set_document(translated("one two 12345678%"), none, [change(8, 8, 9)])
+  expect shown(display) == "%1234567"
+}
+
+test "text isn't skipped when a long word is split, and the window's part of it moves on" {
+  var display = Display.new(translated("12%"), 1)
+  display.set_document(translated("1 2%"), none, [change(1, 1, 1)])
+  expect shown(display) == "1"
 }
 
 test "a sign that was read at the start of a long word doesn't pull the window back to it" {

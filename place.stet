@@ -4,9 +4,40 @@
 // cells before it have been read, and the rest haven't. A label is a cell that stands for no text,
 // such as a bullet.
 
-import ./changes { Change, end_of_put_in, moved }
-import ./document { Cell, Document }
-import ./windows { end_of_word, start_of_word }
+import ./braille { Dots }
+import ./changes { Change, Revision, end_of_put_in, moved }
+import ./document { Cell, Document, Span }
+import ./spans { Spans }
+import ./windows { end_of_word, splits, start_of_word }
+
+// Returns the index in the newer version of the cell that the window should begin with.
+pub fn follow_changes(
+  earlier: Document,
+  newer: Document,
+  revision: Revision,
+  start: Size,
+  end: Size,
+) -> Size {
+  require start < end <= earlier.cells.size
+  require revision.old_size == earlier.text_size and revision.new_size == newer.text_size
+
+  spec text_end = end_without_end_cell(earlier, start, end)
+  spec changes = revision.changes
+
+  claim result < newer.cells.size
+  claim if is_unchanged(earlier, newer, changes) { result == start }
+  claim if any place in 0..newer.cells.size {
+    has_same_words(earlier, newer, changes, start, text_end, place)
+  } {
+    has_same_words(earlier, newer, changes, start, text_end, result)
+  } else {
+    is_place_after(earlier, newer, changes, start, result)
+      and every cell in 0..result { not is_unread(earlier, changes, start, newer.cells[cell]) }
+  }
+
+  find_words(earlier, newer, revision, start, end_without_end_cell(earlier, start, end))
+    else find_text(earlier, newer, revision, start)
+}
 
 // Where a window ends, leaving out the cell for the end of the text unless that's all it has. More
 // text may come there, which doesn't change the words before it.
@@ -16,12 +47,226 @@ pub fn end_without_end_cell(document: Document, start: Int, end: Int) -> Int {
   if end == document.cells.size and end > start + 1 { end - 1 } else { end }
 }
 
+// Returns where the window's first cell is now, if its words haven't changed. That includes any
+// parts of a long word that are outside it.
+fn find_words(
+  earlier: Document,
+  newer: Document,
+  revision: Revision,
+  start: Size,
+  end: Size,
+) -> Size? {
+  require start < end <= earlier.cells.size and revision.old_size == earlier.text_size
+  claim if result is some(place) {
+    has_same_words(earlier, newer, revision.changes, start, end, place)
+  } else {
+    every place in 0..newer.cells.size {
+      not has_same_words(earlier, newer, revision.changes, start, end, place)
+    }
+  }
+
+  claim if is_unchanged(earlier, newer, revision.changes) { result == some(start) }
+  claim never panics
+
+  first = earlier.joined[..start + 1].find_last_where(is_joined => not is_joined) else 0
+  last = end + (earlier.joined[end..].find(false) else 0)
+  (cells, joined) = (earlier.cells[first..last].map(look_of), earlier.joined[first..last])
+  prove first == start_of_word(earlier.joined, start) and last == end_of_word(earlier.joined, end)
+  prove start_of_word(earlier.joined, first) == first
+  if any cell in first..last {
+    revision.alters(earlier.cells[cell].source, is_begun(earlier, start, cell))
+  } {
+    return none
+  }
+
+  // Words can be just alike, as the spaces for a tab are. The reader stays on the same copy.
+  next = earlier.joined.get(last)
+  copies_read =
+    copies_in(earlier, cells, joined, next).find(first) else panic("they came from there")
+  wanted = cells.map(cell => Look { ..cell, end: revision.follow(cell.end) })
+  copies = copies_in(newer, wanted, joined, next)
+  prove every place in 0..newer.cells.size {
+    if has_same_words(earlier, newer, revision.changes, start, end, place) {
+      copies.has(place + first - start)
+    }
+  } by {
+    spec at = place + first - start
+    prove if has_same_words(earlier, newer, revision.changes, start, end, place) {
+      0 <= at <= newer.cells.size - cells.size and is_copy(newer, wanted, joined, next, at)
+    } by {
+      prove 0 <= at <= newer.cells.size - cells.size
+      prove every i in 0..=cells.size {
+        splits(newer.joined, at + i) == splits(earlier.joined, first + i)
+      }
+
+      prove every i in 0..cells.size { newer.joined[at + i] == joined[i] }
+      prove every i in 0..cells.size { look_of(newer.cells[at + i]) == wanted[i] }
+    }
+  }
+
+  prove if is_unchanged(earlier, newer, revision.changes) { wanted == cells }
+  found = if copies_read < copies.size { copies[copies_read] } else { try copies.last() }
+  found + start - first
+}
+
+// What a cell is recognized by. Its text is known by where it ends, which text that's put in before
+// it moves along.
+data Look { dots: Dots, end: Size, size: Size }
+
+fn look_of(cell: Cell) -> Look {
+  Look { dots: cell.dots, end: cell.source.end, size: cell.source.size() }
+}
+
 // Whether the reader has read this cell, or began the window partway through the cells for its
 // text.
 fn is_begun(earlier: Document, start: Int, cell: Int) -> Bool {
   require 0 <= start < earlier.cells.size and 0 <= cell < earlier.cells.size
 
   cell < start or (start > 0 and earlier.cells[cell].source == earlier.cells[start - 1].source)
+}
+
+// Lists where a document has these cells, joined in this way. `next` is whether the cell after them
+// is joined, or none if they end the document.
+fn copies_in(document: Document, cells: [Look], joined: [Bool], next: Bool?) -> List<Size> {
+  claim every at in result {
+    at + cells.size <= document.cells.size and is_copy(document, cells, joined, next, at)
+  }
+
+  claim every at in 0..document.cells.size - cells.size + 1 {
+    if is_copy(document, cells, joined, next, at) { result.has(at) }
+  }
+
+  var copies = List<Size>()
+  for at in 0..document.cells.size - cells.size + 1 {
+    if is_copy(document, cells, joined, next, at) { copies.push(at) }
+  }
+
+  copies
+}
+
+fn is_copy(document: Document, cells: [Look], joined: [Bool], next: Bool?, at: Size) -> Bool {
+  require at + cells.size <= document.cells.size
+
+  end = at + cells.size
+  document.joined[at..end] == joined
+    and (every i in 0..cells.size { look_of(document.cells[at + i]) == cells[i] })
+    and document.joined.get(end) == next
+}
+
+// Returns the cell for what has become of the first cell's text, or an earlier one that's unread.
+fn find_text(earlier: Document, newer: Document, revision: Revision, start: Size) -> Size {
+  require start < earlier.cells.size
+  require revision.old_size == earlier.text_size and revision.new_size == newer.text_size
+  claim is_place_after(earlier, newer, revision.changes, start, result)
+  claim every cell in 0..result {
+    not is_unread(earlier, revision.changes, start, newer.cells[cell])
+  }
+
+  source = earlier.cells[start].source
+  position = revision.follow(source.start)
+  var place = newer.locate(position, 0, 0)
+
+  // A translator may reorder signs, so the cells before that one can still have unread text.
+  place = first_ahead(newer.cells[..place], earlier, revision, start) else place
+  if has_unread_label(earlier, revision, start, position) {
+    place = first_label(newer, position, place, earlier.joined[start]) else place
+  }
+
+  prove is_place_after(earlier, newer, revision.changes, start, place)
+  prove every cell in 0..place {
+    not is_unread(earlier, revision.changes, start, newer.cells[cell])
+  }
+
+  // The window may have begun partway through the cells for one piece of text, or through a label.
+  first = (earlier.cells[..start].find_last_where(cell => cell.source != source) else -1) + 1
+  after = place + start - first
+  if first == start or after >= newer.cells.size { return place }
+  if newer.cells[place..after] != followed(earlier.cells[first..start], revision) { return place }
+  prove earlier.cells[start - 1].source == source
+  prove every cell in place..after {
+    newer.cells[cell].source.start == position
+      and newer.cells[cell].source.end == moved(revision.changes, source.end)
+  } by {
+    prove earlier.cells[first + cell - place].source == source
+  }
+
+  prove every cell in place..after {
+    not is_unread(earlier, revision.changes, start, newer.cells[cell])
+  }
+
+  is_same_text =
+    newer.cells[after].source.has(position) and revision.put_in_at(position).size() == 0
+  if source.size() == 0 or is_same_text { after } else { place }
+}
+
+// Returns the first of some cells of the newer version that has any text that's ahead of the
+// reader.
+fn first_ahead(cells: [Cell], earlier: Document, revision: Revision, start: Size) -> Size? {
+  require start < earlier.cells.size and revision.old_size == earlier.text_size
+  claim if result is some(index) {
+    index < cells.size and has_text_ahead(earlier, revision.changes, start, cells[index])
+  }
+
+  claim every index in 0..(result else cells.size) {
+    not has_text_ahead(earlier, revision.changes, start, cells[index])
+  }
+
+  var spans = earlier.cells[start..].map(cell => revision.follow_span(cell.source))
+  spans.push(revision.put_in_at(spans[0].start))
+  prove every index in start..earlier.cells.size {
+    spans[index - start].start == moved(revision.changes, earlier.cells[index].source.start)
+      and spans[index - start].end == moved(revision.changes, earlier.cells[index].source.end)
+  }
+
+  ahead = Spans.new(spans)
+  prove every position: Int {
+    ahead.has(position) == is_ahead(earlier, revision.changes, start, position)
+  }
+
+  cells.find_where(cell => ahead.overlaps(cell.source))
+}
+
+// Whether the reader has yet to read a label at this position in the new text. One that they hadn't
+// reached may have moved there, or it may have come with new text.
+fn has_unread_label(earlier: Document, revision: Revision, start: Size, position: Size) -> Bool {
+  require start < earlier.cells.size and revision.old_size == earlier.text_size
+
+  ahead = earlier.cells[start..max(earlier.cells.size - 1, start + 1)]
+  if ahead.any(cell => is_label_for(cell, revision, position)) { return true }
+  revision.put_in_at(position).size() > 0
+    and not (start > 0 and is_label_for(earlier.cells[start - 1], revision, position))
+}
+
+fn is_label_for(cell: Cell, revision: Revision, position: Size) -> Bool {
+  require cell.source.end <= revision.old_size
+
+  cell.source.size() == 0 and revision.follow(cell.source.start) == position
+}
+
+// Returns the first label at a position, among the cells up to `end`. One that's inside a word
+// belongs to the text before it, so it counts only if the window began inside a word too.
+fn first_label(document: Document, position: Size, end: Size, is_in_word: Bool) -> Size? {
+  require end <= document.cells.size
+
+  for index, cell in document.cells[..end] {
+    if cell.source == Span { start: position, end: position }
+        and (is_in_word or not document.joined[index]) {
+      return index
+    }
+  }
+
+  none
+}
+
+// The same cells, with their links moved to the new text.
+fn followed(cells: [Cell], revision: Revision) -> List<Cell> {
+  proved require every cell in cells { cell.source.end <= revision.old_size }
+
+  cells.map(cell => Cell { ..cell, source: revision.follow_span(cell.source) })
+}
+
+pub spec fn is_unchanged(earlier: Document, newer: Document, changes: [Change]) -> Bool {
+  newer == earlier and changes.is_empty()
 }
 
 // Whether the window's words are unchanged, with its first cell at `place`. They begin and end at
@@ -97,4 +342,25 @@ pub spec fn is_place_after(
       newer.cells[index].source.start == position == newer.cells[index].source.end
     })
     or has_text_ahead(earlier, changes, start, newer.cells[place])
+}
+
+// If the words are unchanged, so is the part of them that's in the window.
+pub proof fn window_is_whole(
+  earlier: Document,
+  newer: Document,
+  changes: [Change],
+  start: Int,
+  end: Int,
+  place: Int,
+) {
+  require 0 <= start < end <= earlier.cells.size
+  claim if has_same_words(earlier, newer, changes, start, end, place) {
+    newer.has_words_of(earlier, start, end, place)
+  }
+
+  spec first = start_of_word(earlier.joined, start)
+  prove start_of_word(earlier.joined, first) == first
+  prove if has_same_words(earlier, newer, changes, start, end, place) {
+    every i in 0..end - start { newer.cells[place + i].dots == earlier.cells[start + i].dots }
+  }
 }

@@ -1,6 +1,6 @@
 // Reads a document of a million words, which is longer than most books, on a display of 40 cells.
 
-import braille { Cell, Display, Document, Span, Word }
+import braille { Cell, Change, Display, Document, Span, Word }
 
 const word_count = 1_000_000
 const width = 40
@@ -66,6 +66,15 @@ fn edit_during_message(edit display: Display, position: Size, take edited: Docum
   display.follow_caret()
 }
 
+// Gives the same text again, and says that these parts of it were replaced.
+fn replace_parts(edit display: Display, spans: [Span], expected_start: Size) {
+  changes = spans.map(span => Change { span, size: span.end - span.start })
+  display.set_document(display.document, none, changes)
+  if not display.window().any(cell => cell.source.start == expected_start) {
+    panic("lost the reader's place")
+  }
+}
+
 fn main() {
   document = book()
   var display = Display.new(document, width)
@@ -84,8 +93,19 @@ fn main() {
   marked = document.cells.find_where(cell => cell.dots == landmark) else panic("the book has it")
   timed("editing both of its ends", () => edit_during_message(edit display, marked, scrolled))
 
+  display.set_document(document, none)
+  display.pan_to(middle)
+  start = display.window()[0].source.start
+  top = Span { start: 0, end: 1 }
+  timed("listing a change to its start", () => replace_parts(edit display, [top], start))
+  spaces = document.cells.filter(cell => cell.dots == braille.blank).map(cell => cell.source)
+  timed("listing a change to every space", () => replace_parts(edit display, spaces, start))
+  display.follow_caret()
+
   word = Word { cells: document.cells[..document.cells.size - 1] }
   one_word = Document.new([word], document.text_size)
   timed("replacing it with one word that's as long", () => display.set_document(one_word, 0))
   timed("pressing every button of that", () => press_every_button(edit display))
+  display.pan_to(middle)
+  timed("listing a change to that", () => replace_parts(edit display, [top], middle))
 }
