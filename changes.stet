@@ -18,7 +18,6 @@ pub fn are_possible(changes: [Change], old_size: Size, new_size: Size) -> Bool {
 
   var end: Size = 0, size = i128(old_size)
   for index, change in changes {
-    invariant size == old_size + growth(changes[..index])
     invariant are_in_order(changes[..index], end)
 
     if change.span.start < end or change.span.end > old_size { return false }

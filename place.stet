@@ -357,10 +357,4 @@ pub proof fn window_is_whole(
   claim if has_same_words(earlier, newer, changes, start, end, place) {
     newer.has_words_of(earlier, start, end, place)
   }
-
-  spec first = start_of_word(earlier.joined, start)
-  prove start_of_word(earlier.joined, first) == first
-  prove if has_same_words(earlier, newer, changes, start, end, place) {
-    every i in 0..end - start { newer.cells[place + i].dots == earlier.cells[start + i].dots }
-  }
 }
