@@ -84,8 +84,8 @@ A reader who has panned, or is reading a message, then keeps exactly their windo
   - where the window's dots are now, if each version has them just once
   - the cell for its old position in the text, or the end of the last change if that comes first. So a deletion that runs into the window skips none of the text after it.
 - A list of changes is refused just if it's out of order, overlaps, runs past the old text or doesn't account for the new size. The call then changes nothing.
-- With a list, a window that isn't following the caret keeps exactly its cells, under a message or not, if its words are unchanged. That is, no change replaces their text or puts text in at the window's start, and they're translated as before. The last window keeps its words, and may take in more.
-- If its words did change, no cell before the window stands for text that the reader had yet to begin, or for text that was put in at its start. The window has a cell for what has become of its first cell's text, a label there or the cell after one, or a cell for text that was in or after it.
+- With a list, a window that isn't following the caret keeps exactly its cells, under a message or not, if its words are unchanged. That is, no change replaces their text or puts text in at the window's start, and they're translated as before. The last window keeps its words, and may take in more. The test of whether a change touches a word is shared with the claim, so that's only tested.
+- If its words did change, no cell before the window stands for unread text. That's text that was in or after the window, or was put in at its start, unless it belongs to a cell that the reader had passed too. The window has a cell for what has become of its first cell's text, a label there or the cell after one, or a cell for text that was in or after it.
 - With or without a list, if the reader's place becomes the end of the text and the window had more before, it shows the last words instead, with the windows divided from the top. So such a window is left with only the end of the text just if the document is empty.
 - No index or sum in the package can go out of range.
 
