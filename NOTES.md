@@ -1,7 +1,7 @@
 # Notes
 
 ## Open questions
-- **What if a new translation moves unread text to before a window whose own words are unchanged?** Rules 7 and 8 then disagree, and the window keeps its words. It takes a translator that reorders whole words.
+- **What should the reader feel if the caret deletes a break, and the text before it fills its window?** There's no room for both that text and the caret's cell, unless the line is divided in a new way. Rule 4 wins, so they get the caret's window, as they would by typing that line.
 
 ## Rules that must always hold
 1. Panning forward shows me every cell once, in order, and panning back retraces the same windows.
@@ -11,12 +11,22 @@
 5. After a message I'm back at exactly the window that I was reading.
 6. A row is exactly as wide as my display. Text never covers the status cells, and a mark never takes away a dot.
 7. When I say what changed, an edit elsewhere never changes the words in a held window (one that isn't following the caret), with or without a message.
-8. When I say what changed, no text that the reader had yet to read gets behind them.
+8. When I say what changed, no text that the reader had yet to read gets behind them. But a window whose own words are unchanged keeps them, even if a translator moves unread text before it.
+9. No window ever has cells from two lines, whatever edits and messages came before.
+10. Going forward by lines visits every later line once, in order, and going back visits every earlier one.
 
 ## Other rules
 - A word that's too long for the display begins a new window, and is cut every full window from there.
 - A space is a cell like any other, and is never skipped. So a window can begin with a space, or hold nothing else if it falls between two words that each fill the display.
-- The document is one long line. A line break is just a space cell that the caller supplies.
+- The caller may mark any word as ending its line. The break comes after that word's spaces, and adds no cell. A mark never makes a line that has no cell, but a marked word with no cells or spaces does end the line that came before it.
+- Every line begins a new window, and panning goes on from one line into the next. A document with no marks is one line, and messages have no lines.
+- The cell for the end of the text is in the last line. After a final break, it's a line by itself.
+- Lines count from 0. During a message, the line's number, and whether the window begins or ends it, are those of the window underneath.
+- Line forward and line back go to the first window of the next or the previous line, from anywhere in this one. Neither they nor asking where I am may read through the document.
+- A line is blank if it has nothing but its words' spaces, whatever their dots, or the cell for the end of the text. So a line with just a bullet isn't. A paragraph begins at a line that isn't blank, and is the first line or follows a blank one.
+- Paragraph forward and paragraph back go to the nearest window, after or before this one, that begins a paragraph.
+- Moves by a line or a paragraph count as pans. With nowhere to go, they return false and change nothing. During a message, they only dismiss it, and return true.
+- Going to a line by its number shows its first window, with any bullet, dismisses any message, and makes tracking wait. If there's no such line, it fails and changes nothing.
 - If the last word fills its window, the blank cell for the end of the text gets a window of its own.
 - After a pan, tracking waits until the reader presses a button over the text or the caller asks for the caret. No timer ends the wait.
 - A pan that can't move changes nothing, so it doesn't make tracking wait. Panning onto the caret doesn't end the wait.
@@ -33,6 +43,10 @@
 - With a list, a window whose words changed goes to the word that now holds its first cell's text, or to that part of a long word. If that text was replaced, it goes to where the replacement begins, or after a plain deletion to what followed. If the translator has put unread text earlier than that, it goes there.
 - It also goes back for a bullet or a label at that place, if the reader had yet to reach it or it came with new text. One that was just before the window stays behind.
 - With no list, after an edit that's wholly before or after the window's first cell, the window begins at the same cell, as long as that cell's word is unchanged. If none of the window's words changed, it ends at the same cell too, unless it's following the caret, when it takes in whatever now fits. Where text repeats, an edit that could have been at the window's start is taken to be there. If the text changed on both sides, the window stays on its own dots if each version has them just once. Otherwise it goes to the word at its old position, or to where the last change ends if that comes first.
+- The new document's breaks always apply, with or without a list, even if nothing else differs. One that comes inside a held window is an edit to its own words: the reader keeps their place, and the window ends at the break.
+- A break that comes or goes anywhere else leaves a held window its cells, if its words are unchanged. That includes joining its line to the one before. A newline that's put in exactly at the window's start is shown, like any other text.
+- With no list, a blank newline has the same dots as the spaces beside it. So if blank cells came or went at the window's start, and the breaks up to there changed too, the edit is taken to be before the window.
 - After any edit, the other windows are divided afresh, and the one before the reader's may be short.
 - If an edit leaves a held window nothing but the cell for the end of the text, and it had more before, the windows are divided from the top, and the last one that has any other cell is shown. The wait goes on, and a message stays. An empty document is blank.
-- A window that's following the caret gives up its start if an edit leaves it no text, or if the caret deletes the cells just before it. The windows are then divided from the top, so the reader feels what they're deleting.
+- A window that's following the caret gives up its start if an edit leaves it no text, or if the caret deletes the cells or the break just before it. The windows are then divided from the top, so the reader feels what they're deleting.
+- A window that's following the caret goes with it onto a new line.
