@@ -14,7 +14,9 @@ import ./message as messages { Message }
 import ./place as places {
   end_without_end_cell, follow_changes, has_same_words, is_place_after, is_unread, window_is_whole,
 }
-import ./windows as windowing { Windows, are_full, cuts_are_regular, divides, splits }
+import ./windows as windowing {
+  Windows, are_full, cuts_are_regular, divides, is_cut_at_line, keeps_lines_apart, splits,
+}
 
 pub type Span = documents.Span
 pub type Cell = documents.Cell
@@ -75,6 +77,7 @@ pub type Display {
 }
   claim if @caret is some(cell) { cell < @document.cells.size }
   claim divides(@windows.edges, @document.joined, @layout.text_cells())
+  claim keeps_lines_apart(@windows.edges, @document.line_starts)
   claim if @message is some(message) { message.is_divided(@layout.text_cells()) }
   claim @status.size <= @layout.status_cells
   claim every pub method {
@@ -121,12 +124,17 @@ pub fn Display.new(take document: Document, width: Size, options: Options = Opti
   }
 
   claim if succeeds {
-    are_full(result.windows.edges, result.document.joined, result.text_cells())
+    are_full(
+      result.windows.edges,
+      result.document.joined,
+      result.document.line_starts,
+      result.text_cells(),
+    )
   }
 
   if width <= options.status_cells { fail :no_room_for_text }
   layout = Layout { width, status_cells: options.status_cells, status_side: options.status_side }
-  windows = Windows.new(document.joined, layout.text_cells())
+  windows = Windows.new(document.joined, document.line_starts, layout.text_cells())
   Options { caret_dots, selection_dots, .. } = options
   Display { document, layout, windows, caret_dots, selection_dots }
 }
@@ -210,7 +218,8 @@ pub fn Display.pan_to(edit self, position: Size) fails Problem {
 }
 
 // Replaces the document with a newer version of it, and clears the selection. The window stays on
-// the same words, and then follows the caret just as in `set_caret`.
+// the same words, as far as any break that has come among them, and then follows the caret just as
+// in `set_caret`.
 //
 // If you know what changed, list it in the text's order. An empty list says that the text is the
 // same. With no list, the reader's place is guessed from the dots, and after edits on both sides of
@@ -272,26 +281,27 @@ pub fn Display.set_document(
     }
   }
 
-  // If the window's words are still there, it's exactly the same window.
+  // If the window's words are still there, it's exactly the same window, up to any new break.
   spec new_start = (old document).follow_edit(old @document, start, end)
 
   claim if succeeds
       and is_guessed
       and @document.has_words_of(old @document, start, end, new_start) {
-    @start() == new_start and @end() == new_start + end - start
+    @start() == new_start and @ends_at(new_start + end - start)
   }
 
-  // With a list, it keeps exactly its cells if its words are unchanged, though the last window may
-  // take in more. Otherwise it goes to its first cell's text, and no unread text gets behind it.
+  // With a list, it keeps exactly its cells if its words are unchanged, up to any new break, though
+  // the last window may take in more. Otherwise it goes to its first cell's text, and no unread
+  // text gets behind it.
   claim if succeeds and is_listed {
     if any place in 0..@document.cells.size {
       has_same_words(old @document, @document, list, start, text_end, place)
     } {
       has_same_words(old @document, @document, list, start, text_end, @start())
         and if end == text_end {
-          @end() == @start() + end - start
+          @ends_at(@start() + end - start)
         } else {
-          @end() >= @start() + text_end - start
+          @end() >= @start() + text_end - start or @ends_at(@start() + text_end - start)
         }
     } else {
       (every cell in 0..@start() {
@@ -319,21 +329,28 @@ pub fn Display.set_document(
   }
 
   proof window_is_whole(@document, document, changes else [], start, text_end, place)
-  if place != @windows.start() or document.joined != @document.joined {
+  if place != @windows.start()
+      or document.joined != @document.joined
+      or document.line_starts != @document.line_starts {
     // A window that's following the caret takes in all that fits, so that typing at its end stays
     // in view, and gives up its start if that would hide what the reader is deleting. Any other is
     // being held for the reader, and has to keep both of its ends.
     if caret is some(at) and @is_tracking and not @has_message() {
       gives_way = document.hides_edit(@document, @windows.start(), place, at)
-      @windows =
-        Windows.new(document.joined, @layout.text_cells(), if gives_way { 0 } else { place })
+      @windows = Windows.new(
+        document.joined,
+        document.line_starts,
+        @layout.text_cells(),
+        if gives_way { 0 } else { place },
+      )
     } else if place == document.cells.size - 1 and @windows.start() < @document.cells.size - 1 {
       // Its text was cut off, and a blank display would feel like an empty document.
-      @windows = Windows.new(document.joined, @layout.text_cells())
+      @windows = Windows.new(document.joined, document.line_starts, @layout.text_cells())
       @windows.show(max(place - 1, 0))
     } else {
       stop = document.follow_end(@document, @windows.start(), @windows.end(), place)
-      @windows = Windows.new(document.joined, @layout.text_cells(), place, stop)
+      @windows =
+        Windows.new(document.joined, document.line_starts, @layout.text_cells(), place, stop)
     }
   }
 
@@ -542,6 +559,11 @@ pub fn Display.press(edit self, button: Int) -> Press fails Problem {
 pub spec fn Display.start(self) -> Int { @windows.start() }
 pub spec fn Display.end(self) -> Int { @windows.end() }
 
+// Whether the window runs up to this cell, or up to the first break if that's sooner.
+pub spec fn Display.ends_at(self, stop: Int) -> Bool {
+  is_cut_at_line(@document.line_starts, @start(), stop, @end())
+}
+
 // The message that's showing, if there is one, is these cells from `message_start` up to
 // `message_end`.
 pub spec fn Display.message_cells(self) -> [Dots] {
@@ -580,7 +602,7 @@ pub spec fn Display.is_past_text(self) -> Bool { @start() == @document.cells.siz
 // the windows are divided from the top, and it's the last one that has any.
 pub spec fn Display.is_held_at(self, earlier: Display, place: Int) -> Bool {
   if place == @document.cells.size - 1 and not earlier.is_past_text() {
-    are_full(@windows.edges, @document.joined, @layout.text_cells())
+    are_full(@windows.edges, @document.joined, @document.line_starts, @layout.text_cells())
       and @start() <= max(place - 1, 0) < @end()
   } else {
     @start() <= place < @end() and (place == @start() or splits(@document.joined, place))

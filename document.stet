@@ -1,7 +1,7 @@
-// Translated text, as one line of cells that each know which text produced them.
+// Translated text, as lines of cells that each know which text produced them.
 
 import ./braille { Dots, blank }
-import ./windows { splits, start_of_word }
+import ./windows { are_word_starts, splits, start_of_word }
 
 // The text from `start` up to, but not including, `end`. Positions are in whatever unit the caller
 // counts in, such as bytes or characters.
@@ -30,7 +30,12 @@ pub fn Cell.is_selected(self, selection: Span) -> Bool {
 
 // A word's cells stay in one window if they fit. A window may end before any of the spaces that
 // follow them. Either list may be empty, and the cells needn't be in the text's order.
-pub data Word { cells: List<Cell>, spaces: List<Cell> = [] }
+pub data Word {
+  cells: List<Cell>,
+  spaces: List<Cell> = [],
+  // The break comes after the spaces. It's ignored if the line would have no cell.
+  ends_line: Bool = false,
+}
 
 // The word at this index has a cell whose source runs past the end of the text.
 pub data BadLink { word: Size }
@@ -44,11 +49,14 @@ pub type Document {
   pub readonly cells: List<Cell>,
   // Whether each cell is in the same word as the one before it.
   pub readonly joined: List<Bool>,
+  // The index of each line's first cell.
+  pub readonly line_starts: List<Size>,
   pub readonly text_size: Size,
 } where 0 < cells.size == joined.size
   claim @cells[@cells.size - 1] == end_cell(@text_size)
   claim every cell in @cells { cell.source.end <= @text_size }
   claim not @joined[0] and not @joined[@joined.size - 1]
+  claim @line_starts.first() == 0 and are_word_starts(@line_starts, @joined)
 
 pub fn Document.new(words: [Word], text_size: Size) -> Document fails BadLink {
   claim fails == any word in words {
@@ -61,7 +69,12 @@ pub fn Document.new(words: [Word], text_size: Size) -> Document fails BadLink {
       and result.joined == words.flat_map(word => joins(word)) + [false]
   }
 
-  var cells = List<Cell>(), joined = List<Bool>()
+  // A line begins at the top, after each marked word, and nowhere else.
+  claim if succeeds {
+    every cell: Size { result.line_starts.has(cell) == begins_line(words, cell) }
+  }
+
+  var cells = List<Cell>(), joined = List<Bool>(), line_starts: List<Size> = [0]
   for index, word in words {
     if not (fits(word.cells, text_size) and fits(word.spaces, text_size)) {
       fail BadLink { word: index }
@@ -70,11 +83,12 @@ pub fn Document.new(words: [Word], text_size: Size) -> Document fails BadLink {
     cells.extend(word.cells)
     cells.extend(word.spaces)
     joined.extend(List.filled_by(word.cells.size + word.spaces.size, i => 0 < i < word.cells.size))
+    if word.ends_line and line_starts.last() != cells.size { line_starts.push(cells.size) }
   }
 
   cells.push(end_cell(text_size))
   joined.push(false)
-  Document { cells, joined, text_size }
+  Document { cells, joined, line_starts, text_size }
 }
 
 // Returns the index of the cell for a position in the text. If several cells stand for that text,
@@ -336,4 +350,13 @@ fn end_cell(text_size: Size) -> Cell {
 // Each of a word's cells but the first is joined to the one before it, and its spaces aren't.
 pub spec fn joins(word: Word) -> [Bool] {
   range_list(0, word.cells.size + word.spaces.size).map(i => 0 < i < word.cells.size)
+}
+
+// Whether this is the index of the first cell, or of the one after a marked word's spaces.
+pub spec fn begins_line(words: [Word], cell: Int) -> Bool {
+  cell == 0 or any k in 0..words.size { words[k].ends_line and cell == cell_count(words[..k + 1]) }
+}
+
+pub spec fn cell_count(words: [Word]) -> Int {
+  words.sum(word => word.cells.size + word.spaces.size)
 }

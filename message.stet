@@ -18,7 +18,7 @@ pub fn Message.new(cells: [Dots], width: Width, deadline: MonotonicTime?) -> Mes
   claim result.is_divided(width) and result.is_packed(width)
 
   joined = List.filled_by(cells.size, i => i > 0 and cells[i - 1] != blank and cells[i] != blank)
-  Message { cells, windows: Windows.new(joined, width), deadline }
+  Message { cells, windows: Windows.new(joined, [], width), deadline }
 }
 
 pub fn Message.window(self) -> [Dots] {
@@ -62,7 +62,7 @@ pub spec fn Message.is_divided(self, width: Int) -> Bool {
 
 // Whether each of the message's windows takes in as many words as fit in this many cells.
 pub spec fn Message.is_packed(self, width: Int) -> Bool {
-  are_full(@windows.edges, joins(@cells), width)
+  are_full(@windows.edges, joins(@cells), [], width)
 }
 
 // Whether each cell is in the same word as the one before it.

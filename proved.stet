@@ -2,8 +2,8 @@
 // can't import it.
 
 import ./braille { Cell, Direction, Display, Document, Dots, Problem, Word, blank }
-import ./document as documents { joins }
-import ./windows { start_of_word }
+import ./document as documents { cell_count, joins }
+import ./windows { is_cut_at_line, start_of_word }
 
 // Panning forward shows every remaining cell once, in order, and gets to the end.
 pub fn read_to_end(edit display: Display) -> List<Cell> {
@@ -71,7 +71,8 @@ pub proof fn only_long_message_words_are_split(display: Display, first: Size, en
 
 // The same window returns after a message, though the document was edited in the meantime, if the
 // edit was wholly after the window or wholly before its words. It also does after any number of
-// edits that leave its words alone, if no other text has the same dots.
+// edits that leave its words alone, if no other text has the same dots. If a break has come inside
+// the window, it ends there.
 pub fn edit_during_message(
   edit display: Display,
   message: [Dots],
@@ -85,11 +86,11 @@ pub fn edit_during_message(
 
   claim fails == (message.is_empty() or caret is some(at) and at > (old edited).text_size)
   claim if succeeds and differs_only_after(earlier, old edited, end) {
-    display.start() == start and display.end() == end
+    shows_line_of(display, start, end)
   }
 
   claim if succeeds and differs_only_before(earlier, old edited, start) {
-    display.start() == start + growth and display.end() == end + growth
+    shows_line_of(display, start + growth, end + growth)
   }
 
   // If nothing changed before the window, it keeps its index, and shows what was put in there.
@@ -97,7 +98,7 @@ pub fn edit_during_message(
     every place in 0..(old edited).cells.size {
       if (old edited).has_only_copy(earlier, start, end, place)
           and (old edited).has_words_of(earlier, start, end, place) {
-        display.start() == place and display.end() == place + end - start
+        shows_line_of(display, place, place + end - start)
       }
     }
   }
@@ -105,6 +106,12 @@ pub fn edit_during_message(
   display.show_message(message)
   display.set_document(edited, caret)
   display.dismiss_message()
+}
+
+// Whether the window has the cells from `start` up to `end`, as far as the first break among them.
+spec fn shows_line_of(display: Display, start: Int, end: Int) -> Bool {
+  display.start() == start
+    and is_cut_at_line(display.document.line_starts, start, end, display.end())
 }
 
 // Whether two versions are the same up to `end`, where both go on, and agree on whether a word
@@ -168,5 +175,3 @@ proof fn joins_of_words(words: [Word]) {
 
   if words.size > 0 { joins_of_words(words[..words.size - 1]) }
 }
-
-spec fn cell_count(words: [Word]) -> Int { words.sum(word => word.cells.size + word.spaces.size) }

@@ -10,7 +10,8 @@ pub fn spelled(text: Str) -> List<Dots> {
 }
 
 // Has a cell for each letter, except that "the" is contracted to "!", and a capital letter is
-// written as "," and the small letter. A "%" is written first in its word.
+// written as "," and the small letter. A "%" is written first in its word. A "/" is a newline,
+// which is a space with a break after it.
 pub fn translated(text: Str) -> Document { Document.new(words_of(text, 0), text.size) }
 
 pub fn uncontracted(text: Str) -> Document {
@@ -23,8 +24,9 @@ fn words_of(text: Str, offset: Size, contracts: Bool = true) -> List<Word> {
     is_contracted = contracts and text[at..].starts_with("the")
     size = if is_contracted { 3 } else { 1 }
     source = Span { start: offset + at, end: offset + at + size }
-    if text[at] == ' ' {
-      words.push(Word { cells: replace(edit cells, []), spaces: [Cell { dots: 0, source }] })
+    if text[at] is ' ' | '/' {
+      spaces: List<Cell> = [Cell { dots: 0, source }]
+      words.push(Word { cells: replace(edit cells, []), spaces, ends_line: text[at] == '/' })
     } else if text[at] == '%' {
       cells.insert(0, Cell { dots: spelled("%")[0], source })
     } else {
@@ -70,6 +72,19 @@ pub fn shown(display: Display) -> Text {
         3 => "[{char}]"
         else => "{char}?"
       }
+    })
+    .join("")
+}
+
+// The window's cells as text, even under a message. A space before a break is "/", and the cell for
+// the end of the text is "$".
+pub fn in_window(display: Display) -> Text {
+  Document { cells, line_starts, .. } = display.document
+  display.window()
+    .map(cell => {
+      if cell == cells.last() { return "$" }
+      if cell.dots != 0 { return "{Char(alphabet[cell.dots])}" }
+      if line_starts.any(start => cells.get(start - 1) == cell) { "/" } else { " " }
     })
     .join("")
 }

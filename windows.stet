@@ -1,10 +1,11 @@
-// Divides a line of cells into windows, and keeps track of which one is being read.
+// Divides a run of cells into windows, and keeps track of which one is being read.
 //
 // The windows are fixed in advance, and not worked out from wherever the reader happens to be, so
 // panning back retraces exactly the windows that panning forward showed.
 //
 // This module knows cells only by their index. `joined[i]` says that cell i is in the same word as
-// the cell before it, so a window that began there would split that word.
+// the cell before it, so a window that began there would split that word. `line_starts` lists the
+// cells that have to begin a window.
 
 pub type Width = Size where it >= 1
 pub type Direction = forward | back
@@ -20,41 +21,56 @@ pub type Windows { pub readonly edges: List<Size>, pub readonly current: Size }
 // Begins at the window that holds the cell `place`. A window starts where that cell's word does,
 // even if the one before had room for it, so that a reader's window can outlast an edit. For the
 // same reason, a window that starts at `place` stops at `stop` if it may, even with room to spare.
-pub fn Windows.new(joined: [Bool], width: Width, place: Size = 0, stop: Size? = none) -> Windows {
+pub fn Windows.new(
+  joined: [Bool],
+  line_starts: [Size],
+  width: Width,
+  place: Size = 0,
+  stop: Size? = none,
+) -> Windows {
   require place < joined.size
-  claim divides(result.edges, joined, width)
+  proved require are_word_starts(line_starts, joined)
+  claim divides(result.edges, joined, width) and keeps_lines_apart(result.edges, line_starts)
   claim result.start() <= place < result.end()
   claim if not joined[place] { result.start() == place }
   claim if (place - start_of_word(joined, place)) % width == 0 { result.start() == place }
   claim if result.start() == place and stop is some(end) and is_window(joined, width, place, end) {
-    result.end() == end
+    is_cut_at_line(line_starts, place, end, result.end())
   }
 
   claim if result.start() == place and stop != result.end() {
-    is_full(joined, width, place, result.end())
+    is_full(joined, line_starts, width, place, result.end())
   }
 
-  claim if place == 0 and stop is none { are_full(result.edges, joined, width) }
+  claim if place == 0 and stop is none { are_full(result.edges, joined, line_starts, width) }
   claim terminates
 
   word_start = joined[..place + 1].find_last_where(is_joined => not is_joined) else 0
-  var edges: List<Size> = [0], start: Size = 0
+  var edges: List<Size> = [0], start: Size = 0, next_line: Size = 0
   while start < joined.size {
     decreases joined.size - start
     invariant edges.size >= 1 and edges[0] == 0 and edges[edges.size - 1] == start
     invariant start < word_start or edges.has(word_start)
     invariant if stop is some(end) and is_window(joined, width, place, end) {
-      every k in 1..edges.size { edges[k - 1] != place or edges[k] == end }
+      every k in 1..edges.size {
+        edges[k - 1] != place or is_cut_at_line(line_starts, place, end, edges[k])
+      }
     }
 
     invariant every k in 1..edges.size {
-      edges[k - 1] != place or stop == edges[k] or is_full(joined, width, place, edges[k])
+      edges[k - 1] != place
+        or stop == edges[k]
+        or is_full(joined, line_starts, width, place, edges[k])
     }
 
-    start = if start < word_start <= start + width {
+    if line_starts.get(next_line) == start { next_line += 1 }
+    line_end = line_starts.get(next_line) else joined.size
+    start = if start < word_start <= min(start + width, line_end) {
       word_start
     } else if start == place and stop is some(end) and can_stop(joined, width, start, end) {
-      end
+      min(end, line_end)
+    } else if line_end - start <= width {
+      line_end
     } else {
       window_end(joined, width, start)
     }
@@ -76,11 +92,10 @@ fn can_stop(joined: [Bool], width: Width, start: Size, end: Size) -> Bool {
 }
 
 fn window_end(joined: [Bool], width: Width, start: Size) -> Size {
-  require start < joined.size
+  require start + width < joined.size
   claim is_window(joined, width, start, result)
-  claim is_full(joined, width, start, result)
+  claim is_full(joined, [], width, start, result)
 
-  if joined.size - start <= width { return joined.size }
   for end in reverse start + 1..start + width + 1 {
     if not joined[end] { return end }
   }
@@ -144,14 +159,39 @@ pub spec fn is_window(joined: [Bool], width: Int, start: Int, end: Int) -> Bool 
     }
 }
 
-// Whether no further word would fit in this window.
-pub spec fn is_full(joined: [Bool], width: Int, start: Int, end: Int) -> Bool {
-  every later in end + 1..=start + width { later > joined.size or splits(joined, later) }
+// Whether each of these cells begins a word, and they're in order.
+pub spec fn are_word_starts(cells: [Size], joined: [Bool]) -> Bool {
+  every k in 0..cells.size {
+    cells[k] < joined.size and not joined[cells[k]] and every j in 0..k { cells[j] < cells[k] }
+  }
+}
+
+// Whether none of the windows between these edges has cells from two lines.
+pub spec fn keeps_lines_apart(edges: [Size], line_starts: [Size]) -> Bool {
+  every k in 1..edges.size { is_in_one_line(line_starts, edges[k - 1], edges[k]) }
+}
+
+pub spec fn is_in_one_line(line_starts: [Size], start: Int, end: Int) -> Bool {
+  every cell in line_starts { not (start < cell < end) }
+}
+
+// Whether `end` is where the cells from `start` up to `stop` end, or their first line if that's
+// sooner.
+pub spec fn is_cut_at_line(line_starts: [Size], start: Int, stop: Int, end: Int) -> Bool {
+  start < end <= stop
+    and is_in_one_line(line_starts, start, end)
+    and (end == stop or any cell in line_starts { cell == end })
+}
+
+// Whether no further word of its line would fit in this window.
+pub spec fn is_full(joined: [Bool], line_starts: [Size], width: Int, start: Int, end: Int) -> Bool {
+  (any cell in line_starts { cell == end })
+    or every later in end + 1..=start + width { later > joined.size or splits(joined, later) }
 }
 
 // Whether each of the windows between these edges takes in as many words as fit.
-pub spec fn are_full(edges: [Size], joined: [Bool], width: Int) -> Bool {
-  every k in 1..edges.size { is_full(joined, width, edges[k - 1], edges[k]) }
+pub spec fn are_full(edges: [Size], joined: [Bool], line_starts: [Size], width: Int) -> Bool {
+  every k in 1..edges.size { is_full(joined, line_starts, width, edges[k - 1], edges[k]) }
 }
 
 // Whether an edge just before this cell would be inside a word.

@@ -11,7 +11,7 @@ type Button = Int where 0 <= it <= 7
 
 // Sources are drawn freely, so they can be empty, overlap, leave gaps and come in any order.
 data DrawnCell { start: Position, size: Few }
-data DrawnWord { cells: List<DrawnCell>, spaces: Few }
+data DrawnWord { cells: List<DrawnCell>, spaces: Few, ends_line: Bool }
 
 const text_size = 32
 
@@ -29,9 +29,14 @@ type Event =
   | revise(Changes, Position?)
   | revise_as_listed(Listed, Changes, Position?)
 
-// Each takes out a few words, or a few of one word's cells, and puts others in their place. With
-// two of them in one version, the text can change on both sides of the window.
-type Change = words(Position, Few, List<DrawnWord>) | cells(Position, Letters, Few, DrawnWord)
+// Each takes out a few words, or a few of one word's cells, and puts others in their place, or else
+// marks or unmarks a word. With two of them in one version, the text can change on both sides of
+// the window.
+type Change =
+  | words(Position, Few, List<DrawnWord>)
+  | cells(Position, Letters, Few, DrawnWord)
+  | mark(Position)
+
 type Changes = List<Change> where it.size <= 2
 
 // Two changes to the text. The second gives back what the first took, so the text keeps its size.
@@ -87,7 +92,7 @@ fn words_of(drawn: [DrawnWord]) -> List<Word> {
     }
 
     space = Cell { dots: 0, source: Span { start: count % 31, end: count % 31 + 1 } }
-    words.push(Word { cells, spaces: List.filled(word.spaces, space) })
+    words.push(Word { cells, spaces: List.filled(word.spaces, space), ends_line: word.ends_line })
   }
 
   words
@@ -107,6 +112,11 @@ fn changed(words: [Word], change: Change) -> List<Word> {
       word = words[index % words.size]
       cells = spliced(word.cells, at, removed, words_of([added])[0].cells)
       spliced(words, index % words.size, 1, [Word { ..word, cells }])
+    }
+    :mark(index) => {
+      if words.is_empty() { return [] }
+      word = words[index % words.size]
+      spliced(words, index % words.size, 1, [Word { ..word, ends_line: not word.ends_line }])
     }
   }
 }
@@ -130,6 +140,10 @@ fn packed<T: Owned + Copy>(pieces: [List<T>], width: Int, breaks: [Int] = []) ->
 
 fn start_of(lists: [List<Cell>], index: Int) -> Int { lists[..index].sum(list => list.size) }
 
+fn starts_of(lists: [List<Cell>]) -> List<Int> {
+  List.filled_by(lists.size, index => start_of(lists, index))
+}
+
 fn index_holding(lists: [List<Cell>], cell: Int) -> Int {
   var index = 0
   while start_of(lists, index + 1) <= cell { index += 1 }
@@ -149,6 +163,7 @@ data ModelMessage { windows: List<List<Dots>>, at: Int = 0, seconds_left: Int? }
 data Model {
   width: Int,
   pieces: List<List<Cell>>,
+  lines: List<List<Cell>>,
   windows: List<List<Cell>>,
   at: Int = 0,
   // A window, and a cell within it.
@@ -159,14 +174,19 @@ data Model {
 }
 
 fn Model.new(words: [Word], width: Int) -> Model {
-  var pieces = List<List<Cell>>()
+  var pieces = List<List<Cell>>(), lines: List<List<Cell>> = [[]]
   for word in words {
     if not word.cells.is_empty() { pieces.push(word.cells) }
     for space in word.spaces { pieces.push([space]) }
+    lines[lines.size - 1].extend(word.cells + word.spaces)
+    if word.ends_line { lines.push([]) }
   }
 
-  pieces.push([Cell { dots: 0, source: Span { start: text_size, end: text_size } }])
-  Model { width, pieces, windows: packed(pieces, width) }
+  end = Cell { dots: 0, source: Span { start: text_size, end: text_size } }
+  pieces.push([end])
+  lines[lines.size - 1].push(end)
+  lines.retain(line => not line.is_empty())
+  Model { width, pieces, lines, windows: packed(pieces, width, starts_of(lines)) }
 }
 
 // A cell that has the position, and preferably one in view, or else the one for the next text.
@@ -299,11 +319,12 @@ fn Model.set_document(edit self, words: [Word], caret: Int?, changes: [braille.C
   newer = Model.new(words, @width)
   is_held = caret is none or @is_waiting or @message is not none
   var place = if changes is some(list) { @listed_place_in(newer, list) } else { @place_in(newer) }
-  var breaks = List<Int>()
+  var breaks = starts_of(newer.lines)
   if place == start_of(@windows, @at)
-      and newer.pieces.map(piece => piece.size) == @pieces.map(piece => piece.size) {
-    // No word has moved, so no window does.
-    breaks = List.filled_by(@windows.size, at => start_of(@windows, at))
+      and newer.pieces.map(piece => piece.size) == @pieces.map(piece => piece.size)
+      and breaks == starts_of(@lines) {
+    // No word or break has moved, so no window does.
+    breaks = starts_of(@windows)
   } else if not is_held and caret is some(at) and @gives_way(newer, place, at) {
     place = 0
   } else if is_held and @is_cut_off(newer, place) {
@@ -314,12 +335,14 @@ fn Model.set_document(edit self, words: [Word], caret: Int?, changes: [braille.C
     if is_held
         and @at < @windows.size - 1
         and start_of(windows, index_holding(windows, place)) == place
-        and dots_of(windows)[place..].starts_with(dots_of([@windows[@at]])) {
+        and dots_of(windows)[place..].starts_with(dots_of([@windows[@at]]))
+        and not breaks.any(cell => place < cell < place + @windows[@at].size) {
       breaks.push(place + @windows[@at].size)
     }
   }
 
   @pieces = newer.pieces
+  @lines = newer.lines
   @windows = packed(newer.pieces, @width, breaks)
   @at = index_holding(@windows, place)
   @selected = []
@@ -452,6 +475,7 @@ test "a display agrees with the model" (
       :revise_as_listed(listed, translations, caret) => {
         changes = listed.changes()
         words = words.map(word => Word {
+          ..word,
           cells: relinked_cells(word.cells, changes),
           spaces: relinked_cells(word.spaces, changes),
         })
