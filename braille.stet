@@ -155,6 +155,37 @@ pub fn Display.window(self) -> [Cell] {
   @document.cells[@windows.start()..@windows.end()]
 }
 
+// The number of the window's line, counting from 0. Like `window`, this and the two questions below
+// are about the window under any message.
+pub fn Display.line(self) -> Size {
+  claim result < @line_count() and @document.line_starts[result] <= @start()
+  claim @end() <= (@document.line_starts.get(result + 1) else @document.cells.size)
+
+  @document.line_of(@windows.start())
+}
+
+// Whether the window has its line's first cell.
+pub fn Display.begins_line(self) -> Bool {
+  claim result == any cell in @document.line_starts { cell == @start() }
+
+  @windows.start() == @document.line_starts[@line()]
+}
+
+// Whether the window has its line's last cell.
+pub fn Display.ends_line(self) -> Bool {
+  claim result
+    == (@end() == @document.cells.size or any cell in @document.line_starts { cell == @end() })
+
+  @windows.end() == @document.line_end(@line())
+}
+
+// There's always at least one line, since the cell for the end of the text is in the last.
+pub fn Display.line_count(self) -> Size {
+  claim result == @document.line_starts.size
+
+  @document.line_starts.size
+}
+
 // Moves to the next or the previous window, or returns false at that end of the document. During a
 // message, this pans the message, and panning past either of its ends dismisses it.
 pub fn Display.pan(edit self, direction: Direction) -> Bool {

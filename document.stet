@@ -91,6 +91,21 @@ pub fn Document.new(words: [Word], text_size: Size) -> Document fails BadLink {
   Document { cells, joined, line_starts, text_size }
 }
 
+// The number of the line that a cell is in.
+internal fn Document.line_of(self, cell: Size) -> Size {
+  claim result < @line_starts.size and @line_starts[result] <= cell
+  claim result + 1 == @line_starts.size or cell < @line_starts[result + 1]
+
+  @line_starts.partition_point(start => start <= cell) - 1
+}
+
+// The cell after a line's last.
+internal fn Document.line_end(self, line: Size) -> Size {
+  require line < @line_starts.size
+
+  @line_starts.get(line + 1) else @cells.size
+}
+
 // Returns the index of the cell for a position in the text. If several cells stand for that text,
 // it's the first one from `start` up to `end`, or failing that the first of all. So a caret that's
 // sent to the second half of a split word doesn't pull the window back to the first.

@@ -5,10 +5,10 @@ fn opened(text: Str) -> Display { Display.new(translated(text), 8) }
 
 // Pans to the end, and checks that panning back retraces the same windows.
 fn windows_of(document: Document) -> List<Text> {
-  var display = Display.new(document, 8), seen: List<Text> = [in_window(display)]
-  while display.pan(:forward) { seen.push(in_window(display)) }
+  var display = Display.new(document, 8), seen: List<Text> = [whereabouts(display)]
+  while display.pan(:forward) { seen.push(whereabouts(display)) }
   for index, window in reverse seen {
-    expect in_window(display) == window and display.pan(:back) == (index > 0)
+    expect whereabouts(display) == window and display.pan(:back) == (index > 0)
   }
 
   seen
@@ -22,6 +22,13 @@ fn cells_of(text: Str, start: Size) -> List<Cell> {
   })
 }
 
+// The window, and where it is. A bar marks each end of the line that the window has.
+fn whereabouts(display: Display) -> Text {
+  (left, right) =
+    (if display.begins_line() { "|" } else { "" }, if display.ends_line() { "|" } else { "" })
+  "{left}{in_window(display)}{right} in {display.line()} of {display.line_count()}"
+}
+
 // Gives a new text with no caret, and tries it both with its list of changes and with none.
 fn revise(edit display: Display, text: Str, changes: [Change]) {
   if each(true, false) {
@@ -32,7 +39,10 @@ fn revise(edit display: Display, text: Str, changes: [Change]) {
 }
 
 test "every line begins a window, and an empty one has its own" {
-  expect windows_of(translated("if x/  go/end//run")) == ["if x/", "  go/", "end/", "/", "run$"]
+  expect windows_of(translated("if x/  go/end//run")) == [
+    "|if x/| in 0 of 5", "|  go/| in 1 of 5", "|end/| in 2 of 5", "|/| in 3 of 5",
+    "|run$| in 4 of 5",
+  ]
 }
 
 test "a newline has a button, and the cells after it have none" {
@@ -43,7 +53,8 @@ test "a newline has a button, and the cells after it have none" {
 }
 
 test "a newline that doesn't fit gets a window, as does the end of the text after a final break" {
-  expect windows_of(translated("elephant/hi/")) == ["elephant", "/", "hi/", "$"]
+  expect windows_of(translated("elephant/hi/"))
+    == ["|elephant in 0 of 3", "/| in 0 of 3", "|hi/| in 1 of 3", "|$| in 2 of 3"]
 }
 
 test "a mark needs no space, and never makes a line that has no cell" {
@@ -56,7 +67,26 @@ test "a mark needs no space, and never makes a line that has no cell" {
     [Word { ..ab, ends_line: false }, mark, cd],
   ]
   document = Document.new(words[each(0..3)], 4)
-  expect windows_of(document) == ["ab", "cd$"]
+  expect windows_of(document) == ["|ab| in 0 of 2", "|cd$| in 1 of 2"]
+}
+
+test "a document with no marks is one line, even if it's empty" {
+  expect windows_of(translated("")) == ["|$| in 0 of 1"]
+  expect windows_of(translated("one two six ten far"))
+    == ["|one two  in 0 of 1", "six ten  in 0 of 1", "far$| in 0 of 1"]
+}
+
+test "a held window keeps its cells when a line comes before it, and when it's joined to one" {
+  var display = opened("one/two six/ten")
+  expect display.pan(:forward)
+  display.show_message(spelled("hi"))
+  expect whereabouts(display) == "|two six/| in 1 of 3"
+  revise(edit display, "new/one/two six/ten", [change(0, 0, 4)])
+  display.dismiss_message()
+  expect whereabouts(display) == "|two six/| in 2 of 4"
+  revise(edit display, "new/one two six/ten", [change(7, 8, 1)])
+  expect whereabouts(display) == "two six/| in 1 of 3"
+  expect display.pan(:back) and in_window(display) == "one "
 }
 
 test "a break that comes inside a held window ends it" {

@@ -363,6 +363,13 @@ fn Model.pan(edit self, step: Int) -> Bool {
   true
 }
 
+fn Model.line(self) -> Int { index_holding(@lines, start_of(@windows, @at)) }
+
+// The number of each window's line.
+fn Model.window_lines(self) -> List<Int> {
+  starts_of(@windows).map(cell => index_holding(@lines, cell))
+}
+
 fn Model.press(edit self, index: Int) -> Press {
   if @message.take() is not none { return :message }
   cell = @windows[@at].get(index) else return :nothing
@@ -493,6 +500,9 @@ test "a display agrees with the model" (
 
     expect display.window() == model.windows[model.at]
     expect display.is_tracking == not model.is_waiting
+    expect display.line() == model.line() and display.line_count() == model.lines.size
+    expect display.begins_line() == (model.window_lines().get(model.at - 1) != model.line())
+    expect display.ends_line() == (model.window_lines().get(model.at + 1) != model.line())
   }
 }
 
