@@ -44,6 +44,7 @@ pub type Problem =
   | outside_text(Size)
   | empty_message
   | bad_changes
+  | no_such_line(Int)
 
 Problem is Shown {
   fn text(self) -> Text {
@@ -54,6 +55,7 @@ Problem is Shown {
       :outside_text(position) => "position {position} is past the end of the text"
       :empty_message => "the message has no cells"
       :bad_changes => "the changes overlap, are out of order, or don't fit the old and new text"
+      :no_such_line(line) => "the document has no line {line}"
     }
   }
 }
@@ -86,10 +88,10 @@ pub type Display {
       and @selection_dots == old @selection_dots
   }
   // During a message, and once the reader has panned, the window moves only if they ask it to.
-  claim every pub method except [pan_to, follow_caret, set_document] {
+  claim every pub method except [pan_to, pan_to_line, follow_caret, set_document] {
     if (old self).has_message() { @windows == old @windows }
   }
-  claim every pub method except [pan, pan_to, follow_caret, set_document] {
+  claim every pub method except [pan, pan_line, pan_to, pan_to_line, follow_caret, set_document] {
     if not old @is_tracking { @windows == old @windows }
   }
   // Only the reader ends the wait after a pan.
@@ -219,6 +221,56 @@ pub fn Display.pan(edit self, direction: Direction) -> Bool {
   if not @windows.pan(direction) { return false }
   @is_tracking = false
   true
+}
+
+// Moves to the first window of the next or the previous line, or returns false if there's none.
+// During a message, this only dismisses it.
+pub fn Display.pan_line(edit self, direction: Direction) -> Bool {
+  spec line = (old self).line() + if direction == :forward { 1 } else { -1 }
+
+  claim if (old self).has_message() {
+    result and self == Display { ..old self, message: none }
+  } else if 0 <= line < @line_count() {
+    result
+      and self == Display { ..old self, windows: @windows, is_tracking: false }
+      and @start() == @document.line_starts[line]
+  } else {
+    not result and self == old self
+  }
+
+  step = if direction == :forward { 1 } else { -1 }
+  @jump(@document.line_starts.get(@line() + step))
+}
+
+// Pans to the window that holds a cell, if there's a cell to go to and no message to dismiss.
+fn Display.jump(edit self, target: Size?) -> Bool {
+  require if target is some(cell) { cell < @document.cells.size }
+
+  if @has_message() {
+    @message = none
+    return true
+  }
+
+  cell = target else return false
+  @is_tracking = false
+  @windows.show(cell)
+  true
+}
+
+// Pans straight to the first window of a line, counting from 0, and dismisses any message.
+pub fn Display.pan_to_line(edit self, line: Int) fails Problem {
+  claim fails == not (0 <= line < @line_count())
+  claim if succeeds {
+    self == Display { ..old self, windows: @windows, is_tracking: false, message: none }
+      and @start() == @document.line_starts[line]
+  } else {
+    self == old self
+  }
+
+  cell = @document.line_starts.get(line) else fail :no_such_line(line)
+  @message = none
+  @is_tracking = false
+  @windows.show(cell)
 }
 
 // Pans straight to the text at a position, such as a bookmark, dismissing any message. Position 0

@@ -348,6 +348,7 @@ test "each problem says what's wrong" {
   expect "{Problem.status_too_long}" == "the status is longer than Options.status_cells"
   expect "{Problem.outside_text(9)}" == "position 9 is past the end of the text"
   expect "{Problem.empty_message}" == "the message has no cells"
+  expect "{Problem.no_such_line(3)}" == "the document has no line 3"
   expect "{Problem.bad_changes}"
     == "the changes overlap, are out of order, or don't fit the old and new text"
 }

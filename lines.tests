@@ -78,7 +78,7 @@ test "a document with no marks is one line, even if it's empty" {
 
 test "a held window keeps its cells when a line comes before it, and when it's joined to one" {
   var display = opened("one/two six/ten")
-  expect display.pan(:forward)
+  expect display.pan_line(:forward)
   display.show_message(spelled("hi"))
   expect whereabouts(display) == "|two six/| in 1 of 3"
   revise(edit display, "new/one/two six/ten", [change(0, 0, 4)])
@@ -122,4 +122,52 @@ test "a cut leaves a held window on the last line that has any text" {
   display.pan_to(4)
   revise(edit display, "a/b/", [change(4, 5, 0)])
   expect in_window(display) == "b/"
+}
+
+test "a move by a line goes to its first window, from anywhere in this one" {
+  var display = opened("one two six ten/far off/go")
+  expect display.pan(:forward) and whereabouts(display) == "six ten/| in 0 of 3"
+  expect not display.pan_line(:back) and in_window(display) == "six ten/"
+  expect display.pan_line(:forward) and in_window(display) == "far off/"
+  expect display.pan_line(:back) and whereabouts(display) == "|one two  in 0 of 3"
+  expect display.pan_line(:forward) and display.pan_line(:forward) and in_window(display) == "go$"
+  expect not display.pan_line(:forward)
+}
+
+test "a move by a line that has nowhere to go doesn't stop tracking" {
+  var display = opened("one two six ten")
+  before = copy display
+  expect not display.pan_line(each(:forward, :back)) and display == before
+}
+
+test "a move by a line only dismisses a message, and going to a line does both" {
+  var display = opened("one/two/six")
+  display.set_caret(0)
+  display.show_message(spelled(each("hi", "a_message_of_several_windows")))
+  expect display.pan_line(:forward) and not display.has_message()
+  expect in_window(display) == "one/" and display.is_tracking
+  expect display.pan_line(:forward) and in_window(display) == "two/"
+  display.set_caret(9)
+  expect in_window(display) == "two/"
+  display.show_message(spelled("hi"))
+  display.pan_to_line(0)
+  expect not display.has_message() and in_window(display) == "one/" and not display.is_tracking
+}
+
+test "going to a line that isn't there changes nothing" {
+  var display = opened("elephant/hi/")
+  display.show_message(spelled("hi"))
+  before = copy display
+  line = each(3, -1, Int.max_value())
+  expect display.pan_to_line(line) fails :no_such_line(line)
+  expect display == before
+}
+
+test "going to a line shows its bullet, though its text is in the next window" {
+  bullet = Word { cells: [Cell { dots: spelled("0")[0], source: Span { start: 2, end: 2 } }] }
+  first = Word { cells: cells_of("ab", 0), ends_line: true }
+  var display =
+    Display.new(Document.new([first, bullet, Word { cells: cells_of("elephant", 2) }], 10), 8)
+  display.pan_to_line(1)
+  expect whereabouts(display) == "|0 in 1 of 2" and not display.is_tracking
 }

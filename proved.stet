@@ -33,6 +33,35 @@ pub fn pan_there_and_back(edit display: Display, direction: Direction) {
   }
 }
 
+// Going forward by lines visits every later line once, in order, and going back every earlier one.
+pub fn visit_lines(edit display: Display, direction: Direction) -> List<Size> {
+  spec first = (old display).line()
+  spec step = if direction == :forward { 1 } else { -1 }
+
+  require not display.has_message()
+
+  claim result.size == if direction == :forward { display.line_count() - 1 - first } else { first }
+  claim every k in 0..result.size { result[k] == first + step * (k + 1) }
+  claim terminates
+
+  var visited = List<Size>()
+  while display.pan_line(direction) {
+    decreases if direction == :forward {
+      display.line_count() - display.line()
+    } else {
+      display.line()
+    }
+
+    invariant not display.has_message() and display.document == (old display).document
+    invariant display.line() == first + step * visited.size
+    invariant every k in 0..visited.size { visited[k] == first + step * (k + 1) }
+
+    visited.push(display.line())
+  }
+
+  visited
+}
+
 // Panning forward shows each of a message's cells once, in order, and then leaves the display just
 // as it was.
 pub fn read_message(edit display: Display, cells: [Dots]) -> ProofOnly<Bool> fails Problem {

@@ -17,7 +17,9 @@ const text_size = 32
 
 type Event =
   | pan(Direction)
+  | pan_line(Direction)
   | pan_to(Position)
+  | pan_to_line(Letters)
   | caret(Position?)
   | select(Position, Position)
   | follow
@@ -370,6 +372,14 @@ fn Model.window_lines(self) -> List<Int> {
   starts_of(@windows).map(cell => index_holding(@lines, cell))
 }
 
+// Goes to a window by its number, as a move by a line does.
+fn Model.jump(edit self, window: Int?) -> Bool {
+  if @message.take() is not none { return true }
+  @at = window else return false
+  @is_waiting = true
+  true
+}
+
 fn Model.press(edit self, index: Int) -> Press {
   if @message.take() is not none { return :message }
   cell = @windows[@at].get(index) else return :nothing
@@ -416,6 +426,18 @@ test "a display agrees with the model" (
     match event {
       :pan(direction) => {
         expect display.pan(direction) == model.pan(if direction == :forward { 1 } else { -1 })
+      }
+      :pan_line(direction) => {
+        line = model.line() + if direction == :forward { 1 } else { -1 }
+        expect display.pan_line(direction) == model.jump(model.window_lines().find(line))
+      }
+      :pan_to_line(line) => {
+        if model.window_lines().find(line) is some(at) {
+          display.pan_to_line(line)
+          model = Model { ..model, at, is_waiting: true, message: none }
+        } else {
+          expect display.pan_to_line(line) fails :no_such_line(line)
+        }
       }
       :pan_to(position) => {
         display.pan_to(position)
