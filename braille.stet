@@ -91,7 +91,15 @@ pub type Display {
   claim every pub method except [pan_to, pan_to_line, follow_caret, set_document] {
     if (old self).has_message() { @windows == old @windows }
   }
-  claim every pub method except [pan, pan_line, pan_to, pan_to_line, follow_caret, set_document] {
+  claim every pub method except [
+    pan,
+    pan_line,
+    pan_paragraph,
+    pan_to,
+    pan_to_line,
+    follow_caret,
+    set_document,
+  ] {
     if not old @is_tracking { @windows == old @windows }
   }
   // Only the reader ends the wait after a pan.
@@ -240,6 +248,28 @@ pub fn Display.pan_line(edit self, direction: Direction) -> Bool {
 
   step = if direction == :forward { 1 } else { -1 }
   @jump(@document.line_starts.get(@line() + step))
+}
+
+// Moves to the nearest window, after or before this one, that begins a paragraph, or returns false
+// if there's none. During a message, this only dismisses it.
+pub fn Display.pan_paragraph(edit self, direction: Direction) -> Bool {
+  spec from = (old self).start()
+
+  claim if (old self).has_message() {
+    result and self == Display { ..old self, message: none }
+  } else if any cell in @document.paragraph_starts { is_beyond(cell, from, direction) } {
+    result
+      and self == Display { ..old self, windows: @windows, is_tracking: false }
+      and is_beyond(@start(), from, direction)
+      and (any cell in @document.paragraph_starts { cell == @start() })
+      and every cell in @document.paragraph_starts {
+        not (is_beyond(cell, from, direction) and is_beyond(@start(), cell, direction))
+      }
+  } else {
+    not result and self == old self
+  }
+
+  @jump(@document.paragraph_from(@windows.start(), direction))
 }
 
 // Pans to the window that holds a cell, if there's a cell to go to and no message to dismiss.
@@ -641,6 +671,11 @@ pub fn Display.press(edit self, button: Int) -> Press fails Problem {
 // The window is the document's cells from `start` up to `end`.
 pub spec fn Display.start(self) -> Int { @windows.start() }
 pub spec fn Display.end(self) -> Int { @windows.end() }
+
+// Whether a reader would come to this cell by going that way from another.
+pub spec fn is_beyond(cell: Int, from: Int, direction: Direction) -> Bool {
+  if direction == :forward { cell > from } else { cell < from }
+}
 
 // Whether the window runs up to this cell, or up to the first break if that's sooner.
 pub spec fn Display.ends_at(self, stop: Int) -> Bool {

@@ -1,7 +1,7 @@
 // Translated text, as lines of cells that each know which text produced them.
 
 import ./braille { Dots, blank }
-import ./windows { are_word_starts, splits, start_of_word }
+import ./windows { Direction, are_word_starts, splits, start_of_word }
 
 // The text from `start` up to, but not including, `end`. Positions are in whatever unit the caller
 // counts in, such as bytes or characters.
@@ -49,14 +49,17 @@ pub type Document {
   pub readonly cells: List<Cell>,
   // Whether each cell is in the same word as the one before it.
   pub readonly joined: List<Bool>,
-  // The index of each line's first cell.
+  // The index of each line's first cell, and of each paragraph's.
   pub readonly line_starts: List<Size>,
+  pub readonly paragraph_starts: List<Size>,
   pub readonly text_size: Size,
 } where 0 < cells.size == joined.size
   claim @cells[@cells.size - 1] == end_cell(@text_size)
   claim every cell in @cells { cell.source.end <= @text_size }
   claim not @joined[0] and not @joined[@joined.size - 1]
   claim @line_starts.first() == 0 and are_word_starts(@line_starts, @joined)
+  claim are_word_starts(@paragraph_starts, @joined)
+  claim every cell in @paragraph_starts { @line_starts.has(cell) }
 
 pub fn Document.new(words: [Word], text_size: Size) -> Document fails BadLink {
   claim fails == any word in words {
@@ -74,7 +77,16 @@ pub fn Document.new(words: [Word], text_size: Size) -> Document fails BadLink {
     every cell: Size { result.line_starts.has(cell) == begins_line(words, cell) }
   }
 
-  var cells = List<Cell>(), joined = List<Bool>(), line_starts: List<Size> = [0]
+  claim if succeeds {
+    every line, start in result.line_starts {
+      result.paragraph_starts.has(start)
+        == (not is_blank(words, result.line_starts, line)
+          and (line == 0 or is_blank(words, result.line_starts, line - 1)))
+    }
+  }
+
+  var cells = List<Cell>(), joined = List<Bool>()
+  var line_starts: List<Size> = [0], are_blank: List<Bool> = [true]
   for index, word in words {
     if not (fits(word.cells, text_size) and fits(word.spaces, text_size)) {
       fail BadLink { word: index }
@@ -83,12 +95,29 @@ pub fn Document.new(words: [Word], text_size: Size) -> Document fails BadLink {
     cells.extend(word.cells)
     cells.extend(word.spaces)
     joined.extend(List.filled_by(word.cells.size + word.spaces.size, i => 0 < i < word.cells.size))
-    if word.ends_line and line_starts.last() != cells.size { line_starts.push(cells.size) }
+    if not word.cells.is_empty() { are_blank[are_blank.size - 1] = false }
+    if word.ends_line and line_starts.last() != cells.size {
+      line_starts.push(cells.size)
+      are_blank.push(true)
+    }
   }
 
   cells.push(end_cell(text_size))
   joined.push(false)
-  Document { cells, joined, line_starts, text_size }
+  paragraph_starts = find_paragraphs(line_starts, are_blank)
+  Document { cells, joined, line_starts, paragraph_starts, text_size }
+}
+
+// Returns the starts of the lines that aren't blank, and come first or after a blank one.
+fn find_paragraphs(line_starts: [Size], are_blank: [Bool]) -> List<Size> {
+  require are_blank.size == line_starts.size
+
+  var starts = List<Size>()
+  for line, start in line_starts {
+    if not are_blank[line] and (line == 0 or are_blank[line - 1]) { starts.push(start) }
+  }
+
+  starts
 }
 
 // The number of the line that a cell is in.
@@ -104,6 +133,14 @@ internal fn Document.line_end(self, line: Size) -> Size {
   require line < @line_starts.size
 
   @line_starts.get(line + 1) else @cells.size
+}
+
+// Returns the nearest cell, after or before this one, that begins a paragraph.
+internal fn Document.paragraph_from(self, cell: Size, direction: Direction) -> Size? {
+  @paragraph_starts.get(match direction {
+    :forward => @paragraph_starts.partition_point(start => start <= cell)
+    :back => @paragraph_starts.partition_point(start => start < cell) - 1
+  })
 }
 
 // Returns the index of the cell for a position in the text. If several cells stand for that text,
@@ -370,6 +407,19 @@ pub spec fn joins(word: Word) -> [Bool] {
 // Whether this is the index of the first cell, or of the one after a marked word's spaces.
 pub spec fn begins_line(words: [Word], cell: Int) -> Bool {
   cell == 0 or any k in 0..words.size { words[k].ends_line and cell == cell_count(words[..k + 1]) }
+}
+
+// Whether no word in this line has any cells besides its spaces.
+pub spec fn is_blank(words: [Word], line_starts: [Size], line: Int) -> Bool {
+  every k in 0..words.size {
+    words[k].cells.is_empty() or not is_in_line(line_starts, line, cell_count(words[..k]))
+  }
+}
+
+spec fn is_in_line(line_starts: [Size], line: Int, cell: Int) -> Bool {
+  0 <= line < line_starts.size
+    and line_starts[line] <= cell
+    and (line + 1 == line_starts.size or cell < line_starts[line + 1])
 }
 
 pub spec fn cell_count(words: [Word]) -> Int {

@@ -171,3 +171,40 @@ test "going to a line shows its bullet, though its text is in the next window" {
   display.pan_to_line(1)
   expect whereabouts(display) == "|0 in 1 of 2" and not display.is_tracking
 }
+
+test "a move by a paragraph skips blank lines, and stops at the first and the last" {
+  var display = opened("/one two six/ten/ //far/")
+  expect not display.pan_paragraph(:back) and display.is_tracking
+  expect display.pan_paragraph(:forward)
+    and in_window(display) == "one two "
+    and not display.is_tracking
+  expect display.pan_paragraph(:forward) and in_window(display) == "far/"
+  expect not display.pan_paragraph(:forward) and in_window(display) == "far/"
+  expect display.pan_paragraph(:back) and in_window(display) == "one two "
+  expect not display.pan_paragraph(:back) and in_window(display) == "one two "
+}
+
+test "going back from inside a paragraph leads to its own start" {
+  var display = opened("/one two six/ten/ //far/")
+  (position, window) = each((9, "six/"), (13, "ten/"))
+  display.pan_to(position)
+  expect in_window(display) == window
+  expect display.pan_paragraph(:back) and in_window(display) == "one two "
+}
+
+test "a move by a paragraph only dismisses a message, even with nowhere to go" {
+  var display = opened("one//two")
+  before = copy display
+  display.show_message(spelled("hi"))
+  expect display.pan_paragraph(each(:forward, :back)) and display == before
+}
+
+test "a line is blank if its cells are spaces, whatever their dots" {
+  cells = cells_of(each("_", "x"), 1)
+  is_space = each(true, false)
+  middle = if is_space { Word { cells: [], spaces: cells } } else { Word { cells } }
+  words = [Word { cells: cells_of("a", 0) }, middle, Word { cells: cells_of("b", 2) }]
+  var display = Display.new(Document.new(words.map(word => Word { ..word, ends_line: true }), 3), 8)
+  expect display.pan_paragraph(:forward) == is_space
+  expect display.line() == if is_space { 2 } else { 0 }
+}

@@ -18,6 +18,7 @@ const text_size = 32
 type Event =
   | pan(Direction)
   | pan_line(Direction)
+  | pan_paragraph(Direction)
   | pan_to(Position)
   | pan_to_line(Letters)
   | caret(Position?)
@@ -142,6 +143,8 @@ fn packed<T: Owned + Copy>(pieces: [List<T>], width: Int, breaks: [Int] = []) ->
 
 fn start_of(lists: [List<Cell>], index: Int) -> Int { lists[..index].sum(list => list.size) }
 
+fn cells_in(words: [Word]) -> List<Cell> { words.flat_map(word => word.cells + word.spaces) }
+
 fn starts_of(lists: [List<Cell>]) -> List<Int> {
   List.filled_by(lists.size, index => start_of(lists, index))
 }
@@ -166,6 +169,8 @@ data Model {
   width: Int,
   pieces: List<List<Cell>>,
   lines: List<List<Cell>>,
+  // The words that make up each line.
+  line_words: List<List<Word>>,
   windows: List<List<Cell>>,
   at: Int = 0,
   // A window, and a cell within it.
@@ -176,19 +181,20 @@ data Model {
 }
 
 fn Model.new(words: [Word], width: Int) -> Model {
-  var pieces = List<List<Cell>>(), lines: List<List<Cell>> = [[]]
+  var pieces = List<List<Cell>>(), line_words: List<List<Word>> = [[]]
   for word in words {
     if not word.cells.is_empty() { pieces.push(word.cells) }
     for space in word.spaces { pieces.push([space]) }
-    lines[lines.size - 1].extend(word.cells + word.spaces)
-    if word.ends_line { lines.push([]) }
+    line_words[line_words.size - 1].push(word)
+    if word.ends_line { line_words.push([]) }
   }
 
   end = Cell { dots: 0, source: Span { start: text_size, end: text_size } }
   pieces.push([end])
-  lines[lines.size - 1].push(end)
-  lines.retain(line => not line.is_empty())
-  Model { width, pieces, lines, windows: packed(pieces, width, starts_of(lines)) }
+  line_words[line_words.size - 1].push(Word { cells: [], spaces: [end] })
+  line_words.retain(line => not cells_in(line).is_empty())
+  lines = line_words.map(line => cells_in(line))
+  Model { width, pieces, lines, line_words, windows: packed(pieces, width, starts_of(lines)) }
 }
 
 // A cell that has the position, and preferably one in view, or else the one for the next text.
@@ -345,6 +351,7 @@ fn Model.set_document(edit self, words: [Word], caret: Int?, changes: [braille.C
 
   @pieces = newer.pieces
   @lines = newer.lines
+  @line_words = newer.line_words
   @windows = packed(newer.pieces, @width, breaks)
   @at = index_holding(@windows, place)
   @selected = []
@@ -372,7 +379,16 @@ fn Model.window_lines(self) -> List<Int> {
   starts_of(@windows).map(cell => index_holding(@lines, cell))
 }
 
-// Goes to a window by its number, as a move by a line does.
+// The numbers of the windows that begin a paragraph.
+fn Model.paragraph_windows(self) -> List<Int> {
+  are_blank = @line_words.map(line => line.all(word => word.cells.is_empty()))
+  List
+    .filled_by(@lines.size, line => line)
+    .filter(line => not are_blank[line] and are_blank.get(line - 1) != false)
+    .filter_map(line => @window_lines().find(line).map(at => Int(at)))
+}
+
+// Goes to a window by its number, as a move by a line or a paragraph does.
 fn Model.jump(edit self, window: Int?) -> Bool {
   if @message.take() is not none { return true }
   @at = window else return false
@@ -430,6 +446,14 @@ test "a display agrees with the model" (
       :pan_line(direction) => {
         line = model.line() + if direction == :forward { 1 } else { -1 }
         expect display.pan_line(direction) == model.jump(model.window_lines().find(line))
+      }
+      :pan_paragraph(direction) => {
+        window = match direction {
+          :forward => model.paragraph_windows().filter(at => at > model.at).min()
+          :back => model.paragraph_windows().filter(at => at < model.at).max()
+        }
+
+        expect display.pan_paragraph(direction) == model.jump(window)
       }
       :pan_to_line(line) => {
         if model.window_lines().find(line) is some(at) {
