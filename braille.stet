@@ -178,7 +178,7 @@ pub fn Display.line(self) -> Size {
 pub fn Display.begins_line(self) -> Bool {
   claim result == any cell in @document.line_starts { cell == @start() }
 
-  @windows.start() == @document.line_starts[@line()]
+  @document.begins_line(@windows.start())
 }
 
 // Whether the window has its line's last cell.

@@ -74,7 +74,7 @@ pub fn Document.new(words: [Word], text_size: Size) -> Document fails BadLink {
 
   // A line begins at the top, after each marked word, and nowhere else.
   claim if succeeds {
-    every cell: Size { result.line_starts.has(cell) == begins_line(words, cell) }
+    every cell: Size { result.line_starts.has(cell) == is_line_start(words, cell) }
   }
 
   claim if succeeds {
@@ -127,6 +127,8 @@ internal fn Document.line_of(self, cell: Size) -> Size {
 
   @line_starts.partition_point(start => start <= cell) - 1
 }
+
+internal fn Document.begins_line(self, cell: Size) -> Bool { @line_starts[@line_of(cell)] == cell }
 
 // The cell after a line's last.
 internal fn Document.line_end(self, line: Size) -> Size {
@@ -250,7 +252,8 @@ internal fn Document.follow_end(
 }
 
 // Whether a window would hide the edit at the caret, if it kept the first cell that has moved from
-// `start` to `place`. It would if it had no text left, or the caret is deleting just before it.
+// `start` to `place`. It would if it had no text left, or the caret is deleting the cells or the
+// break just before it.
 internal fn Document.hides_edit(
   self,
   earlier: Document,
@@ -261,9 +264,9 @@ internal fn Document.hides_edit(
   require start < earlier.cells.size and place < @cells.size
 
   if place == @cells.size - 1 { return true }
-  place < start
-    and caret <= @cells[place].source.start
-    and have_same_dots(@cells[..place], earlier.cells[..place])
+  if caret > @cells[place].source.start { return false }
+  (earlier.begins_line(start) and not @begins_line(place))
+    or (place < start and have_same_dots(@cells[..place], earlier.cells[..place]))
 }
 
 fn Document.dots(self) -> List<Dots> { @cells.map(cell => cell.dots) }
@@ -405,7 +408,7 @@ pub spec fn joins(word: Word) -> [Bool] {
 }
 
 // Whether this is the index of the first cell, or of the one after a marked word's spaces.
-pub spec fn begins_line(words: [Word], cell: Int) -> Bool {
+pub spec fn is_line_start(words: [Word], cell: Int) -> Bool {
   cell == 0 or any k in 0..words.size { words[k].ends_line and cell == cell_count(words[..k + 1]) }
 }
 

@@ -309,13 +309,14 @@ fn Model.listed_place_in(self, newer: Model, changes: [braille.Change]) -> Int {
   }
 }
 
-// Whether the newer version has no text from `place` on, or has lost the cells just before that one
-// to a caret that isn't past it.
+// Whether the newer version has no text from `place` on, or has lost the cells or the break just
+// before that one to a caret that isn't past it.
 fn Model.gives_way(self, newer: Model, place: Int, caret: Int) -> Bool {
   cells = newer.windows.flat_map(window => window)
   is_deletion = dots_of(@windows[..@at]).starts_with(dots_of([cells[..place]]))
     and place != start_of(@windows, @at)
-  place == cells.size - 1 or (is_deletion and caret <= cells[place].source.start)
+  is_join = starts_of(@lines).has(start_of(@windows, @at)) and not starts_of(newer.lines).has(place)
+  place == cells.size - 1 or ((is_deletion or is_join) and caret <= cells[place].source.start)
 }
 
 // Whether the window had more than the cell for the end of the text, and would now have only that.
