@@ -185,7 +185,7 @@ internal fn Document.follow_edit(self, earlier: Document, start: Size, end: Size
   }
 
   if start < @cells.size and have_same_dots(@cells[..start], earlier.cells[..start]) {
-    return start
+    return @follow_newline(earlier, start) else start
   }
 
   rest = earlier.cells.size - start
@@ -209,6 +209,24 @@ internal fn Document.follow_edit(self, earlier: Document, start: Size, end: Size
   // If the text no longer reaches that far, its end is the nearest place.
   by_position = @locate(min(earlier.cells[start].source.start, @text_size), 0, 0)
   min(by_position, @cells.size - unchanged)
+}
+
+// A newline has the same dots as the spaces beside it, so one that came or went before a cell can
+// look like an edit at that cell. Returns where the cell is now, if the breaks show that it wasn't.
+fn Document.follow_newline(self, earlier: Document, start: Size) -> Size? {
+  require start < earlier.cells.size and start < @cells.size
+
+  shifted = try Size.of(start + @cells.size - earlier.cells.size)
+  if @line_starts[..@line_of(start) + 1] == earlier.line_starts[..earlier.line_of(start) + 1] {
+    return none
+  }
+
+  are_spaces = @cells[min(start, shifted)..max(start, shifted)].all(cell => cell.dots == blank)
+  if are_spaces and have_same_dots(@cells[shifted..], earlier.cells[start..]) {
+    shifted
+  } else {
+    none
+  }
 }
 
 // Returns where the dots that an earlier version had from `start` up to `end` are in this one, if
@@ -308,7 +326,7 @@ spec fn Document.stands_for(self, index: Int, position: Int) -> Bool {
   0 <= index < @cells.size and @cells[index].source.start <= position < @cells[index].source.end
 }
 
-// Whether `place` is where the first cell of an earlier version's window belongs now. Only dots are
+// Whether `place` is where the first cell of an earlier version's window belongs now. Links aren't
 // compared, since an edit shifts the links of all the cells after it.
 pub spec fn Document.is_place_of(
   self,
@@ -318,7 +336,7 @@ pub spec fn Document.is_place_of(
   place: Int,
 ) -> Bool {
   shifted = start + @cells.size - earlier.cells.size
-  if @begins_like(earlier, start) {
+  if @begins_like(earlier, start) and not @has_newline_edit(earlier, start) {
     place == start
   } else if @ends_like(earlier, shifted) {
     place == shifted
@@ -338,6 +356,24 @@ pub spec fn Document.is_place_of(
 // Whether there's still a cell at this index, and no dots have changed before it.
 pub spec fn Document.begins_like(self, earlier: Document, cell: Int) -> Bool {
   cell < @cells.size and @has_dots_of(earlier, 0, cell, 0)
+}
+
+// Whether the breaks up to this index have changed, and the dots differ only by some blank cells
+// that came or went there.
+pub spec fn Document.has_newline_edit(self, earlier: Document, start: Int) -> Bool {
+  shifted = start + @cells.size - earlier.cells.size
+  @begins_like(earlier, start)
+    and @ends_like(earlier, shifted)
+    and (every cell in min(start, shifted)..max(start, shifted) { @cells[cell].dots == blank })
+    and not @has_breaks_of(earlier, start)
+}
+
+// Whether lines begin at the same cells as in an earlier version, up to and including this one.
+pub spec fn Document.has_breaks_of(self, earlier: Document, last: Int) -> Bool {
+  every k in 0..max(@line_starts.size, earlier.line_starts.size) {
+    (now, was) = (@line_starts.get(k) else last + 1, earlier.line_starts.get(k) else last + 1)
+    now == was or min(now, was) > last
+  }
 }
 
 // Whether the cells from this index on have the dots that an earlier version ended with.

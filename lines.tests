@@ -109,6 +109,73 @@ test "a held window keeps its cells when the break at either of its ends goes" {
   expect in_window(display) == window
 }
 
+test "a held window keeps its indent when its line is joined to the one before" {
+  var display = opened("if x/  go/end")
+  expect display.pan_line(:forward)
+  revise(edit display, "if x  go/end", [change(4, 5, 0)])
+  expect whereabouts(display) == "  go/| in 0 of 2"
+}
+
+test "a held window keeps its cells when a newline is put in before the space before it" {
+  var display = opened("one two six ten far off")
+  expect display.pan(:forward)
+  revise(edit display, "one two/ six ten far off", [change(7, 7, 1)])
+  expect in_window(display) == "six ten "
+}
+
+test "a line that's added where a held window waits is shown, though a break came with it" {
+  first = Word { cells: cells_of("elephant", 0) }
+  var display = Display.new(Document.new([first], 8), 8)
+  expect display.pan(:forward)
+  words = [Word { ..first, ends_line: true }, Word { cells: cells_of("next", 8) }]
+  display.set_document(Document.new(words, 12), none)
+  expect in_window(display) == "next$"
+}
+
+type Key = letter | space | newline
+type Keys = List<Key> where it.size <= 16
+type Width = Int where 1 <= it <= 4
+
+table char_of(key: Key) -> Str {
+  :letter  => "a"
+  :space   => " "
+  :newline => "/"
+}
+
+test "a newline that's typed or deleted outside a held window's words leaves it its cells" (
+  keys: Keys,
+  width: Width,
+  position: Size,
+  place: Size,
+) {
+  text = keys.map(key => char_of(key)).join("")
+  var display = Display.new(translated(text), width)
+  display.pan_to(position % (text.size + 1))
+  before = display.window().map(cell => cell.dots)
+  start = display.window()[0].source.start
+  end = start + before.size
+  at = place % (text.size + 1)
+  (removed, typed) = if text.get(at) == '/' { each((1, ""), (0, "/")) } else { (0, "/") }
+  is_before = at + removed <= start
+    and (text[at + removed..start].bytes.any(char => char != 'a')
+      or (removed == 1 and text.get(start) != 'a'))
+  is_after = at >= end and text[end - 1..at].bytes.any(char => char != 'a')
+  edited = text[..at] + typed + text[at + removed..]
+  if not (is_before or is_after) { return }
+
+  // With no list, an edit that could have been at the window's start is taken to be there.
+  is_unclear = edited == text[..start] + typed + text[min(start + removed, text.size)..]
+  if each(true, false) or is_unclear {
+    display.set_document(translated(edited), none, [change(at, at + removed, typed.size)])
+  } else {
+    display.set_document(translated(edited), none)
+  }
+
+  expect display.window().map(cell => cell.dots) == before
+  expect display.window()[0].source.start
+    == if is_before { start + typed.size - removed } else { start }
+}
+
 test "a newline that's put in at a held window's start is shown" {
   var display = opened("one two six ten far off")
   expect display.pan(:forward)

@@ -114,7 +114,7 @@ pub fn edit_during_message(
   spec growth = (old edited).cells.size - earlier.cells.size
 
   claim fails == (message.is_empty() or caret is some(at) and at > (old edited).text_size)
-  claim if succeeds and differs_only_after(earlier, old edited, end) {
+  claim if succeeds and differs_only_after(earlier, old edited, start, end) {
     shows_line_of(display, start, end)
   }
 
@@ -144,11 +144,12 @@ spec fn shows_line_of(display: Display, start: Int, end: Int) -> Bool {
 }
 
 // Whether two versions are the same up to `end`, where both go on, and agree on whether a word
-// ends.
-spec fn differs_only_after(earlier: Document, edited: Document, end: Int) -> Bool {
+// ends. Their breaks may differ too, unless it's by a newline that came or went before `start`.
+spec fn differs_only_after(earlier: Document, edited: Document, start: Int, end: Int) -> Bool {
   0 <= end < min(earlier.cells.size, edited.cells.size)
     and dots_of(edited)[..end] == dots_of(earlier)[..end]
     and edited.joined[..end + 1] == earlier.joined[..end + 1]
+    and not edited.has_newline_edit(earlier, start)
 }
 
 // Whether two versions differ before `start`, and are the same from that cell's word on. If they
@@ -159,7 +160,8 @@ spec fn differs_only_before(earlier: Document, edited: Document, start: Int) -> 
     and kept <= edited.cells.size
     and dots_of(edited).last_items(kept) == dots_of(earlier).last_items(kept)
     and edited.joined.last_items(kept) == earlier.joined.last_items(kept)
-    and dots_of(edited).first_items(start) != dots_of(earlier).first_items(start)
+    and (dots_of(edited).first_items(start) != dots_of(earlier).first_items(start)
+      or edited.has_newline_edit(earlier, start))
 }
 
 spec fn dots_of(document: Document) -> [Dots] { document.cells.map(cell => cell.dots) }

@@ -9,7 +9,7 @@ type TextCells = Int where 1 <= it <= 8
 
 // A capital takes two cells, a tab two spaces, and markup none. A percent sign is written first in
 // its word. An item is a letter that has a bullet before it, which stands for no text.
-type Kind = letter | space | capital | tab | markup | percent | item
+type Kind = letter | space | newline | capital | tab | markup | percent | item
 type Kinds = List<Kind> where it.size <= 30
 type Typed = List<Kind> where it.size <= 4
 
@@ -50,6 +50,8 @@ fn Editor.document(self) -> Document {
     match sign.kind {
       :letter => cells.push(cell)
       :space => words.push(Word { cells: replace(edit cells, []), spaces: [space] })
+      :newline =>
+        words.push(Word { cells: replace(edit cells, []), spaces: [space], ends_line: true })
       :capital => cells.extend([Cell { ..cell, dots: 2 }, cell])
       :tab => words.push(Word { cells: replace(edit cells, []), spaces: [space, space] })
       :markup => {}
@@ -79,6 +81,10 @@ fn view(display: Display, editor: Editor) -> View {
   while probe.pan(:back) { start += probe.window().size }
   end = start + display.window().size
   expect display.window() == display.document.cells[start..end]
+
+  // Only the window's last cell can be a newline.
+  kinds = display.window().map(cell => editor.text.get(cell.source.start)?.kind)
+  expect not kinds[..kinds.size - 1].has(:newline)
   View { origins, joined: display.document.joined, start, end }
 }
 

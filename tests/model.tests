@@ -228,7 +228,12 @@ fn Model.set_caret(edit self, position: Int?) {
 // The index in a newer version of the window's first cell.
 fn Model.place_in(self, newer: Model) -> Int {
   (was, now, start) = (dots_of(@windows), dots_of(newer.windows), start_of(@windows, @at))
-  if now.size > start and now.starts_with(was[..start]) { return start }
+  breaks = [self, newer].map(model => starts_of(model.lines).filter(cell => cell <= start))
+  shifted = start + now.size - was.size
+  is_newline = breaks[0] != breaks[1]
+    and now.ends_with(was[start..])
+    and now[min(start, shifted)..].first_items((shifted - start).abs()).all(dots => dots == 0)
+  if now.size > start and now.starts_with(was[..start]) and not is_newline { return start }
   if now.ends_with(was[start..]) { return now.size - (was.size - start) }
   window = was[start..min(start + @windows[@at].size, was.size - 1)]
   if places_of(window, was).size == 1 and places_of(window, now) is [only] { return only }
