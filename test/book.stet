@@ -1,8 +1,10 @@
 // Reads a document of a million words, which is longer than most books, on a display of 40 cells.
+// Then it reads one of a million lines.
 
 import braille { Cell, Change, Display, Document, Span, Word }
 
 const word_count = 1_000_000
+const line_count = 1_000_000
 const width = 40
 
 // The book's dots repeat, except in one word near its middle, which has these.
@@ -20,6 +22,20 @@ fn book(take heading: List<Word> = [], ending: [Word] = []) -> Document {
   }
 
   words.extend(ending)
+  Document.new(words, at)
+}
+
+// Each line has one word, except that every tenth is empty. So there are 100,000 paragraphs.
+fn listing(is_first_joined: Bool = false) -> Document {
+  var words = List<Word>(), at = 0
+  for line in 0..line_count {
+    size = if line % 10 == 9 { 0 } else if line % 1000 == 0 { 100 } else { line % 9 + 1 }
+    cells = List.filled_by(size, i => cell_at(at + i, u8(line % 63 + 1)))
+    ends_line = line < line_count - 1 and not (is_first_joined and line == 0)
+    words.push(Word { cells, spaces: [cell_at(at + size, braille.blank)], ends_line })
+    at += size + 1
+  }
+
   Document.new(words, at)
 }
 
@@ -75,7 +91,49 @@ fn replace_parts(edit display: Display, spans: [Span], expected_start: Size) {
   }
 }
 
-fn main() {
+// If any of these calls read through the document, this would take hours.
+fn visit_every_line(edit display: Display) {
+  for line in 0..line_count {
+    if display.line() != line or display.line_count() != line_count { panic("it's the wrong line") }
+    if not display.begins_line() { panic("it isn't the line's first window") }
+    if display.ends_line() != (line % 1000 != 0) { panic("the line ends in the wrong window") }
+    if display.pan_line(:forward) != (line < line_count - 1) {
+      panic("it stopped at the wrong line")
+    }
+  }
+
+  for line in reverse 0..line_count - 1 {
+    if not display.pan_line(:back) or display.line() != line { panic("a line was skipped") }
+  }
+}
+
+fn visit_every_paragraph(edit display: Display) {
+  for line in 10..line_count by 10 {
+    if not display.pan_paragraph(:forward) or display.line() != line {
+      panic("a paragraph was skipped")
+    }
+
+    display.pan_to_line(line + 5)
+    if not display.pan_paragraph(:back) or display.line() != line { panic("it went back too far") }
+  }
+
+  if display.pan_paragraph(:forward) { panic("a paragraph came after the last") }
+}
+
+fn read_listing() {
+  var display = Display.new(listing(), width)
+  timed("visiting every line, there and back", () => visit_every_line(edit display))
+  timed("visiting every paragraph", () => visit_every_paragraph(edit display))
+  joined = listing(is_first_joined: true)
+  middle = joined.text_size / 2
+  timed(
+    "joining two lines during a message",
+    () => edit_during_message(edit display, middle, joined),
+  )
+  if display.line_count() != line_count - 1 { panic("the lines weren't joined") }
+}
+
+fn read_book() {
   document = book()
   var display = Display.new(document, width)
   timed("pressing every button", () => press_every_button(edit display))
@@ -108,4 +166,9 @@ fn main() {
   timed("pressing every button of that", () => press_every_button(edit display))
   display.pan_to(middle)
   timed("listing a change to that", () => replace_parts(edit display, [top], middle))
+}
+
+fn main() {
+  read_book()
+  read_listing()
 }

@@ -382,16 +382,18 @@ fn Model.line(self) -> Int { index_holding(@lines, start_of(@windows, @at)) }
 
 // The number of each window's line.
 fn Model.window_lines(self) -> List<Int> {
-  starts_of(@windows).map(cell => index_holding(@lines, cell))
+  line_starts = starts_of(@lines)
+  starts_of(@windows).map(cell => line_starts.count(start => start <= cell) - 1)
 }
 
 // The numbers of the windows that begin a paragraph.
 fn Model.paragraph_windows(self) -> List<Int> {
+  window_lines = @window_lines()
   are_blank = @line_words.map(line => line.all(word => word.cells.is_empty()))
   List
     .filled_by(@lines.size, line => line)
     .filter(line => not are_blank[line] and are_blank.get(line - 1) != false)
-    .filter_map(line => @window_lines().find(line).map(at => Int(at)))
+    .filter_map(line => window_lines.find(line).map(at => Int(at)))
 }
 
 // Goes to a window by its number, as a move by a line or a paragraph does.
@@ -552,9 +554,10 @@ test "a display agrees with the model" (
 
     expect display.window() == model.windows[model.at]
     expect display.is_tracking == not model.is_waiting
-    expect display.line() == model.line() and display.line_count() == model.lines.size
-    expect display.begins_line() == (model.window_lines().get(model.at - 1) != model.line())
-    expect display.ends_line() == (model.window_lines().get(model.at + 1) != model.line())
+    (line, window_lines) = (model.line(), model.window_lines())
+    expect display.line() == line and display.line_count() == model.lines.size
+    expect display.begins_line() == (window_lines.get(model.at - 1) != line)
+    expect display.ends_line() == (window_lines.get(model.at + 1) != line)
   }
 }
 
