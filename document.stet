@@ -1,7 +1,7 @@
 // Translated text, as lines of cells that each know which text produced them.
 
 import ./braille { Dots, blank }
-import ./windows { Direction, are_word_starts, splits, start_of_word }
+import ./windows { Direction, are_word_starts, is_rising, splits, start_of_word }
 
 // The text from `start` up to, but not including, `end`. Positions are in whatever unit the caller
 // counts in, such as bytes or characters.
@@ -88,6 +88,20 @@ pub fn Document.new(words: [Word], text_size: Size) -> Document fails BadLink {
   var cells = List<Cell>(), joined = List<Bool>()
   var line_starts: List<Size> = [0], are_blank: List<Bool> = [true]
   for index, word in words {
+    invariant cells.size == cell_count(words[..index]) == joined.size
+    invariant line_starts.first() == 0
+      and is_rising(line_starts)
+      and are_blank.size == line_starts.size
+    invariant every start in line_starts { start <= cells.size and not splits(joined, start) }
+    invariant every cell: Size { line_starts.has(cell) == is_line_start(words[..index], cell) }
+    invariant every k in 0..index {
+      words[k].cells.is_empty() or cell_count(words[..k]) < cells.size
+    }
+
+    invariant every line in 0..line_starts.size {
+      are_blank[line] == is_blank(words[..index], line_starts, line)
+    }
+
     if not (fits(word.cells, text_size) and fits(word.spaces, text_size)) {
       fail BadLink { word: index }
     }
@@ -111,9 +125,19 @@ pub fn Document.new(words: [Word], text_size: Size) -> Document fails BadLink {
 // Returns the starts of the lines that aren't blank, and come first or after a blank one.
 fn find_paragraphs(line_starts: [Size], are_blank: [Bool]) -> List<Size> {
   require are_blank.size == line_starts.size
+  proved require is_rising(line_starts)
+  claim is_rising(result) and every cell in result { line_starts.has(cell) }
+  claim every line, start in line_starts {
+    result.has(start) == (not are_blank[line] and (line == 0 or are_blank[line - 1]))
+  }
 
   var starts = List<Size>()
   for line, start in line_starts {
+    invariant is_rising(starts) and every cell in starts { line_starts[..line].has(cell) }
+    invariant every k in 0..line {
+      starts.has(line_starts[k]) == (not are_blank[k] and (k == 0 or are_blank[k - 1]))
+    }
+
     if not are_blank[line] and (line == 0 or are_blank[line - 1]) { starts.push(start) }
   }
 
@@ -215,6 +239,11 @@ internal fn Document.follow_edit(self, earlier: Document, start: Size, end: Size
 // look like an edit at that cell. Returns where the cell is now, if the breaks show that it wasn't.
 fn Document.follow_newline(self, earlier: Document, start: Size) -> Size? {
   require start < earlier.cells.size and start < @cells.size
+  claim if @begins_like(earlier, start) {
+    (result is not none) == @has_newline_edit(earlier, start)
+  }
+
+  claim if result is some(place) { place == start + @cells.size - earlier.cells.size }
 
   shifted = try Size.of(start + @cells.size - earlier.cells.size)
   if @line_starts[..@line_of(start) + 1] == earlier.line_starts[..earlier.line_of(start) + 1] {

@@ -2,7 +2,7 @@
 // can't import it.
 
 import ./braille { Cell, Direction, Display, Document, Dots, Problem, Word, blank }
-import ./document as documents { cell_count, joins }
+import ./document as documents { cell_count, is_line_start, joins }
 import ./windows { is_cut_at_line, start_of_word }
 
 // Panning forward shows every remaining cell once, in order, and gets to the end.
@@ -165,6 +165,18 @@ spec fn differs_only_before(earlier: Document, edited: Document, start: Int) -> 
 }
 
 spec fn dots_of(document: Document) -> [Dots] { document.cells.map(cell => cell.dots) }
+
+// No window has cells from both sides of the break after one of the caller's marked words.
+pub proof fn no_window_has_two_lines(display: Display, words: [Word], index: Size) {
+  // This is what Document.new claims of its result.
+  require every cell: Size {
+    display.document.line_starts.has(cell) == is_line_start(words, cell)
+  }
+
+  require index < words.size and words[index].ends_line
+
+  claim not (display.start() < cell_count(words[..index + 1]) < display.end())
+}
 
 // If a window ends inside one of the caller's words, that word is too long for the display.
 pub proof fn only_long_words_are_split(display: Display, words: [Word], index: Size) {

@@ -50,6 +50,9 @@ pub fn Windows.new(
   while start < joined.size {
     decreases joined.size - start
     invariant edges.size >= 1 and edges[0] == 0 and edges[edges.size - 1] == start
+    invariant next_line <= line_starts.size
+      and every k in 0..line_starts.size { (k < next_line) == (line_starts[k] < start) }
+    invariant keeps_lines_apart(edges, line_starts)
     invariant start < word_start or edges.has(word_start)
     invariant if stop is some(end) and is_window(joined, width, place, end) {
       every k in 1..edges.size {
@@ -161,8 +164,12 @@ pub spec fn is_window(joined: [Bool], width: Int, start: Int, end: Int) -> Bool 
 
 // Whether each of these cells begins a word, and they're in order.
 pub spec fn are_word_starts(cells: [Size], joined: [Bool]) -> Bool {
+  is_rising(cells) and every cell in cells { cell < joined.size and not joined[cell] }
+}
+
+pub spec fn is_rising(cells: [Size]) -> Bool {
   every k in 0..cells.size {
-    cells[k] < joined.size and not joined[cells[k]] and every j in 0..k { cells[j] < cells[k] }
+    every j in 0..k { cells[j] < cells[k] }
   }
 }
 
