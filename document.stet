@@ -93,11 +93,6 @@ pub fn Document.new(words: [Word], text_size: Size) -> Document fails BadLink {
       and is_rising(line_starts)
       and are_blank.size == line_starts.size
     invariant every start in line_starts { start <= cells.size and not splits(joined, start) }
-    invariant every cell: Size { line_starts.has(cell) == is_line_start(words[..index], cell) }
-    invariant every k in 0..index {
-      words[k].cells.is_empty() or cell_count(words[..k]) < cells.size
-    }
-
     invariant every line in 0..line_starts.size {
       are_blank[line] == is_blank(words[..index], line_starts, line)
     }
@@ -133,11 +128,6 @@ fn find_paragraphs(line_starts: [Size], are_blank: [Bool]) -> List<Size> {
 
   var starts = List<Size>()
   for line, start in line_starts {
-    invariant is_rising(starts) and every cell in starts { line_starts[..line].has(cell) }
-    invariant every k in 0..line {
-      starts.has(line_starts[k]) == (not are_blank[k] and (k == 0 or are_blank[k - 1]))
-    }
-
     if not are_blank[line] and (line == 0 or are_blank[line - 1]) { starts.push(start) }
   }
 

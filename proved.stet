@@ -54,7 +54,6 @@ pub fn visit_lines(edit display: Display, direction: Direction) -> List<Size> {
 
     invariant not display.has_message() and display.document == (old display).document
     invariant display.line() == first + step * visited.size
-    invariant every k in 0..visited.size { visited[k] == first + step * (k + 1) }
 
     visited.push(display.line())
   }

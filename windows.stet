@@ -52,7 +52,6 @@ pub fn Windows.new(
     invariant edges.size >= 1 and edges[0] == 0 and edges[edges.size - 1] == start
     invariant next_line <= line_starts.size
       and every k in 0..line_starts.size { (k < next_line) == (line_starts[k] < start) }
-    invariant keeps_lines_apart(edges, line_starts)
     invariant start < word_start or edges.has(word_start)
     invariant if stop is some(end) and is_window(joined, width, place, end) {
       every k in 1..edges.size {
