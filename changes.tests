@@ -1,4 +1,4 @@
-import ./braille { Display }
+import ./braille { Display, Document, Word }
 import ./samples { bulleted, change, shown, spelled, translated, uncontracted }
 
 // A display of 8 cells that has been panned forward.
@@ -217,4 +217,15 @@ test "an empty list keeps the reader's place among windows that are just alike" 
   before = copy display
   display.set_document(document, none, [])
   expect display == before
+}
+
+test "a window whose words are unchanged keeps them, though unread text is moved before it" {
+  var display = Display.new(translated("one two six "), 4)
+  expect display.pan(:forward) and shown(display) == "two_"
+  cells = display.document.cells
+  starts: List<Size> = [0, 8, 4]
+  words = starts.map(at => Word { cells: cells[at..at + 3], spaces: [cells[at + 3]] })
+  display.set_document(Document.new(words, 12), none, [])
+  expect shown(display) == "two_"
+  expect display.pan(:back) and shown(display) == "six_"
 }
