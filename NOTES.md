@@ -38,14 +38,14 @@
 - If the caret moves during a message, the earlier window still returns, and tracking catches up at the caret's next move.
 - If the window's own words are edited during a message, the reader returns to the same place, with the new words. Text that's put in right at the window's start counts as such an edit.
 - `set_document` may be given a list of changes. They come in the text's order, may touch but not overlap, lie within the old text, and account for the new text's size. Otherwise the call fails and changes nothing.
-- With a list, a held window whose words are unchanged keeps exactly its cells. A word has changed if any of its text was replaced, or it's translated differently, even in a part that's outside the window. The last window takes in text that's added at the end.
+- With a list, a held window whose words are unchanged keeps exactly its cells, up to any break that has come inside it. A word has changed if any of its text was replaced, or it's translated differently, even in a part that's outside the window. The last window takes in text that's added at the end.
 - Text that's put in exactly at the window's start is shown. A replacement that ends there isn't, since it replaced what had been read. Nor is text that's put in before unchanged words, if the window began partway through the cells for their first piece of text.
 - With a list, a window whose words changed goes to the word that now holds its first cell's text, or to that part of a long word. If that text was replaced, it goes to where the replacement begins, or after a plain deletion to what followed. If the translator has put unread text earlier than that, it goes there.
 - It also goes back for a bullet or a label at that place, if the reader had yet to reach it or it came with new text. One that was just before the window stays behind.
-- With no list, after an edit that's wholly before or after the window's first cell, the window begins at the same cell, as long as that cell's word is unchanged. If none of the window's words changed, it ends at the same cell too, unless it's following the caret, when it takes in whatever now fits. Where text repeats, an edit that could have been at the window's start is taken to be there. If the text changed on both sides, the window stays on its own dots if each version has them just once. Otherwise it goes to the word at its old position, or to where the last change ends if that comes first.
+- With no list, after an edit that's wholly before or after the window's first cell, the window begins at the same cell, as long as that cell's word is unchanged. If none of the window's words changed, it ends at the same cell too, or at a break that has come inside it, unless it's following the caret, when it takes in whatever now fits. Where text repeats, an edit that could have been at the window's start is taken to be there. If the text changed on both sides, the window stays on its own dots if each version has them just once. Otherwise it goes to the word at its old position, or to where the last change ends if that comes first.
 - The new document's breaks always apply, with or without a list, even if nothing else differs. One that comes inside a held window is an edit to its own words: the reader keeps their place, and the window ends at the break.
 - A break that comes or goes anywhere else leaves a held window its cells, if its words are unchanged. That includes joining its line to the one before. A newline that's put in exactly at the window's start is shown, like any other text.
-- With no list, a blank newline has the same dots as the spaces beside it. So if blank cells came or went at the window's start, and the breaks up to there changed too, the edit is taken to be before the window.
+- With no list, a blank newline has the same dots as the spaces beside it. So if the dots differ only by blank cells that came or went at the window's start, and the breaks up to there changed too, the edit is taken to be before the window.
 - After any edit, the other windows are divided afresh, and the one before the reader's may be short.
 - If an edit leaves a held window nothing but the cell for the end of the text, and it had more before, the windows are divided from the top, and the last one that has any other cell is shown. The wait goes on, and a message stays. An empty document is blank.
 - A window that's following the caret gives up its start if an edit leaves it no text, or if the caret deletes the cells or the break just before it. The windows are then divided from the top, so the reader feels what they're deleting.

@@ -27,11 +27,15 @@ A pattern is a byte whose lowest bit is dot 1, as in Unicode, and `from_unicode`
 
 | Call | What it does |
 |-|-|
-| `Document.new(words, text_size)` | Joins the words, and adds a blank cell for a caret at the end of the text. |
+| `Document.new(words, text_size)` | Joins the words, and adds a blank cell for a caret at the end of the text. Any word may end its line (see below). |
 | `Display.new(document, width, options)` | Begins at the top, with no caret. `Options` sets the number and side of the status cells, and the dots for the caret (7 and 8) and the selection (8). |
 | `row()` | Returns the dots for every cell. Call it after each event. To blink the caret, alternate with `row(with_caret: false)`. |
 | `press(button)` | Returns `:text(span)`, `:status(index)`, `:message` or `:nothing`. Buttons count from 0 at the left. Moving the caret is up to you. |
 | `pan(:forward)`, `pan(:back)` | Moves by one window, or returns false at that end of the document. |
+| `pan_line(direction)` | Moves to the first window of the next or the previous line, or returns false if there's none. During a message, it only dismisses that, and returns true. |
+| `pan_paragraph(direction)` | Does the same for the nearest window that begins a paragraph. So going back from inside one leads to its own start. |
+| `pan_to_line(line)` | Pans straight to a line's first window, with any bullet, dismissing any message. Lines count from 0. |
+| `line()`, `line_count()`, `begins_line()`, `ends_line()` | Say where the window is, even under a message. |
 | `pan_to(position)` | Pans straight to some text, such as a bookmark. Position 0 always shows the first window. Elsewhere, cells with no text, such as a bullet, may be left in the window before. |
 | `set_caret(position)` | Marks the caret, and follows it unless the reader has panned or a message is showing. `none` removes it. |
 | `follow_caret()` | Returns to the caret and follows it again, dismissing any message. **Call it whenever the reader types or moves the caret by a key.** A button over the text also resumes tracking. |
@@ -42,9 +46,16 @@ A pattern is a byte whose lowest bit is dot 1, as in Unicode, and `from_unicode`
 | `deadline()`, `tick(now)`, `dismiss_message()` | Say when to call `tick`, end a message that's due, and end one now. |
 | `window()`, `text_cells()`, `has_message()`, `is_tracking` | Give the document's cells that are in the window, the room for text, and the display's state. |
 
-A position, link, button or status that's out of range, or an impossible list of changes, makes the call fail and change nothing. Positions are Sizes, so they can't be negative, and a `Span` can't end before it starts.
+A position, line, link, button or status that's out of range, or an impossible list of changes, makes the call fail and change nothing. Positions are Sizes, so they can't be negative, and a `Span` can't end before it starts.
 
-Panning, `press` and `row` take time only for the cells in view. `set_document`, and finding a position that no cell in view stands for (including the end of the text), look through the document. With a million words, those take about 150 ms and 70 ms. With a list of changes, `set_document` takes up to about 300 ms.
+Panning, `press` and `row` take time only for the cells in view. Moving by a line or a paragraph and asking where you are search by halves, and take under a microsecond in a million lines. `set_document`, and finding a position that no cell in view stands for (including the end of the text), look through the document. With a million words, those take about 150 ms and 70 ms. With a list of changes, `set_document` takes up to about 300 ms.
+
+## Lines and paragraphs
+Set `ends_line: true` on a `Word` to put a break after its spaces. The package adds no cell, so give the newline a space of your own, as in `Word { cells, spaces: [newline], ends_line: true }`. A caret at the end of that line then has a cell. An empty line is a marked word with only a space, and a mark is ignored if its line would have no cell. Every line begins a new window, and a document with no marks is one line.
+
+A line is blank if it has nothing but `spaces`, whatever their dots, or the cell for the end of the text. A paragraph begins at a line that isn't blank, and is the first line or follows a blank one.
+
+`set_document` always applies the new breaks. One that comes inside the reader's window ends it there. Any other that comes or goes leaves a held window its cells, if its words are unchanged.
 
 ## Saying what changed
 Give `set_document` a list of changes whenever you have one. Each `Change` is a span of the old text, and the size of the text that replaced it. Either may be empty. They come in the text's order, may touch but not overlap, must lie within the old text, and must account for the new text's size. An empty list says that the text is the same, though you may have translated it anew.
@@ -66,33 +77,38 @@ fn scroll(edit display: Display, edit log: Text, dropped: Size, line: Str) {
 
 A reader who has panned, or is reading a message, then keeps exactly their window, however often its words occur elsewhere. If those words changed or scrolled off, they get what replaced or followed them.
 
-**With no list, the reader's place is a guess** from the two versions' dots. If the text changed on both sides of the window, that finds it only if each version has its dots just once. Otherwise it goes by its old position, and can skip unread text or bring back other words after a message. In a scrolling log, that happens if the window holds a repeated line, has scrolled off the top, or is the blank one at the end.
+**With no list, the reader's place is a guess** from the two versions' dots and breaks. If the text changed on both sides of the window, that finds it only if each version has its dots just once. Otherwise it goes by its old position, and can skip unread text or bring back other words after a message. In a scrolling log, that happens if the window holds a repeated line, has scrolled off the top, or is the blank one at the end.
 
 ## What's proved
 - Panning forward brings every remaining cell of the document into the window once, in order, and gets to the end. Panning the other way undoes a pan, and only `set_document` changes where the windows are.
+- Lines begin at the top and after each marked word's spaces, and nowhere else. Each has a cell. No window has cells from two lines, whatever calls came before.
+- `line`, `line_count`, `begins_line` and `ends_line` are right for the window, under a message or not.
+- Going forward by lines visits every later line once, in order, and going back every earlier one. Those moves and `pan_to_line` show the line's first window, and make tracking wait. `pan_to_line` fails just if there's no such line, and then changes nothing.
+- Paragraphs begin at just the lines described above, and `pan_paragraph` goes to the nearest start in its direction. With nowhere to go, it and `pan_line` change nothing, and during a message they only dismiss it.
 - `pan_to(0)` shows the first window, and any other position shows a cell for its text.
-- A window ends inside one of your words only if that word is longer than the room for text. Until you call `set_document`, each window takes in as many words as fit. A message's always do.
+- A window ends inside one of your words only if that word is longer than the room for text. Until you call `set_document`, each window takes in as many of its line's words as fit. A message's always do.
 - A row is as wide as the display, and the status cells hold the status. The other cells have the message if there is one, and otherwise the window's dots with any marks added.
 - The caret's dots go on the caret's cell alone, and the selection's on just the selected cells. They're the dots in your `Options`, and never take away a cell's own. Where several cells stand for the caret's text, it's put on the first in view, or else the first in the document.
 - The button above a document's cell returns the span that you gave for that cell. A button above a status cell, a message or an unused cell returns no text.
 - Setting the caret doesn't move the window while the reader has panned or a message is showing. At any other time, it brings the caret's cell into the window. Only a button over the text or `follow_caret` ends the wait after a pan.
 - A message pans by one window, and panning past either end dismisses it. Panning forward brings each of its cells into its window once, in order, and then leaves the display as it was. One of its words is split only if it's longer than the room for text.
-- The same window returns after a message, unless you call `pan_to`, `follow_caret` or `set_document`. With `set_document` and no list it still does, if the edit is wholly after the window or wholly before its words. It also does after edits on both sides, if each version has the window's dots just once. That stops short of an edit to the window's own words, an edit that could be read as putting text in or taking it out right at its start, and text that's added at the end while the last window is showing (see NOTES.md).
+- The same window returns after a message, unless you call `pan_to`, `pan_to_line`, `follow_caret` or `set_document`. With `set_document` and no list it still does, if the edit is wholly after the window or wholly before its words. It also does after edits on both sides, if each version has the window's dots just once. In each case it ends at any break that has come inside it. That stops short of an edit to the window's own words, an edit that could be read as putting text in or taking it out right at its start, and text that's added at the end while the last window is showing (see NOTES.md).
 - After an edit with no list, a window that isn't following the caret holds the reader's place. That's the first of these that applies:
-  - its first cell's old index, if no dots changed before that cell
+  - its first cell's old index, if no dots changed before that cell, unless the breaks up to there changed and the dots differ only by blank cells at that place
   - that cell's new index, if none changed from there on
   - where the window's dots are now, if each version has them just once
   - the cell for its old position in the text, or the end of the last change if that comes first. So a deletion that runs into the window skips none of the text after it.
 - A list of changes is refused just if it's out of order, overlaps, runs past the old text or doesn't account for the new size. The call then changes nothing.
-- With a list, a window that isn't following the caret keeps exactly its cells, under a message or not, if its words are unchanged. That is, no change replaces their text or puts text in at the window's start, and they're translated as before. The last window keeps its words, and may take in more. The test of whether a change touches a word is shared with the claim, so that's only tested.
+- With a list, a window that isn't following the caret keeps exactly its cells, under a message or not, if its words are unchanged. That is, no change replaces their text or puts text in at the window's start, and they're translated as before. If a break has come inside it, it keeps those before the break, and ends there. The last window keeps its words, and may take in more. The test of whether a change touches a word is shared with the claim, so that's only tested.
 - If its words did change, no cell before the window stands for unread text. That's text that was in or after the window, or was put in at its start, unless it belongs to a cell that the reader had passed too. The window has a cell for what has become of its first cell's text, a label there or the cell after one, or a cell for text that was in or after it.
 - With or without a list, if the reader's place becomes the end of the text and the window had more before, it shows the last words instead, with the windows divided from the top. So such a window is left with only the end of the text just if the document is empty.
 - No index or sum in the package can go out of range.
 
 ## What's only tested
 - How many words the windows take in after an edit, and so where one ends if its own words changed.
-- With a list, that no unread text gets behind a window whose words are unchanged, and which copy it stays on if several have the same dots and links. If its words changed, which of the cells above it goes to, and so whether a bullet is shown.
-- Which window shows the caret after an edit, such as one that deletes backward past the window's start. That some window does is proved.
+- With a list, that no unread text gets behind a window whose words are unchanged (unless a translator moves it there), and which copy it stays on if several have the same dots and links. If its words changed, which of the cells above it goes to, and so whether a bullet is shown.
+- Which window shows the caret after an edit, such as one that deletes backward past the window's start, or deletes a break. That some window does is proved.
+- That moving by lines and asking where you are don't read through the document.
 - The default dots for the marks, `Span.between`, which word a `BadLink` names, the wording of failures, and the Unicode conversions.
 
-tests/model.tests compares generated documents, edits and events with a plain model. tests/edits.tests follows the cells under the reader's fingers through generated edits, tests/listed.tests does that with lists of changes and dots that repeat, and test/book.stet reads and edits a million words.
+tests/model.tests compares generated documents, edits and events with a plain model. tests/edits.tests follows the cells under the reader's fingers through generated edits, tests/listed.tests does that with lists of changes and dots that repeat, and test/book.stet reads and edits a million words, and a million lines.
