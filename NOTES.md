@@ -1,7 +1,7 @@
 # Notes
 
 ## Open questions
-- **What should the reader feel if the caret deletes a break, and the text before it fills its window?** There's no room for both that text and the caret's cell, unless the line is divided in a new way. Rule 4 wins, so they get the caret's window, as they would by typing that line.
+- **Where should a window begin if it began inside a long word, and a change of layout makes room for all of that word?** Beginning at the same cell would split a word that fits. Rule 2 wins, so it begins at the word's start, and the reader meets a few cells again. If the word is still too long, the window does begin at the same cell.
 
 ## Rules that must always hold
 1. Panning forward shows me every cell once, in order, and panning back retraces the same windows.
@@ -14,9 +14,11 @@
 8. When I say what changed, no text that the reader had yet to read gets behind them. But a window whose own words are unchanged keeps them, even if a translator moves unread text before it.
 9. No window ever has cells from two lines, whatever edits and messages came before.
 10. Going forward by lines visits every later line once, in order, and going back visits every earlier one.
+11. While tracking waits, a change of layout never puts a cell that was in or after my window behind me.
+12. A change of layout never moves me to another line.
 
 ## Other rules
-- A word that's too long for the display begins a new window, and is cut every full window from there.
+- A word that's too long for the display begins a new window, and is cut every full window from there. If a change of layout finds the reader partway through it, it's also cut where their window begins, and every full window from there. So the part just before may be short.
 - A space is a cell like any other, and is never skipped. So a window can begin with a space, or hold nothing else if it falls between two words that each fill the display.
 - The caller may mark any word as ending its line. The break comes after that word's spaces, and adds no cell. A mark never makes a line that has no cell, but a marked word with no cells or spaces does end the line that came before it.
 - Every line begins a new window, and panning goes on from one line into the next. A document with no marks is one line, and messages have no lines.
@@ -50,3 +52,10 @@
 - If an edit leaves a held window nothing but the cell for the end of the text, and it had more before, the windows are divided from the top, and the last one that has any other cell is shown. The wait goes on, and a message stays. An empty document is blank.
 - A window that's following the caret gives up its start if an edit leaves it no text, or if the caret deletes the cells or the break just before it. The windows are then divided from the top, so the reader feels what they're deleting.
 - A window that's following the caret goes with it onto a new line.
+- If the caret deletes a break, and the text before it fills its window, the reader gets the caret's window.
+- The caller may change the layout in one call: the width, the number of status cells and their side. If that leaves no cell for text, it fails and changes nothing. Otherwise it first dismisses any message, even if the layout is the same, and the row and the buttons follow at once.
+- After a change of layout, the window begins at the same cell (but see the open question), and takes in as many of its line's words as now fit. The other windows are divided afresh, and the one before may be short. If the room for text is the same as before, all of the windows stay as they are.
+- If tracking is on, and the window had the caret but no longer has room for it, the reader gets the window that now holds the caret. A window that didn't have the caret doesn't go to it.
+- A change of layout isn't a pan, so it neither starts nor ends the wait. The caret, the selection and the dots that mark them stay.
+- The status keeps as many of its cells as fit, counting from the left. The rest are forgotten, and any new status cells are blank.
+- A window that a change of layout left partway through a long word, or a short part of one, outlasts edits like any other. If an edit changes how much of the word comes before the window, the word is cut every full window from its start again. If it makes the word fit, the word is shown whole.
