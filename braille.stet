@@ -83,12 +83,12 @@ pub type Display {
   claim if @message is some(message) { message.is_divided(@layout.text_cells()) }
   claim @status.size <= @layout.status_cells
   claim every pub method {
-    @layout == old @layout
-      and @caret_dots == old @caret_dots
-      and @selection_dots == old @selection_dots
+    @caret_dots == old @caret_dots and @selection_dots == old @selection_dots
   }
+  claim every pub method except [set_layout] { @layout == old @layout }
+  claim every pub method except [set_document] { @document == old @document }
   // During a message, and once the reader has panned, the window moves only if they ask it to.
-  claim every pub method except [pan_to, pan_to_line, follow_caret, set_document] {
+  claim every pub method except [pan_to, pan_to_line, follow_caret, set_document, set_layout] {
     if (old self).has_message() { @windows == old @windows }
   }
   claim every pub method except [
@@ -99,6 +99,7 @@ pub type Display {
     pan_to_line,
     follow_caret,
     set_document,
+    set_layout,
   ] {
     if not old @is_tracking { @windows == old @windows }
   }
@@ -106,10 +107,9 @@ pub type Display {
   claim every pub method except [press, follow_caret] {
     if not old @is_tracking { not @is_tracking }
   }
-  // However the reader moves about, they meet the same windows until there's a new document.
-  claim every pub method except [set_document] {
-    @document == old @document and @windows.edges == old @windows.edges
-  }
+  // However the reader moves about, they meet the same windows until the document or the layout
+  // changes.
+  claim every pub method except [set_document, set_layout] { @windows.edges == old @windows.edges }
 
 // Begins at the top of the document. The width counts all of the cells, including those for status.
 pub fn Display.new(take document: Document, width: Size, options: Options = Options {}) -> Display
@@ -147,6 +147,24 @@ pub fn Display.new(take document: Document, width: Size, options: Options = Opti
   windows = Windows.new(document.joined, document.line_starts, layout.text_cells())
   Options { caret_dots, selection_dots, .. } = options
   Display { document, layout, windows, caret_dots, selection_dots }
+}
+
+// Changes the width, and the number and side of the status cells, dismissing any message. The
+// window keeps its first cell, and takes in what now fits. If that leaves out a caret that it was
+// following, it goes to the caret. Any of the status that no longer fits is forgotten.
+pub fn Display.set_layout(edit self, width: Size, status_cells: Size, status_side: Side)
+    fails Problem {
+  if width <= status_cells { fail :no_room_for_text }
+  layout = Layout { width, status_cells, status_side }
+  if layout.text_cells() != @layout.text_cells() {
+    (start, end) = (@windows.start(), @windows.end())
+    @windows = Windows.new(@document.joined, @document.line_starts, layout.text_cells(), start)
+    if @is_tracking and @caret is some(cell) and start <= cell < end { @windows.show(cell) }
+  }
+
+  @layout = layout
+  @message = none
+  @status.truncate(status_cells)
 }
 
 // How many cells are left for text or a message, after the status cells.
