@@ -15,7 +15,7 @@ import ./place as places {
   end_without_end_cell, follow_changes, has_same_words, is_place_after, is_unread, window_is_whole,
 }
 import ./windows as windowing {
-  Windows, are_full, cuts_are_regular, divides, is_cut_at_line, keeps_lines_apart, splits,
+  Windows, are_full, divides, is_cut_at_line, keeps_lines_apart, splits,
 }
 
 pub type Span = documents.Span
@@ -152,13 +152,22 @@ pub fn Display.new(take document: Document, width: Size, options: Options = Opti
 // Changes the width, and the number and side of the status cells, dismissing any message. The
 // window keeps its first cell, and takes in what now fits. If that leaves out a caret that it was
 // following, it goes to the caret. Any of the status that no longer fits is forgotten.
+//
+// A word that fits is never split, so a window that began partway through one goes back to its
+// start.
 pub fn Display.set_layout(edit self, width: Size, status_cells: Size, status_side: Side)
     fails Problem {
   if width <= status_cells { fail :no_room_for_text }
   layout = Layout { width, status_cells, status_side }
   if layout.text_cells() != @layout.text_cells() {
     (start, end) = (@windows.start(), @windows.end())
-    @windows = Windows.new(@document.joined, @document.line_starts, layout.text_cells(), start)
+    @windows = Windows.new(
+      @document.joined,
+      @document.line_starts,
+      layout.text_cells(),
+      start,
+      cuts_at_place: true,
+    )
     if @is_tracking and @caret is some(cell) and start <= cell < end { @windows.show(cell) }
   }
 
@@ -445,8 +454,6 @@ pub fn Display.set_document(
     }
   }
 
-  // A window that begins inside a long word begins at a cut that the new windows make too.
-  proof cuts_are_regular(@windows.edges, @document.joined, @layout.text_cells(), @windows.current)
   if caret is some(at) and at > document.text_size { fail :outside_text(at) }
   if changes is some(list) and not are_possible(list, @document.text_size, document.text_size) {
     fail :bad_changes

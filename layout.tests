@@ -104,3 +104,46 @@ test "the same layout again only dismisses a message" {
   display.set_layout(8, 0, :left)
   expect display == before
 }
+
+// Its window is "efgh", partway through a word of 14 cells.
+fn in_long_word() -> Display {
+  var display = Display.new(translated("go abcdefghijklmn on up"), 4)
+  expect display.pan(:forward) and display.pan(:forward) and in_window(display) == "efgh"
+  display
+}
+
+// Pans to the top, and lists the windows from there, with a bar after each.
+fn all_windows(display: Display) -> Text {
+  var probe = copy display, seen = ""
+  probe.pan_to(0)
+  loop {
+    seen.add("{in_window(probe)}|")
+    if not probe.pan(:forward) { return seen }
+  }
+}
+
+test "a window keeps its start inside a word that's still too long" {
+  var display = in_long_word()
+  (width, window, windows) = each(
+    (3, "efg", "go |abc|d|efg|hij|klm|n |on |up$|"),
+    (6, "efghij", "go |abcd|efghij|klmn |on up$|"),
+    (13, "efghijklmn on", "go |abcd|efghijklmn on| up$|"),
+  )
+
+  display.set_layout(width, 0, :left)
+  expect in_window(display) == window and all_windows(display) == windows
+}
+
+test "a window goes back to the start of a word that now fits" {
+  var display = in_long_word()
+  (width, window) = each((14, "abcdefghijklmn"), (40, "abcdefghijklmn on up$"))
+  display.set_layout(width, 0, :left)
+  expect in_window(display) == window
+}
+
+test "a word that no longer fits is cut from its start" {
+  var display = Display.new(translated("a elephant"), 12)
+  display.set_caret(9)
+  display.set_layout(3, 0, :left)
+  expect shown(display) == "n[t]_" and all_windows(display) == "a |ele|pha|nt$|"
+}

@@ -21,19 +21,22 @@ pub type Windows { pub readonly edges: List<Size>, pub readonly current: Size }
 // Begins at the window that holds the cell `place`. A window starts where that cell's word does,
 // even if the one before had room for it, so that a reader's window can outlast an edit. For the
 // same reason, a window that starts at `place` stops at `stop` if it may, even with room to spare.
+// A word that's too long for a window is cut every full window, and also at `place` if
+// `cuts_at_place` is true.
 pub fn Windows.new(
   joined: [Bool],
   line_starts: [Size],
   width: Width,
   place: Size = 0,
   stop: Size? = none,
+  cuts_at_place: Bool = false,
 ) -> Windows {
   require place < joined.size
   proved require are_word_starts(line_starts, joined)
   claim divides(result.edges, joined, width) and keeps_lines_apart(result.edges, line_starts)
   claim result.start() <= place < result.end()
   claim if not joined[place] { result.start() == place }
-  claim if (place - start_of_word(joined, place)) % width == 0 { result.start() == place }
+  claim if cuts_at_place and may_cut(joined, width, place) { result.start() == place }
   claim if result.start() == place and stop is some(end) and is_window(joined, width, place, end) {
     is_cut_at_line(line_starts, place, end, result.end())
   }
@@ -45,7 +48,8 @@ pub fn Windows.new(
   claim if place == 0 and stop is none { are_full(result.edges, joined, line_starts, width) }
   claim terminates
 
-  word_start = joined[..place + 1].find_last_where(is_joined => not is_joined) else 0
+  (word_start, word_end) = word_around(joined, place)
+  cut = if cuts_at_place and word_end - word_start > width { place } else { word_start }
   var edges: List<Size> = [0], start: Size = 0, next_line: Size = 0
   while start < joined.size {
     decreases joined.size - start
@@ -67,8 +71,9 @@ pub fn Windows.new(
 
     if line_starts.get(next_line) == start { next_line += 1 }
     line_end = line_starts.get(next_line) else joined.size
-    start = if start < word_start <= min(start + width, line_end) {
-      word_start
+    next_fixed = if start < word_start { word_start } else { cut }
+    start = if start < next_fixed <= min(start + width, line_end) {
+      next_fixed
     } else if start == place and stop is some(end) and can_stop(joined, width, start, end) {
       min(end, line_end)
     } else if line_end - start <= width {
@@ -82,10 +87,17 @@ pub fn Windows.new(
 
   var windows = Windows { edges, current: 0 }
   windows.show(place)
-  prove word_start == start_of_word(joined, place)
-  prove start_of_word(joined, windows.start()) == word_start
-  proof cuts_are_regular(windows.edges, joined, width, windows.current)
   windows
+}
+
+// The first cell of the word that a cell is in, and the cell after its last.
+pub fn word_around(joined: [Bool], cell: Size) -> (Size, Size) {
+  require cell < joined.size
+  claim result.0 == start_of_word(joined, cell) and result.1 == end_of_word(joined, cell + 1)
+
+  start = joined[..cell + 1].find_last_where(is_joined => not is_joined) else 0
+  rest = joined[cell + 1..]
+  (start, cell + 1 + (rest.find(false) else rest.size))
 }
 
 // Whether a window can run from `start` up to `end` without splitting the word that's there.
@@ -155,10 +167,17 @@ pub spec fn divides(edges: [Size], joined: [Bool], width: Int) -> Bool {
 // Whether a window that begins at `start` may end at `end`.
 pub spec fn is_window(joined: [Bool], width: Int, start: Int, end: Int) -> Bool {
   0 <= start < end <= min(start + width, joined.size)
-    // It ends inside a word only if that word fills the whole window.
+    and may_cut(joined, width, end)
+    // If it ends inside a word, it has nothing but that word.
     and if splits(joined, end) {
-      end == start + width and every inside in start + 1..end { splits(joined, inside) }
+      every inside in start + 1..end { splits(joined, inside) }
     }
+}
+
+// Whether an edge just before this cell would be between words, or in one that's too long for a
+// window.
+pub spec fn may_cut(joined: [Bool], width: Int, cell: Int) -> Bool {
+  not splits(joined, cell) or end_of_word(joined, cell) - start_of_word(joined, cell) > width
 }
 
 // Whether each of these cells begins a word, and they're in order.
@@ -189,8 +208,10 @@ pub spec fn is_cut_at_line(line_starts: [Size], start: Int, stop: Int, end: Int)
     and (end == stop or any cell in line_starts { cell == end })
 }
 
-// Whether no further word of its line would fit in this window.
+// Whether no further word of its line would fit in this window, nor any more of a word that it
+// splits.
 pub spec fn is_full(joined: [Bool], line_starts: [Size], width: Int, start: Int, end: Int) -> Bool {
+  if splits(joined, end) { return end == start + width }
   (any cell in line_starts { cell == end })
     or every later in end + 1..=start + width { later > joined.size or splits(joined, later) }
 }
@@ -218,12 +239,4 @@ pub spec fn end_of_word(joined: [Bool], edge: Int) -> Int {
   decreases joined.size - edge
 
   if splits(joined, edge) { end_of_word(joined, edge + 1) } else { edge }
-}
-
-// However the cells were divided, a long word is cut every full window from its start.
-pub proof fn cuts_are_regular(edges: [Size], joined: [Bool], width: Width, k: Size) {
-  require divides(edges, joined, width) and k < edges.size and edges[0] == 0
-  claim (edges[k] - start_of_word(joined, edges[k])) % width == 0
-
-  if k > 0 and splits(joined, edges[k]) { cuts_are_regular(edges, joined, width, k - 1) }
 }
