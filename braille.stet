@@ -470,6 +470,10 @@ pub fn Display.set_document(
   if place != @windows.start()
       or document.joined != @document.joined
       or document.line_starts != @document.line_starts {
+    // A change of layout may have left the window at a cut in a long word that wouldn't be made
+    // again.
+    cuts_at_place = document.offset_in_word(place) == @document.offset_in_word(@windows.start())
+
     // A window that's following the caret takes in all that fits, so that typing at its end stays
     // in view, and gives up its start if that would hide what the reader is deleting. Any other is
     // being held for the reader, and has to keep both of its ends.
@@ -480,6 +484,7 @@ pub fn Display.set_document(
         document.line_starts,
         @layout.text_cells(),
         if gives_way { 0 } else { place },
+        cuts_at_place: cuts_at_place,
       )
     } else if place == document.cells.size - 1 and @windows.start() < @document.cells.size - 1 {
       // Its text was cut off, and a blank display would feel like an empty document.
@@ -487,8 +492,14 @@ pub fn Display.set_document(
       @windows.show(max(place - 1, 0))
     } else {
       stop = document.follow_end(@document, @windows.start(), @windows.end(), place)
-      @windows =
-        Windows.new(document.joined, document.line_starts, @layout.text_cells(), place, stop)
+      @windows = Windows.new(
+        document.joined,
+        document.line_starts,
+        @layout.text_cells(),
+        place,
+        stop,
+        cuts_at_place,
+      )
     }
   }
 

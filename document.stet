@@ -1,7 +1,7 @@
 // Translated text, as lines of cells that each know which text produced them.
 
 import ./braille { Dots, blank }
-import ./windows { Direction, are_word_starts, is_rising, splits, start_of_word }
+import ./windows { Direction, are_word_starts, is_rising, splits, start_of_word, word_around }
 
 // The text from `start` up to, but not including, `end`. Positions are in whatever unit the caller
 // counts in, such as bytes or characters.
@@ -269,7 +269,8 @@ fn Document.find_once(self, earlier: Document, start: Size, end: Size) -> Size? 
 }
 
 // If an earlier version's cells from `start` up to `end` are now at `place`, returns where they
-// end. The cell for the end of the text doesn't count as the same as a space.
+// end. The cell for the end of the text doesn't count as the same as a space, and an end that was
+// between words doesn't become one inside a word.
 internal fn Document.follow_end(
   self,
   earlier: Document,
@@ -285,7 +286,15 @@ internal fn Document.follow_end(
     return none
   }
 
+  if @joined.get(new_end) == true and earlier.joined.get(end) == false { return none }
   if have_same_dots(@cells[place..new_end], earlier.cells[start..end]) { new_end } else { none }
+}
+
+// How many of its word's cells come before this one.
+internal fn Document.offset_in_word(self, cell: Size) -> Size {
+  require cell < @cells.size
+
+  cell - word_around(@joined, cell).0
 }
 
 // Whether a window would hide the edit at the caret, if it kept the first cell that has moved from

@@ -1,5 +1,5 @@
-import ./braille { Display, Options, Span }
-import ./samples { in_window, shown, spelled, translated }
+import ./braille { Change, Display, Options, Span }
+import ./samples { change, in_window, shown, spelled, translated }
 
 fn opened(width: Size, options: Options = Options {}) -> Display {
   Display.new(translated("one two six ten far off"), width, options)
@@ -146,4 +146,59 @@ test "a word that no longer fits is cut from its start" {
   display.set_caret(9)
   display.set_layout(3, 0, :left)
   expect shown(display) == "n[t]_" and all_windows(display) == "a |ele|pha|nt$|"
+}
+
+// Gives a new text, and tries it both with its list of changes and with none.
+fn revise(edit display: Display, text: Str, changes: [Change], caret: Size? = none) {
+  if each(true, false) {
+    display.set_document(translated(text), caret, changes)
+  } else {
+    display.set_document(translated(text), caret)
+  }
+}
+
+test "a held window keeps the cuts that a change of layout made, through an edit elsewhere" {
+  var display = in_long_word()
+  display.set_layout(6, 0, :left)
+  window = each("efghij", "abcd")
+  if window == "abcd" { expect display.pan(:back) }
+  display.show_message(spelled("hi"))
+  revise(edit display, "we go abcdefghijklmn on up", [change(0, 0, 3)])
+  expect in_window(display) == window
+  revise(edit display, "we go abcdefghijklmn on", [change(23, 26, 0)])
+  display.dismiss_message()
+  expect in_window(display) == window
+}
+
+test "a window that's following the caret keeps its cut as the reader types" {
+  var display = in_long_word()
+  display.set_layout(13, 0, :left)
+  display.set_caret(17)
+  display.follow_caret()
+  revise(edit display, "go abcdefghijklmnz on up", [change(17, 17, 1)], 18)
+  expect shown(display) == "efghijklmnz[_]_"
+}
+
+test "a word is shown whole if an edit makes it fit, whichever part the window had" {
+  var display = in_long_word()
+  display.set_layout(6, 0, :left)
+  if each(true, false) { expect display.pan(:back) }
+  revise(edit display, "go abcdef on up", [change(9, 17, 0)])
+  expect in_window(display) == "abcdef"
+}
+
+test "a long word is cut afresh if an edit changes how much of it comes before the window" {
+  var display = in_long_word()
+  display.set_layout(6, 0, :left)
+  revise(edit display, "go zabcdefghijklmn on up", [change(3, 3, 1)])
+  expect in_window(display) == "zabcde"
+}
+
+test "a short window doesn't cut its word short if an edit makes that too long" {
+  var display = Display.new(translated("ab"), 2)
+  expect display.pan(:forward)
+  display.set_layout(4, 0, :left)
+  expect display.pan(:back) and in_window(display) == "ab"
+  revise(edit display, "abcdefg", [change(2, 2, 5)])
+  expect in_window(display) == "abcd"
 }

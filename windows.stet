@@ -100,9 +100,15 @@ pub fn word_around(joined: [Bool], cell: Size) -> (Size, Size) {
   (start, cell + 1 + (rest.find(false) else rest.size))
 }
 
-// Whether a window can run from `start` up to `end` without splitting the word that's there.
+// Whether a window can run from `start` up to `end` without splitting the word that's there, unless
+// that word is too long for a window and is all that this one has.
 fn can_stop(joined: [Bool], width: Width, start: Size, end: Size) -> Bool {
-  start < end <= min(start + width, joined.size) and not (joined.get(end) else false)
+  claim result == is_window(joined, width, start, end)
+
+  if not (start < end <= min(start + width, joined.size)) { return false }
+  if not (joined.get(end) else false) { return true }
+  (word_start, word_end) = word_around(joined, start)
+  end < word_end and word_end - word_start > width
 }
 
 fn window_end(joined: [Bool], width: Width, start: Size) -> Size {

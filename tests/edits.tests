@@ -16,7 +16,7 @@ type Steps = List<Step> where it.size <= 16
 
 // In `typed`, true is a space and false is a letter.
 data Edit { at: Position, removed: Few, typed: Typed }
-type Step = pan(Direction) | revise(Edit) | revise_under_message(Edit, Position)
+type Step = pan(Direction) | resize(TextCells) | revise(Edit) | revise_under_message(Edit, Position)
 
 // There's one of these for each position in the text. The cell for the end of the text is blank.
 data Sign { dots: Dots, is_space: Bool }
@@ -84,6 +84,7 @@ test "an edit apart from the window doesn't change it, and buttons lead to the n
   for step in steps {
     match step {
       :pan(direction) => _ = display.pan(direction)
+      :resize(cells) => display.set_layout(cells, 0, :left)
       :revise(change) => revise(edit display, edit editor, change, none)
       :revise_under_message(change, caret) => {
         display.show_message([1])

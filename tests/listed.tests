@@ -16,7 +16,14 @@ type Typed = List<Kind> where it.size <= 4
 // Each edit begins this far after the one before, so they often touch, or else at the text's end.
 data Edit { gap: Gap?, removed: Few, typed: Typed }
 type Edits = List<Edit> where it.size <= 4
-type Step = pan(Direction) | revise(Edits) | revise_under_message(Edits) | scroll(Few, Typed)
+
+type Step =
+  | pan(Direction)
+  | resize(TextCells)
+  | revise(Edits)
+  | revise_under_message(Edits)
+  | scroll(Few, Typed)
+
 type Steps = List<Step> where it.size <= 12
 
 data Sign { id: Int, kind: Kind }
@@ -171,6 +178,7 @@ test "listed changes skip no unread text, and leave a window alone if its words 
   for step in steps {
     match step {
       :pan(direction) => _ = display.pan(direction)
+      :resize(cells) => display.set_layout(cells, 0, :left)
       :revise(edits) => revise(edit display, edit editor, edits)
       :revise_under_message(edits) => {
         display.show_message([1])
