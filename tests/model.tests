@@ -28,6 +28,8 @@ type Event =
   | message(List<Letters>, Few?)
   | dismiss
   | wait_a_second
+  | layout(Button, Few, Side)
+  | status(Few)
   | refresh
   | revise(Changes, Position?)
   | revise_as_listed(Listed, Changes, Position?)
@@ -125,16 +127,17 @@ fn changed(words: [Word], change: Change) -> List<Word> {
 }
 
 // Fills each window with whole pieces, and cuts up a piece only if no window could hold it. A piece
-// that begins at one of the breaks gets a new window.
+// that begins at one of the breaks gets a new window, as does the rest of one that's being cut up.
 fn packed<T: Owned + Copy>(pieces: [List<T>], width: Int, breaks: [Int] = []) -> List<List<T>> {
   var windows: List<List<T>> = [[]], count = 0
   for piece in pieces {
     used = windows[windows.size - 1].size
     if used > 0 and (used + piece.size > width or breaks.has(count)) { windows.push([]) }
-    count += piece.size
-    for item in piece {
-      if windows[windows.size - 1].size == width { windows.push([]) }
+    for index, item in piece {
+      is_cut = index > 0 and piece.size > width and breaks.has(count)
+      if is_cut or windows[windows.size - 1].size == width { windows.push([]) }
       windows[windows.size - 1].push(item)
+      count += 1
     }
   }
 
@@ -245,9 +248,9 @@ fn Model.place_in(self, newer: Model) -> Int {
 
 fn Model.cells(self) -> List<Cell> { @pieces.flat_map(piece => piece) }
 
-fn Model.begins_piece(self, cell: Int) -> Bool {
-  start_of(@pieces, index_holding(@pieces, cell)) == cell
-}
+fn Model.piece_start(self, cell: Int) -> Int { start_of(@pieces, index_holding(@pieces, cell)) }
+
+fn Model.begins_piece(self, cell: Int) -> Bool { @piece_start(cell) == cell }
 
 // The first cell of each run of pieces that's the same as this one.
 fn Model.copies(self, run: [List<Cell>], is_last: Bool) -> List<Int> {
@@ -344,14 +347,19 @@ fn Model.set_document(edit self, words: [Word], caret: Int?, changes: [braille.C
   } else if is_held and @is_cut_off(newer, place) {
     place = max(place - 1, 0)
   } else {
-    breaks.push(start_of(newer.pieces, index_holding(newer.pieces, place)))
+    (start, size) = (start_of(@windows, @at), @windows[@at].size)
+    breaks.push(newer.piece_start(place))
+    if place - newer.piece_start(place) == start - @piece_start(start) { breaks.push(place) }
     windows = packed(newer.pieces, @width, breaks)
     if is_held
         and @at < @windows.size - 1
         and start_of(windows, index_holding(windows, place)) == place
         and dots_of(windows)[place..].starts_with(dots_of([@windows[@at]]))
-        and not breaks.any(cell => place < cell < place + @windows[@at].size) {
-      breaks.push(place + @windows[@at].size)
+        and not breaks.any(cell => place < cell < place + size)
+        and place + size < newer.cells().size
+        and (newer.begins_piece(place + size)
+          or (not @begins_piece(start + size) and newer.piece_start(place + size) <= place)) {
+      breaks.push(place + size)
     }
   }
 
@@ -362,6 +370,21 @@ fn Model.set_document(edit self, words: [Word], caret: Int?, changes: [braille.C
   @at = index_holding(@windows, place)
   @selected = []
   @set_caret(caret)
+}
+
+fn Model.set_width(edit self, width: Int) {
+  @message = none
+  if width == @width { return }
+  start = start_of(@windows, @at)
+  caret = @caret.map(((at, index)) => start_of(@windows, at) + index)
+  follows_caret = not @is_waiting and @caret is some((at, _)) and at == @at
+  @width = width
+  @windows = packed(@pieces, width, starts_of(@lines) + [@piece_start(start), start])
+  @at = index_holding(@windows, start)
+  cell = caret else return
+  at = index_holding(@windows, cell)
+  @caret = (at, cell - start_of(@windows, at))
+  if follows_caret { @at = at }
 }
 
 fn Model.pan(edit self, step: Int) -> Bool {
@@ -432,19 +455,18 @@ fn Model.text_row(self, caret_dots: Dots, selection_dots: Dots) -> List<Dots> {
 
 test "a display agrees with the model" (
   drawn: List<DrawnWord>,
-  width: TextCells,
-  status_cells: Few,
-  side: Side,
+  first_layout: (TextCells, Few, Side),
   marks: (Dots, Dots)?,
   events: List<Event>,
 ) {
   var words = words_of(drawn)
+  var width: Size = first_layout.0, status_cells = first_layout.1, side = first_layout.2
   var options = Options { status_cells, status_side: side }
   (caret_dots, selection_dots) = marks else (u8(0xc0), u8(0x80))
   if marks is not none { options = Options { ..options, caret_dots, selection_dots } }
   var display = Display.new(Document.new(words, text_size), width + status_cells, options)
   var model = Model.new(words, width), now = Clock.monotonic()
-  status = List.filled(status_cells, u8(0xff))
+  var status = List.filled(status_cells, u8(0xff))
   display.set_status(status)
   for event in events {
     match event {
@@ -522,6 +544,27 @@ test "a display agrees with the model" (
         if edit model.message is some(message) and message.seconds_left is some(seconds) {
           message.seconds_left = seconds - 1
           if seconds <= 1 { model.message = none }
+        }
+      }
+      :layout(cells, for_status, new_side) => {
+        if cells <= for_status {
+          expect display.set_layout(cells, for_status, new_side) fails :no_room_for_text
+        } else {
+          display.set_layout(cells, for_status, new_side)
+          width = cells - for_status
+          status_cells = for_status
+          side = new_side
+          status = List.filled_by(for_status, i => status.get(i) else 0)
+          model.set_width(width)
+        }
+      }
+      :status(size) => {
+        cells = List.filled_by(size, i => u8(i + 1))
+        if size > status_cells {
+          expect display.set_status(cells) fails :status_too_long
+        } else {
+          display.set_status(cells)
+          status = cells + List.filled(status_cells - size, u8(0))
         }
       }
       :refresh => {
