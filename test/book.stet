@@ -91,6 +91,21 @@ fn replace_parts(edit display: Display, spans: [Span], expected_start: Size) {
   }
 }
 
+// Turns some status cells on and then off, so the whole document is divided again twice.
+fn change_layout(edit display: Display, status_cells: Size) {
+  before = copy display.window()
+  line = display.line()
+  display.set_layout(width, status_cells, :left)
+  if display.window()[0] != before[0] or display.line() != line { panic("the window moved") }
+  display.set_layout(width, 0, :left)
+  if not display.window().starts_with(before) { panic("the window lost a cell") }
+}
+
+fn time_layouts(edit display: Display) {
+  timed("turning 4 status cells on and off", () => change_layout(edit display, 4))
+  timed("leaving one cell for text, and back", () => change_layout(edit display, width - 1))
+}
+
 // If any of these calls read through the document, this would take hours.
 fn visit_every_line(edit display: Display) {
   for line in 0..line_count {
@@ -131,6 +146,8 @@ fn read_listing() {
     () => edit_during_message(edit display, middle, joined),
   )
   if display.line_count() != line_count - 1 { panic("the lines weren't joined") }
+  display.pan_to_line(line_count / 2)
+  time_layouts(edit display)
 }
 
 fn read_book() {
@@ -158,6 +175,7 @@ fn read_book() {
   timed("listing a change to its start", () => replace_parts(edit display, [top], start))
   spaces = document.cells.filter(cell => cell.dots == braille.blank).map(cell => cell.source)
   timed("listing a change to every space", () => replace_parts(edit display, spaces, start))
+  time_layouts(edit display)
   display.follow_caret()
 
   word = Word { cells: document.cells[..document.cells.size - 1] }
@@ -166,6 +184,7 @@ fn read_book() {
   timed("pressing every button of that", () => press_every_button(edit display))
   display.pan_to(middle)
   timed("listing a change to that", () => replace_parts(edit display, [top], middle))
+  time_layouts(edit display)
 }
 
 fn main() {
