@@ -8,14 +8,15 @@ must only panic explicitly
 part dots
 
 import ./changes as changing { Revision, are_possible }
-import ./document as documents
+import ./document as documents { cuts_are_kept }
 import ./layout as layouts { Layout }
 import ./message as messages { Message }
 import ./place as places {
   end_without_end_cell, follow_changes, has_same_words, is_place_after, is_unread, window_is_whole,
 }
 import ./windows as windowing {
-  Windows, are_full, divides, is_cut_at_line, keeps_lines_apart, splits,
+  Windows, are_full, are_full_except_before, divides, is_cut_at_line, keeps_lines_apart, may_cut,
+  splits, start_of_word,
 }
 
 pub type Span = documents.Span
@@ -157,6 +158,50 @@ pub fn Display.new(take document: Document, width: Size, options: Options = Opti
 // start.
 pub fn Display.set_layout(edit self, width: Size, status_cells: Size, status_side: Side)
     fails Problem {
+  claim fails == (width <= status_cells)
+  claim if succeeds {
+    @layout.width == width
+      and @layout.status_cells == status_cells
+      and @layout.status_side == status_side
+      and @status == (old @status).first_items(status_cells)
+      and self == Display {
+        ..old self,
+        layout: @layout,
+        windows: @windows,
+        status: @status,
+        message: none,
+      }
+  } else {
+    self == old self
+  }
+
+  spec was_at = (old self).start()
+  spec follows_caret = old @is_tracking and (old self).shows_caret()
+  spec first = if may_cut((old @document).joined, width - status_cells, was_at) {
+    was_at
+  } else {
+    start_of_word((old @document).joined, was_at)
+  }
+
+  // A window begins at the reader's first cell, and only the one before it may be short.
+  claim if @text_cells() == (old self).text_cells() {
+    @windows == old @windows
+  } else {
+    @windows.edges.has(first)
+      and are_full_except_before(
+        @windows.edges,
+        @document.joined,
+        @document.line_starts,
+        @text_cells(),
+        first,
+      )
+      and if follows_caret { @shows_caret() } else { @start() == first }
+  }
+
+  // Nothing that the reader was waiting to read gets behind them, and they stay in their line.
+  claim if not old @is_tracking { @start() <= was_at < @end() }
+  claim @line() == (old self).line()
+
   if width <= status_cells { fail :no_room_for_text }
   layout = Layout { width, status_cells, status_side }
   if layout.text_cells() != @layout.text_cells() {
@@ -422,11 +467,13 @@ pub fn Display.set_document(
   }
 
   // If the window's words are still there, it's exactly the same window, up to any new break.
+  // But if it ended inside a word that's now short enough, that word is shown whole.
   spec new_start = (old document).follow_edit(old @document, start, end)
 
   claim if succeeds
       and is_guessed
-      and @document.has_words_of(old @document, start, end, new_start) {
+      and @document.has_words_of(old @document, start, end, new_start)
+      and may_cut(@document.joined, @text_cells(), new_start + end - start) {
     @start() == new_start and @ends_at(new_start + end - start)
   }
 
@@ -466,7 +513,9 @@ pub fn Display.set_document(
     document.follow_edit(@document, @windows.start(), @windows.end())
   }
 
-  proof window_is_whole(@document, document, changes else [], start, text_end, place)
+  proof window_is_whole(@document, document, changes else [], @text_cells(), start, text_end, place)
+  proof cuts_are_kept(@document, document, @text_cells(), start, end, place)
+  proof cuts_are_kept(@document, document, @text_cells(), start, text_end, place)
   if place != @windows.start()
       or document.joined != @document.joined
       or document.line_starts != @document.line_starts {

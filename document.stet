@@ -1,7 +1,9 @@
 // Translated text, as lines of cells that each know which text produced them.
 
 import ./braille { Dots, blank }
-import ./windows { Direction, are_word_starts, is_rising, splits, start_of_word, word_around }
+import ./windows {
+  Direction, are_word_starts, is_rising, is_window, may_cut, splits, start_of_word, word_around,
+}
 
 // The text from `start` up to, but not including, `end`. Positions are in whatever unit the caller
 // counts in, such as bytes or characters.
@@ -445,6 +447,24 @@ pub spec fn Document.has_words_of(
     and every cell in first..=end {
       splits(@joined, cell + shift) == splits(earlier.joined, cell)
     }
+}
+
+// A window that's whole in a newer version may begin where it did, if it may end where it did.
+pub proof fn cuts_are_kept(
+  earlier: Document,
+  newer: Document,
+  width: Int,
+  start: Size,
+  end: Int,
+  place: Size,
+) {
+  require may_cut(earlier.joined, width, start) and is_window(earlier.joined, width, start, end)
+  claim if newer.has_words_of(earlier, start, end, place)
+      and may_cut(newer.joined, width, place + end - start) {
+    place - start_of_word(newer.joined, place) == start - start_of_word(earlier.joined, start)
+      and may_cut(newer.joined, width, place)
+      and is_window(newer.joined, width, place, place + end - start)
+  }
 }
 
 // Whether the dots that an earlier version had from `start` up to `end` are now at `place`.

@@ -8,7 +8,7 @@ import ./braille { Dots }
 import ./changes { Change, Revision, end_of_put_in, moved }
 import ./document { Cell, Document, Span }
 import ./spans { Spans }
-import ./windows { end_of_word, splits, start_of_word }
+import ./windows { end_of_word, may_cut, splits, start_of_word }
 
 // Returns the index in the newer version of the cell that the window should begin with.
 pub fn follow_changes(
@@ -344,11 +344,13 @@ pub spec fn is_place_after(
     or has_text_ahead(earlier, changes, start, newer.cells[place])
 }
 
-// If the words are unchanged, so is the part of them that's in the window.
+// If the words are unchanged, so is the part of them that's in the window, and a word that it
+// cuts is still too long.
 pub proof fn window_is_whole(
   earlier: Document,
   newer: Document,
   changes: [Change],
+  width: Int,
   start: Int,
   end: Int,
   place: Int,
@@ -356,5 +358,6 @@ pub proof fn window_is_whole(
   require 0 <= start < end <= earlier.cells.size
   claim if has_same_words(earlier, newer, changes, start, end, place) {
     newer.has_words_of(earlier, start, end, place)
+      and may_cut(newer.joined, width, place + end - start) == may_cut(earlier.joined, width, end)
   }
 }

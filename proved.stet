@@ -3,7 +3,7 @@
 
 import ./braille { Cell, Direction, Display, Document, Dots, Problem, Word, blank }
 import ./document as documents { cell_count, is_line_start, joins }
-import ./windows { is_cut_at_line, start_of_word }
+import ./windows { is_cut_at_line, may_cut, start_of_word }
 
 // Panning forward shows every remaining cell once, in order, and gets to the end.
 pub fn read_to_end(edit display: Display) -> List<Cell> {
@@ -100,7 +100,7 @@ pub proof fn only_long_message_words_are_split(display: Display, first: Size, en
 // The same window returns after a message, though the document was edited in the meantime, if the
 // edit was wholly after the window or wholly before its words. It also does after any number of
 // edits that leave its words alone, if no other text has the same dots. If a break has come inside
-// the window, it ends there.
+// the window, it ends there. A word that it ended inside has to be still too long for the display.
 pub fn edit_during_message(
   edit display: Display,
   message: [Dots],
@@ -113,7 +113,9 @@ pub fn edit_during_message(
   spec growth = (old edited).cells.size - earlier.cells.size
 
   claim fails == (message.is_empty() or caret is some(at) and at > (old edited).text_size)
-  claim if succeeds and differs_only_after(earlier, old edited, start, end) {
+  claim if succeeds
+      and differs_only_after(earlier, old edited, start, end)
+      and may_cut((old edited).joined, display.text_cells(), end) {
     shows_line_of(display, start, end)
   }
 
@@ -125,7 +127,8 @@ pub fn edit_during_message(
   claim if succeeds and not (old edited).begins_like(earlier, start) {
     every place in 0..(old edited).cells.size {
       if (old edited).has_only_copy(earlier, start, end, place)
-          and (old edited).has_words_of(earlier, start, end, place) {
+          and (old edited).has_words_of(earlier, start, end, place)
+          and may_cut((old edited).joined, display.text_cells(), place + end - start) {
         shows_line_of(display, place, place + end - start)
       }
     }

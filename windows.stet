@@ -46,6 +46,11 @@ pub fn Windows.new(
   }
 
   claim if place == 0 and stop is none { are_full(result.edges, joined, line_starts, width) }
+  claim if not may_cut(joined, width, place) { result.start() == start_of_word(joined, place) }
+  claim if cuts_at_place and stop is none {
+    are_full_except_before(result.edges, joined, line_starts, width, result.start())
+  }
+
   claim terminates
 
   (word_start, word_end) = word_around(joined, place)
@@ -57,6 +62,11 @@ pub fn Windows.new(
     invariant next_line <= line_starts.size
       and every k in 0..line_starts.size { (k < next_line) == (line_starts[k] < start) }
     invariant start < word_start or edges.has(word_start)
+    invariant start < cut or edges.has(cut)
+    invariant if stop is none {
+      are_full_except_before(edges, joined, line_starts, width, cut)
+    }
+
     invariant if stop is some(end) and is_window(joined, width, place, end) {
       every k in 1..edges.size {
         edges[k - 1] != place or is_cut_at_line(line_starts, place, end, edges[k])
@@ -225,6 +235,19 @@ pub spec fn is_full(joined: [Bool], line_starts: [Size], width: Int, start: Int,
 // Whether each of the windows between these edges takes in as many words as fit.
 pub spec fn are_full(edges: [Size], joined: [Bool], line_starts: [Size], width: Int) -> Bool {
   every k in 1..edges.size { is_full(joined, line_starts, width, edges[k - 1], edges[k]) }
+}
+
+// Whether they all do, except perhaps the one that ends at this edge.
+pub spec fn are_full_except_before(
+  edges: [Size],
+  joined: [Bool],
+  line_starts: [Size],
+  width: Int,
+  edge: Int,
+) -> Bool {
+  every k in 1..edges.size {
+    edges[k] == edge or is_full(joined, line_starts, width, edges[k - 1], edges[k])
+  }
 }
 
 // Whether an edge just before this cell would be inside a word.
