@@ -15,8 +15,8 @@ import ./place as places {
   end_without_end_cell, follow_changes, has_same_words, is_place_after, is_unread, window_is_whole,
 }
 import ./windows as windowing {
-  Windows, are_full, are_full_except_before, divides, is_cut_at_line, keeps_lines_apart, may_cut,
-  splits, start_of_word,
+  Windows, are_full, are_full_except_before, cuts_are_regular, divides, has_full_cuts,
+  is_cut_at_line, keeps_lines_apart, may_cut, splits, start_of_word,
 }
 
 pub type Span = documents.Span
@@ -447,6 +447,11 @@ pub fn Display.set_document(
     not @is_past_text() or @document.cells.size == 1
   }
 
+  // Only a change of layout cuts a long word short.
+  claim if has_full_cuts((old @windows).edges, (old @document).joined, @text_cells()) {
+    has_full_cuts(@windows.edges, @document.joined, @text_cells())
+  }
+
   // The rest is about a window that's being held for the reader.
   spec is_guessed = changes is none and not (old self).follows(caret)
   spec is_listed = changes is not none and not (old self).follows(caret)
@@ -501,6 +506,7 @@ pub fn Display.set_document(
     }
   }
 
+  proof cuts_are_regular(@windows.edges, @document.joined, @layout.text_cells(), @windows.current)
   if caret is some(at) and at > document.text_size { fail :outside_text(at) }
   if changes is some(list) and not are_possible(list, @document.text_size, document.text_size) {
     fail :bad_changes

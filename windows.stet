@@ -51,6 +51,10 @@ pub fn Windows.new(
     are_full_except_before(result.edges, joined, line_starts, width, result.start())
   }
 
+  spec is_regular = (not cuts_at_place or (place - start_of_word(joined, place)) % width == 0)
+    and if stop is some(end) and splits(joined, end) { end == place + width }
+
+  claim if is_regular { has_full_cuts(result.edges, joined, width) }
   claim terminates
 
   (word_start, word_end) = word_around(joined, place)
@@ -63,6 +67,8 @@ pub fn Windows.new(
       and every k in 0..line_starts.size { (k < next_line) == (line_starts[k] < start) }
     invariant start < word_start or edges.has(word_start)
     invariant start < cut or edges.has(cut)
+    invariant if is_regular { has_full_cuts(edges, joined, width) }
+    invariant if is_regular and word_start <= start <= cut { (cut - start) % width == 0 }
     invariant if stop is none {
       are_full_except_before(edges, joined, line_starts, width, cut)
     }
@@ -250,6 +256,13 @@ pub spec fn are_full_except_before(
   }
 }
 
+// Whether each window that ends inside a word has no room to spare.
+pub spec fn has_full_cuts(edges: [Size], joined: [Bool], width: Int) -> Bool {
+  every k in 1..edges.size {
+    not splits(joined, edges[k]) or edges[k] == edges[k - 1] + width
+  }
+}
+
 // Whether an edge just before this cell would be inside a word.
 pub spec fn splits(joined: [Bool], cell: Int) -> Bool { 0 <= cell < joined.size and joined[cell] }
 
@@ -268,4 +281,14 @@ pub spec fn end_of_word(joined: [Bool], edge: Int) -> Int {
   decreases joined.size - edge
 
   if splits(joined, edge) { end_of_word(joined, edge + 1) } else { edge }
+}
+
+// If no cut leaves room to spare, a long word is cut every full window from its start.
+pub proof fn cuts_are_regular(edges: [Size], joined: [Bool], width: Width, k: Size) {
+  require divides(edges, joined, width) and k < edges.size and edges[0] == 0
+  claim if has_full_cuts(edges, joined, width) {
+    (edges[k] - start_of_word(joined, edges[k])) % width == 0
+  }
+
+  if k > 0 and splits(joined, edges[k]) { cuts_are_regular(edges, joined, width, k - 1) }
 }
