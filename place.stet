@@ -172,11 +172,6 @@ fn find_text(earlier: Document, newer: Document, revision: Revision, start: Size
     place = first_label(newer, position, place, earlier.joined[start]) else place
   }
 
-  prove is_place_after(earlier, newer, revision.changes, start, place)
-  prove every cell in 0..place {
-    not is_unread(earlier, revision.changes, start, newer.cells[cell])
-  }
-
   // The window may have begun partway through the cells for one piece of text, or through a label.
   first = (earlier.cells[..start].find_last_where(cell => cell.source != source) else -1) + 1
   after = place + start - first
@@ -188,10 +183,6 @@ fn find_text(earlier: Document, newer: Document, revision: Revision, start: Size
       and newer.cells[cell].source.end == moved(revision.changes, source.end)
   } by {
     prove earlier.cells[first + cell - place].source == source
-  }
-
-  prove every cell in place..after {
-    not is_unread(earlier, revision.changes, start, newer.cells[cell])
   }
 
   is_same_text =

@@ -33,7 +33,6 @@ pub fn Spans.overlaps(self, span: Span) -> Bool {
   claim result == any position in span.start..span.end { @has(position) }
 
   count = @sorted.partition_point(other => other.start < span.end)
-  prove every k in count..@sorted.size { span.end <= @sorted[k].start }
   if span.size() == 0 or count == 0 { return false }
   prove every k in 0..count {
     if span.start < @sorted[k].end {

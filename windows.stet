@@ -65,9 +65,7 @@ pub fn Windows.new(
     invariant edges.size >= 1 and edges[0] == 0 and edges[edges.size - 1] == start
     invariant next_line <= line_starts.size
       and every k in 0..line_starts.size { (k < next_line) == (line_starts[k] < start) }
-    invariant start < word_start or edges.has(word_start)
     invariant start < cut or edges.has(cut)
-    invariant if is_regular { has_full_cuts(edges, joined, width) }
     invariant if is_regular and word_start <= start <= cut { (cut - start) % width == 0 }
     invariant if stop is none {
       are_full_except_before(edges, joined, line_starts, width, cut)
