@@ -41,14 +41,15 @@ A pattern is a byte whose lowest bit is dot 1, as in Unicode, and `from_unicode`
 | `follow_caret()` | Returns to the caret and follows it again, dismissing any message. **Call it whenever the reader types or moves the caret by a key.** A button over the text also resumes tracking. |
 | `set_selection(span)` | Marks a selection. `Span.between(a, b)` takes its ends in either order. |
 | `set_document(document, caret, changes)` | Takes an edited text, keeps the reader's place, and clears the selection. The list of changes is optional (see below). If the text is cut off before the reader's window, they get its last words. |
+| `set_layout(width, status_cells, status_side)` | Changes the width and the status cells, keeps the reader's place, and dismisses any message (see below). |
 | `set_status(cells)` | Fills the status cells. |
 | `show_message(cells, deadline)` | Covers the text until the reader presses a button over it or pans past either of its ends, or until the optional deadline. |
 | `deadline()`, `tick(now)`, `dismiss_message()` | Say when to call `tick`, end a message that's due, and end one now. |
 | `window()`, `text_cells()`, `has_message()`, `is_tracking` | Give the document's cells that are in the window, the room for text, and the display's state. |
 
-A position, line, link, button or status that's out of range, or an impossible list of changes, makes the call fail and change nothing. Positions are Sizes, so they can't be negative, and a `Span` can't end before it starts.
+A position, line, link, button or status that's out of range, an impossible list of changes, or a layout with no cell for text, makes the call fail and change nothing. Positions are Sizes, so they can't be negative, and a `Span` can't end before it starts.
 
-Panning, `press` and `row` take time only for the cells in view. Moving by a line or a paragraph and asking where you are search by halves, and take under a microsecond in a million lines. `set_document`, and finding a position that no cell in view stands for (including the end of the text), look through the document. With a million words, those take about 150 ms and 70 ms. With a list of changes, `set_document` takes up to about 300 ms.
+Panning, `press` and `row` take time only for the cells in view. Moving by a line or a paragraph and asking where you are search by halves, and take under a microsecond in a million lines. `set_document`, and finding a position that no cell in view stands for (including the end of the text), look through the document. With a million words, those take about 150 ms and 70 ms. With a list of changes, `set_document` takes up to about 300 ms. `set_layout` divides the whole document again if the room for text changes, which takes under 10 ms for 40 cells, and about 50 ms for one.
 
 ## Lines and paragraphs
 Set `ends_line: true` on a `Word` to put a break after its spaces. The package adds no cell, so give the newline a space of your own, as in `Word { cells, spaces: [newline], ends_line: true }`. A caret at the end of that line then has a cell. An empty line is a marked word with only a space, and a mark is ignored if its line would have no cell. Every line begins a new window, and a document with no marks is one line.
@@ -56,6 +57,13 @@ Set `ends_line: true` on a `Word` to put a break after its spaces. The package a
 A line is blank if it has nothing but `spaces`, whatever their dots, or the cell for the end of the text. A paragraph begins at a line that isn't blank, and is the first line or follows a blank one.
 
 `set_document` always applies the new breaks. One that comes inside the reader's window ends it there. Any other that comes or goes leaves a held window its cells, if its words are unchanged.
+
+## Changing the layout
+Call `set_layout` when the reader turns their status cells on or off, or plugs in another display, as in `display.set_layout(40, 4, :left)`. The window begins at the same cell, and takes in as many of its line's words as now fit. The other windows are divided afresh, so the one before may be short. If the room for text is the same, they all stay as they are.
+
+The window begins at another cell in two cases. If it began partway through a long word that now fits, it goes back to that word's start. If tracking is on and it no longer has room for the caret that it had, the reader gets the caret's window.
+
+It isn't a pan, so it neither starts nor ends the wait, and the caret, the selection and their dots stay. The status keeps the cells that fit, counting from the left, and any new status cells are blank.
 
 ## Saying what changed
 Give `set_document` a list of changes whenever you have one. Each `Change` is a span of the old text, and the size of the text that replaced it. Either may be empty. They come in the text's order, may touch but not overlap, must lie within the old text, and must account for the new text's size. An empty list says that the text is the same, though you may have translated it anew.
@@ -80,19 +88,22 @@ A reader who has panned, or is reading a message, then keeps exactly their windo
 **With no list, the reader's place is a guess** from the two versions' dots and breaks. If the text changed on both sides of the window, that finds it only if each version has its dots just once. Otherwise it goes by its old position, and can skip unread text or bring back other words after a message. In a scrolling log, that happens if the window holds a repeated line, has scrolled off the top, or is the blank one at the end.
 
 ## What's proved
-- Panning forward brings every remaining cell of the document into the window once, in order, and gets to the end. Panning the other way undoes a pan, and only `set_document` changes where the windows are.
+- Panning forward brings every remaining cell of the document into the window once, in order, and gets to the end. Panning the other way undoes a pan, and only `set_document` and `set_layout` change where the windows are.
 - Lines begin at the top and after each marked word's spaces, and nowhere else. Each has a cell. No window has cells from two lines, whatever calls came before.
 - `line`, `line_count`, `begins_line` and `ends_line` are right for the window, under a message or not.
 - Going forward by lines visits every later line once, in order, and going back every earlier one. Those moves and `pan_to_line` show the line's first window, and make tracking wait. `pan_to_line` fails just if there's no such line, and then changes nothing.
 - Paragraphs begin at just the lines described above, and `pan_paragraph` goes to the nearest start in its direction. With nowhere to go, it and `pan_line` change nothing, and during a message they only dismiss it.
 - `pan_to(0)` shows the first window, and any other position shows a cell for its text.
-- A window ends inside one of your words only if that word is longer than the room for text. Until you call `set_document`, each window takes in as many of its line's words as fit. A message's always do.
+- A window ends inside one of your words only if that word is longer than the room for text. Until you call `set_document` or `set_layout`, each window takes in as many of its line's words as fit. A message's always do. Until you call `set_layout`, a long word is cut every full window from its start.
 - A row is as wide as the display, and the status cells hold the status. The other cells have the message if there is one, and otherwise the window's dots with any marks added.
 - The caret's dots go on the caret's cell alone, and the selection's on just the selected cells. They're the dots in your `Options`, and never take away a cell's own. Where several cells stand for the caret's text, it's put on the first in view, or else the first in the document.
 - The button above a document's cell returns the span that you gave for that cell. A button above a status cell, a message or an unused cell returns no text.
 - Setting the caret doesn't move the window while the reader has panned or a message is showing. At any other time, it brings the caret's cell into the window. Only a button over the text or `follow_caret` ends the wait after a pan.
+- `set_layout` fails just if it would leave no cell for text, and then changes nothing. Otherwise it sets the layout, dismisses any message and keeps the status cells that fit. The caret, the selection, their dots and the wait stay, and so do all of the windows if the room for text is the same.
+- If the room changes, a window begins at the reader's first cell, or at the start of its word if that now fits. Every window but the one before it takes in as much of its line as fits. The reader gets that window, unless tracking is on and they had the caret, when they get the caret's.
+- A change of layout never moves the reader to another line. While tracking waits, their first cell stays in the window, so nothing that was in or after it gets behind them.
 - A message pans by one window, and panning past either end dismisses it. Panning forward brings each of its cells into its window once, in order, and then leaves the display as it was. One of its words is split only if it's longer than the room for text.
-- The same window returns after a message, unless you call `pan_to`, `pan_to_line`, `follow_caret` or `set_document`. With `set_document` and no list it still does, if the edit is wholly after the window or wholly before its words. It also does after edits on both sides, if each version has the window's dots just once. In each case it ends at any break that has come inside it. That stops short of an edit to the window's own words, an edit that could be read as putting text in or taking it out right at its start, and text that's added at the end while the last window is showing (see NOTES.md).
+- The same window returns after a message, unless you call `pan_to`, `pan_to_line`, `follow_caret`, `set_layout` or `set_document`. With `set_document` and no list it still does, if the edit is wholly after the window or wholly before its words. It also does after edits on both sides, if each version has the window's dots just once. In each case it ends at any break that has come inside it. That stops short of an edit to the window's own words (such as one that makes a word fit, when the window had only part of it), an edit that could be read as putting text in or taking it out right at its start, and text that's added at the end while the last window is showing (see NOTES.md).
 - After an edit with no list, a window that isn't following the caret holds the reader's place. That's the first of these that applies:
   - its first cell's old index, if no dots changed before that cell, unless the breaks up to there changed and the dots differ only by blank cells at that place
   - that cell's new index, if none changed from there on
@@ -111,4 +122,4 @@ A reader who has panned, or is reading a message, then keeps exactly their windo
 - That moving by lines and asking where you are don't read through the document.
 - The default dots for the marks, `Span.between`, which word a `BadLink` names, the wording of failures, and the Unicode conversions.
 
-tests/model.tests compares generated documents, edits and events with a plain model. tests/edits.tests follows the cells under the reader's fingers through generated edits, tests/listed.tests does that with lists of changes and dots that repeat, and test/book.stet reads and edits a million words, and a million lines.
+tests/model.tests compares generated documents, edits, layouts and events with a plain model. tests/edits.tests follows the cells under the reader's fingers through generated edits and widths, tests/listed.tests does that with lists of changes and dots that repeat, and test/book.stet reads, edits and changes the layout of a million words, and a million lines.
