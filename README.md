@@ -40,7 +40,7 @@ A pattern is a byte whose lowest bit is dot 1, as in Unicode, and `from_unicode`
 | `set_caret(position)` | Marks the caret, and follows it unless the reader has panned or a message is showing. `none` removes it. |
 | `follow_caret()` | Returns to the caret and follows it again, dismissing any message. **Call it whenever the reader types or moves the caret by a key.** A button over the text also resumes tracking. |
 | `set_selection(span)` | Marks a selection. `Span.between(a, b)` takes its ends in either order. |
-| `set_document(document, caret, changes)` | Takes an edited text, keeps the reader's place, and clears the selection. The list of changes is optional (see below). If the text is cut off before the reader's window, they get its last words. |
+| `set_document(document, caret, changes)` | Takes an edited text, keeps the reader's place, and clears the selection. The list of changes is optional (see below). If the text is cut off before the reader's window, they get the last window that has any, even if that's just a space or an empty line. |
 | `set_layout(width, status_cells, status_side)` | Changes the width and the status cells, keeps the reader's place, and dismisses any message (see below). |
 | `set_status(cells)` | Fills the status cells. |
 | `show_message(cells, deadline)` | Covers the text until the reader presses a button over it or pans past either of its ends, or until the optional deadline. |
@@ -85,39 +85,63 @@ fn scroll(edit display: Display, edit log: Text, dropped: Size, line: Str) {
 
 A reader who has panned, or is reading a message, then keeps exactly their window, however often its words occur elsewhere. If those words changed or scrolled off, they get what replaced or followed them.
 
-**With no list, the reader's place is a guess** from the two versions' dots and breaks. If the text changed on both sides of the window, that finds it only if each version has its dots just once. Otherwise it goes by its old position, and can skip unread text or bring back other words after a message. In a scrolling log, that happens if the window holds a repeated line, has scrolled off the top, or is the blank one at the end.
+**With no list, the reader's place is a guess** from the two versions' dots and breaks. If the text changed on both sides of the window, that finds it only if each version has its dots just once, counting any copy inside other words. Otherwise it goes by its old position, and can skip unread text or bring back other words after a message. In a scrolling log, that happens if the window holds a repeated line, has scrolled off the top, or is the blank one at the end.
 
 ## What's proved
+**Panning and lines**
 - Panning forward brings every remaining cell of the document into the window once, in order, and gets to the end. Panning the other way undoes a pan, and only `set_document` and `set_layout` change where the windows are.
+- A window ends inside one of your words only if that word is longer than the room for text. Until you call `set_layout`, such a word is cut every full window from its start.
+- Until you call `set_document` or `set_layout`, each window takes in as many of its line's words as fit.
+- `pan_to(0)` shows the first window. Any other position shows a cell for its text, or for the nearest later text if it has no cell.
 - Lines begin at the top and after each marked word's spaces, and nowhere else. Each has a cell. No window has cells from two lines, whatever calls came before.
 - `line`, `line_count`, `begins_line` and `ends_line` are right for the window, under a message or not.
-- Going forward by lines visits every later line once, in order, and going back every earlier one. Those moves and `pan_to_line` show the line's first window, and make tracking wait. `pan_to_line` fails just if there's no such line, and then changes nothing.
+- Going forward by lines visits every later line once, in order, and going back every earlier one. Those moves and `pan_to_line` show the line's first window, and make tracking wait. `pan_to_line` works for every line that exists, and otherwise fails and changes nothing.
 - Paragraphs begin at just the lines described above, and `pan_paragraph` goes to the nearest start in its direction. With nowhere to go, it and `pan_line` change nothing, and during a message they only dismiss it.
-- `pan_to(0)` shows the first window, and any other position shows a cell for its text.
-- A window ends inside one of your words only if that word is longer than the room for text. Until you call `set_document` or `set_layout`, each window takes in as many of its line's words as fit. A message's always do. Until you call `set_layout`, a long word is cut every full window from its start.
+
+**The row, the buttons and the caret**
 - A row is as wide as the display, and the status cells hold the status. The other cells have the message if there is one, and otherwise the window's dots with any marks added.
-- The caret's dots go on the caret's cell alone, and the selection's on just the selected cells. They're the dots in your `Options`, and never take away a cell's own. Where several cells stand for the caret's text, it's put on the first in view, or else the first in the document.
+- The caret's dots go on the caret's cell alone, and the selection's on just the selected cells. They're the dots in your `Options`, and never take away a cell's own.
+- If several cells stand for the caret's text, it goes on the first that's in view when you set it, or else the first in the document.
 - The button above a document's cell returns the span that you gave for that cell. A button above a status cell, a message or an unused cell returns no text.
 - Setting the caret doesn't move the window while the reader has panned or a message is showing. At any other time, it brings the caret's cell into the window. Only a button over the text or `follow_caret` ends the wait after a pan.
-- `set_layout` fails just if it would leave no cell for text, and then changes nothing. Otherwise it sets the layout, dismisses any message and keeps the status cells that fit. The caret, the selection, their dots and the wait stay, and so do all of the windows if the room for text is the same.
-- If the room changes, a window begins at the reader's first cell, or at the start of its word if that now fits. Every window but the one before it takes in as much of its line as fits. The reader gets that window, unless tracking is on and they had the caret, when they get the caret's.
+
+**Messages**
+- A message pans by one window, and panning past either end dismisses it. Panning forward shows each of its cells once, in order, and then leaves the display as it was.
+- Each of its windows takes in as many words as fit, and a word is split only if it's longer than the room for text.
+- The same window returns after a message, unless you call `pan_to`, `pan_to_line`, `follow_caret`, `set_layout` or `set_document`. What `set_document` does to it is below.
+
+**Changing the layout**
+- `set_layout` fails and changes nothing if it would leave no cell for text. Otherwise it sets the layout, dismisses any message and keeps the status cells that fit. The caret, the selection, their dots and the wait stay, and so do all of the windows if the room for text is the same.
+- If the room changes, the reader's window begins at the same cell, or at the start of its word if that now fits. But if tracking is on and it had the caret, they get the caret's window. Every window takes in as much of its line as fits, except perhaps the one just before the reader's old place.
 - A change of layout never moves the reader to another line. While tracking waits, their first cell stays in the window, so nothing that was in or after it gets behind them.
-- A message pans by one window, and panning past either end dismisses it. Panning forward brings each of its cells into its window once, in order, and then leaves the display as it was. One of its words is split only if it's longer than the room for text.
-- The same window returns after a message, unless you call `pan_to`, `pan_to_line`, `follow_caret`, `set_layout` or `set_document`. With `set_document` and no list it still does, if the edit is wholly after the window or wholly before its words. It also does after edits on both sides, if each version has the window's dots just once. In each case it ends at any break that has come inside it. That stops short of an edit to the window's own words (such as one that makes a word fit, when the window had only part of it), an edit that could be read as putting text in or taking it out right at its start, and text that's added at the end while the last window is showing (see NOTES.md).
-- After an edit with no list, a window that isn't following the caret holds the reader's place. That's the first of these that applies:
-  - its first cell's old index, if no dots changed before that cell, unless the breaks up to there changed and the dots differ only by blank cells at that place
-  - that cell's new index, if none changed from there on
-  - where the window's dots are now, if each version has them just once
-  - the cell for its old position in the text, or the end of the last change if that comes first. So a deletion that runs into the window skips none of the text after it.
-- A list of changes is refused just if it's out of order, overlaps, runs past the old text or doesn't account for the new size. The call then changes nothing.
-- With a list, a window that isn't following the caret keeps exactly its cells, under a message or not, if its words are unchanged. That is, no change replaces their text or puts text in at the window's start, and they're translated as before. If a break has come inside it, it keeps those before the break, and ends there. The last window keeps its words, and may take in more. The test of whether a change touches a word is shared with the claim, so that's only tested.
-- If its words did change, no cell before the window stands for unread text. That's text that was in or after the window, or was put in at its start, unless it belongs to a cell that the reader had passed too. The window has a cell for what has become of its first cell's text, a label there or the cell after one, or a cell for text that was in or after it.
-- With or without a list, if the reader's place becomes the end of the text and the window had more before, it shows the last words instead, with the windows divided from the top. So such a window is left with only the end of the text just if the document is empty.
-- No index or sum in the package can go out of range.
+
+**Edits**
+
+A window is *held* if the reader has panned, a message is showing or there's no caret. Wherever a held window keeps its cells below, it still ends at any break that has come inside it.
+- If the window isn't held, the reader gets one that has the caret.
+- If a held window had text, and would be left with only the cell for the end of the text, it's *cut off*. The windows are then divided from the top, and the reader gets the last one that has any other cell. That one can still feel blank, since it may be a space or an empty line.
+
+With a list of changes:
+- The call fails and changes nothing if the list is out of order, overlaps, runs past the old text or doesn't account for the new size. Any other list is accepted.
+- A held window keeps exactly its cells if its words are unchanged, and the last window may also take in more. Its words are unchanged if they're translated as before, and no change replaces their text or puts text in among them or at the window's start. The check of whether a change touches a word is only tested.
+- If its words did change, no unread text gets behind it. Unread text is what was in or after the window, or was put in at its start. It doesn't include bullets, text that also belongs to a cell that the reader had passed, or a replacement that ends at the window's start.
+- Unless it's cut off, such a window goes to what has become of its first cell's text, to a bullet or label there, or to other text that was in or after it.
+
+With no list, edits are known only by the dots and the breaks, and **unread text can be skipped**:
+- A held window keeps its cells if the edit is wholly after it, or wholly before its words. It also does after edits on both sides, if each version has the window's dots just once, counting any copy inside other words.
+- That leaves out edits to the window's own words (including the rest of a long word), text that's added at the end while the last window is showing, and any edit that could be read as putting text in or taking it out right at the window's start.
+- Unless it's cut off, a held window has the cell at the first of these places that applies:
+  1. If no dots changed before its first cell, the same number of cells from the top. But if the dots differ only by blank cells there, and the breaks up to there changed, the next applies.
+  2. If none changed from its first cell on, the same number of cells from the end.
+  3. If each version has the window's dots just once, where they are now.
+  4. Its old position in the text, or the end of the last change if that comes first.
+- So if any dots changed before the window, no unread text after the last change is skipped. But text between two changes can be, as in a scrolling log. So can the start of a line, if the reader's own line is deleted and the next begins with the same dots.
+
+No index or sum in the package can go out of range.
 
 ## What's only tested
 - How many words the windows take in after an edit, and so where one ends if its own words changed.
-- With a list, that no unread text gets behind a window whose words are unchanged (unless a translator moves it there), and which copy it stays on if several have the same dots and links. If its words changed, which of the cells above it goes to, and so whether a bullet is shown.
+- With a list, that no unread text gets behind a window whose words are unchanged (unless a translator moves it there), and which copy it stays on if several have the same dots and links. If its words changed, which of the places above it goes to, and so whether a bullet is shown.
 - Which window shows the caret after an edit, such as one that deletes backward past the window's start, or deletes a break. That some window does is proved.
 - That moving by lines and asking where you are don't read through the document.
 - The default dots for the marks, `Span.between`, which word a `BadLink` names, the wording of failures, and the Unicode conversions.
