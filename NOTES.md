@@ -1,7 +1,7 @@
 # Notes
 
 ## Open questions
-- **Where should a window begin if it began inside a long word, and a change of layout makes room for all of that word?** Beginning at the same cell would split a word that fits. Rule 2 wins, so it begins at the word's start, and the reader meets a few cells again. If the word is still too long, the window does begin at the same cell.
+None.
 
 ## Rules that must always hold
 1. Panning forward shows me every cell once, in order, and panning back retraces the same windows.
@@ -54,7 +54,8 @@
 - A window that's following the caret goes with it onto a new line.
 - If the caret deletes a break, and the text before it fills its window, the reader gets the caret's window.
 - The caller may change the layout in one call: the width, the number of status cells and their side. If that leaves no cell for text, it fails and changes nothing. Otherwise it first dismisses any message, even if the layout is the same, and the row and the buttons follow at once.
-- After a change of layout, the window begins at the same cell (but see the open question), and takes in as many of its line's words as now fit. The other windows are divided afresh, and the one before may be short. If the room for text is the same as before, all of the windows stay as they are.
+- After a change of layout, the window begins at the same cell, and takes in as many of its line's words as now fit. The other windows are divided afresh, and the one before may be short. If the room for text is the same as before, all of the windows stay as they are.
+- A window that began partway through a long word goes back to that word's start if a change of layout makes it fit.
 - If tracking is on, and the window had the caret but no longer has room for it, the reader gets the window that now holds the caret. A window that didn't have the caret doesn't go to it.
 - A change of layout isn't a pan, so it neither starts nor ends the wait. The caret, the selection and the dots that mark them stay.
 - The status keeps as many of its cells as fit, counting from the left. The rest are forgotten, and any new status cells are blank.
