@@ -1,5 +1,5 @@
 import ./braille { Display, Document, Word }
-import ./samples { bulleted, change, shown, spelled, translated, uncontracted }
+import ./samples { bulleted, change, in_window, shown, spelled, translated, uncontracted }
 
 // A display of 8 cells that has been panned forward.
 fn reading(text: Str, pans: Int = 1) -> Display {
@@ -228,4 +228,43 @@ test "a window whose words are unchanged keeps them, though unread text is moved
   display.set_document(Document.new(words, 12), none, [])
   expect shown(display) == "two_"
   expect display.pan(:back) and shown(display) == "six_"
+}
+
+test "a rewritten line is shown from its start, though it's listed in two parts" {
+  var display = reading("one two six ten/end")
+  lists: List<List<Change>> = [
+    [change(0, 0, 16), change(0, 16, 0)],
+    [change(0, 16, 0), change(16, 16, 16)],
+    [change(0, 0, 16), change(0, 0, 0), change(0, 16, 0)],
+  ]
+
+  display.set_document(translated("one two six far/end"), none, lists[each(0..3)])
+  expect in_window(display) == "one two "
+}
+
+test "a rewritten line that was read stays behind, though it's listed in two parts" {
+  var display = reading("one/two/six/")
+  display.set_document(translated("new/two/six/"), none, [change(0, 4, 0), change(4, 4, 4)])
+  expect in_window(display) == "two/"
+}
+
+test "changes are paired from the start of the list, and others that touch stay separate" {
+  var display = reading("one/two/six/")
+  cases: List<(List<Change>, Text)> = [
+    ([change(0, 4, 4), change(4, 8, 4)], "big/"),
+    ([change(0, 4, 0), change(4, 4, 4), change(4, 8, 0), change(8, 8, 4)], "big/"),
+    ([change(0, 4, 0), change(4, 4, 4), change(4, 4, 4), change(4, 8, 0)], "big/"),
+    ([change(0, 4, 0), change(4, 4, 8), change(4, 8, 0)], "six/"),
+    ([change(0, 4, 0), change(4, 8, 8)], "new/"),
+  ]
+
+  (changes, window) = cases[each(0..5)]
+  display.set_document(translated("new/big/six/"), none, changes)
+  expect in_window(display) == window
+}
+
+test "a list that would only be in order without its empty change is still refused" {
+  var display = reading("one/two/six/")
+  changes = [change(0, 4, 0), change(2, 2, 0), change(4, 4, 4)]
+  expect display.set_document(translated("new/two/six/"), none, changes) fails :bad_changes
 }
