@@ -32,6 +32,11 @@ data Editor { text: List<Sign> = [], signs_made: Int = 0 }
 // One of a character's cells. The cell for the end of the text has the id -1.
 data Origin { id: Int, part: Int }
 
+fn Editor.new(kinds: [Kind]) -> Editor {
+  text = List.filled_by(kinds.size, id => Sign { id, kind: kinds[id] })
+  Editor { text, signs_made: kinds.size }
+}
+
 // Makes the edits, and returns the changes to report.
 fn Editor.apply(edit self, edits: [Edit]) -> List<Change> {
   var text = List<Sign>(), changes = List<Change>(), done = 0
@@ -73,6 +78,33 @@ fn Editor.document(self) -> Document {
   Document.new(words + [Word { cells }], @text.size)
 }
 
+fn deletes(change: Change) -> Bool { change.span.start < change.span.end }
+fn replaces(change: Change) -> Bool { deletes(change) and change.size > 0 }
+
+// The changes as a reader thinks of them, with one replacement for a deletion and an insertion
+// that touch.
+fn as_edits(changes: [Change]) -> List<Change> {
+  var rest = changes.filter(change => change.size > 0 or deletes(change)), edits = List<Change>()
+  while not rest.is_empty() {
+    var next = rest.remove(0)
+    if rest.first() is some(other)
+        and other.span.start == next.span.end
+        and not (replaces(next) or replaces(other))
+        and deletes(next) != deletes(other) {
+      next = Change {
+        span: Span { ..next.span, end: other.span.end },
+        size: next.size + other.size,
+      }
+
+      rest.remove(0)
+    }
+
+    edits.push(next)
+  }
+
+  edits
+}
+
 // What the test knows of a display.
 data View { origins: List<Origin>, joined: List<Bool>, start: Int, end: Int }
 
@@ -111,10 +143,10 @@ fn revise(edit display: Display, edit editor: Editor, edits: [Edit]) {
 
   // If the window began partway through a character's cells, text before that one is behind it.
   is_begun = display.document.cells.get(was.start - 1)?.source == sources[0]
-  changes = editor.apply(edits)
+  listed = editor.apply(edits)
   caret: Size? = if display.has_message() { 0 } else { none }
-  display.set_document(editor.document(), caret, changes)
-  now = view(display, editor)
+  display.set_document(editor.document(), caret, listed)
+  (now, changes) = (view(display, editor), as_edits(listed))
 
   // Text that's put in at the reader's place, or in place of it, is theirs to read too.
   var new_position = position, put_in = 0
@@ -168,11 +200,7 @@ test "listed changes skip no unread text, and leave a window alone if its words 
   pans: Few,
   steps: Steps,
 ) {
-  var editor = Editor {}
-  for kind in kinds {
-    _ = editor.apply([Edit { gap: none, removed: 0, typed: [kind] }])
-  }
-
+  var editor = Editor.new(kinds)
   var display = Display.new(editor.document(), width)
   for _ in 0..pans { _ = display.pan(:forward) }
   for step in steps {
@@ -191,4 +219,54 @@ test "listed changes skip no unread text, and leave a window alone if its words 
       ])
     }
   }
+}
+
+// The ways that a diff can list a replacement.
+type Listing = whole | deletion_first | insertion_first
+
+fn parts_of(change: Change, listing: Listing) -> List<Change> {
+  Change { span, size } = change
+  deletion = Change { span, size: 0 }
+  (start, end) = (Span { ..span, end: span.start }, Span { ..span, start: span.end })
+  match listing {
+    :whole => [change]
+    :deletion_first => [deletion, Change { span: end, size }]
+    :insertion_first => [Change { span: start, size }, deletion]
+  }
+}
+
+test "a replacement has the same effect however it's listed" (
+  kinds: Kinds,
+  width: TextCells,
+  pans: Few,
+  edits: Edits,
+  listings: [Listing; 4],
+  has_empty_changes: Bool,
+  caret: Gap?,
+) {
+  var editor = Editor.new(kinds)
+  var display = Display.new(editor.document(), width)
+  for _ in 0..pans { _ = display.pan(:forward) }
+  if caret is not none { display.follow_caret() }
+  changes = editor.apply(edits).filter(change => change.size > 0 or deletes(change))
+  var parts = List<Change>()
+  for index, change in changes {
+    // A plain change that touches this one could be paired with its first part.
+    is_apart = changes.get(index - 1)?.span.end != change.span.start or replaces(changes[index - 1])
+    for part in parts_of(
+      change,
+      if is_apart and replaces(change) { listings[index] } else { :whole },
+    ) {
+      parts.push(part)
+      if has_empty_changes {
+        parts.push(Change { span: Span { ..part.span, start: part.span.end }, size: 0 })
+      }
+    }
+  }
+
+  position = caret.map(at => Size(min(at, editor.text.size)))
+  var other = copy display
+  display.set_document(editor.document(), position, changes)
+  other.set_document(editor.document(), position, parts)
+  expect other == display
 }
