@@ -40,6 +40,7 @@ None.
 - If the caret moves during a message, the earlier window still returns, and tracking catches up at the caret's next move.
 - If the window's own words are edited during a message, the reader returns to the same place, with the new words. Text that's put in right at the window's start counts as such an edit.
 - `set_document` may be given a list of changes. They come in the text's order, may touch but not overlap, lie within the old text, and account for the new text's size. Otherwise the call fails and changes nothing.
+- A plain deletion and a plain insertion that touch, in either order, count as one replacement. They're paired from the start of the list, ignoring changes that do nothing. Other changes that touch stay separate.
 - With a list, a held window whose words are unchanged keeps exactly its cells, up to any break that has come inside it. A word has changed if any of its text was replaced, or it's translated differently, even in a part that's outside the window. The last window takes in text that's added at the end.
 - Text that's put in exactly at the window's start is shown. A replacement that ends there isn't, since it replaced what had been read. Nor is text that's put in before unchanged words, if the window began partway through the cells for their first piece of text.
 - With a list, a window whose words changed goes to the word that now holds its first cell's text, or to that part of a long word. If that text was replaced, it goes to where the replacement begins, or after a plain deletion to what followed. If the translator has put unread text earlier than that, it goes there.

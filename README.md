@@ -68,6 +68,8 @@ It isn't a pan, so it neither starts nor ends the wait, and the caret, the selec
 ## Saying what changed
 Give `set_document` a list of changes whenever you have one. Each `Change` is a span of the old text, and the size of the text that replaced it. Either may be empty. They come in the text's order, may touch but not overlap, must lie within the old text, and must account for the new text's size. An empty list says that the text is the same, though you may have translated it anew.
 
+A plain deletion and a plain insertion that touch count as one replacement, in either order, so you can pass a diff as it comes. They're paired from the start of the list, ignoring changes that do nothing. Other changes that touch stay separate.
+
 ```stet
 import local/braille { Change, Display, Span }
 

@@ -7,7 +7,7 @@ must only panic explicitly
 
 part dots
 
-import ./changes as changing { Revision, are_possible }
+import ./changes as changing { Revision, are_possible, paired }
 import ./document as documents { cuts_are_kept }
 import ./layout as layouts { Layout }
 import ./message as messages { Message }
@@ -407,8 +407,9 @@ pub fn Display.pan_to(edit self, position: Size) fails Problem {
 // in `set_caret`.
 //
 // If you know what changed, list it in the text's order. An empty list says that the text is the
-// same. With no list, the reader's place is guessed from the dots, and after edits on both sides of
-// the window, that can skip text if its words have changed, gone or are repeated elsewhere.
+// same, and a plain deletion and a plain insertion that touch count as one replacement. With no
+// list, the reader's place is guessed from the dots, and after edits on both sides of the window,
+// that can skip text if its words have changed, gone or are repeated elsewhere.
 pub fn Display.set_document(
   edit self,
   take document: Document,
@@ -455,7 +456,7 @@ pub fn Display.set_document(
   // The rest is about a window that's being held for the reader.
   spec is_guessed = changes is none and not (old self).follows(caret)
   spec is_listed = changes is not none and not (old self).follows(caret)
-  spec list = changes else []
+  spec list = paired(changes else [])
   spec text_end = end_without_end_cell(old @document, start, end)
 
   claim if succeeds and is_guessed {
@@ -513,13 +514,13 @@ pub fn Display.set_document(
   }
 
   place = if changes is some(list) {
-    revision = Revision.new(list, @document.text_size, document.text_size)
+    revision = Revision.new(paired(list), @document.text_size, document.text_size)
     follow_changes(@document, document, revision, @windows.start(), @windows.end())
   } else {
     document.follow_edit(@document, @windows.start(), @windows.end())
   }
 
-  proof window_is_whole(@document, document, changes else [], @text_cells(), start, text_end, place)
+  proof window_is_whole(@document, document, list, @text_cells(), start, text_end, place)
   proof cuts_are_kept(@document, document, @text_cells(), start, end, place)
   proof cuts_are_kept(@document, document, @text_cells(), start, text_end, place)
   if place != @windows.start()

@@ -5,6 +5,10 @@ import ./document { Span }
 // A span of the old text, and the size of the text that replaced it. Either may be empty.
 pub data Change { span: Span, size: Size }
 
+fn Change.is_deletion(self) -> Bool { @span.size() > 0 and @size == 0 }
+fn Change.is_insertion(self) -> Bool { @span.size() == 0 and @size > 0 }
+fn Change.does_nothing(self) -> Bool { @span.size() == 0 and @size == 0 }
+
 // Whether this takes out any of a span's text, or puts text in inside it. Text that's put in at its
 // start counts too, unless the reader has begun the span, since that's then behind them.
 pub fn Change.alters(self, span: Span, is_begun: Bool) -> Bool {
@@ -28,6 +32,39 @@ pub fn are_possible(changes: [Change], old_size: Size, new_size: Size) -> Bool {
   size == new_size
 }
 
+// Makes one replacement of each plain deletion and plain insertion that touch, pairing them from
+// the start of the list, and leaves out the changes that do nothing.
+pub fn paired(changes: [Change]) -> List<Change> {
+  claim growth(result) == growth(changes)
+  claim every old_size: Int {
+    if are_in_order(changes, old_size) { are_in_order(result, old_size) }
+  }
+
+  claim every k in 1..result.size { not are_pair(result[k - 1], result[k]) }
+  claim if (every change in changes { not change.does_nothing() })
+      and every k in 1..changes.size { not are_pair(changes[k - 1], changes[k]) } {
+    result == changes
+  }
+
+  var merged = List<Change>()
+  for change in changes {
+    if change.does_nothing() { continue }
+    if merged.last() is some(last) and are_pair(last, change) {
+      span = Span { start: last.span.start, end: change.span.end }
+      merged[merged.size - 1] = Change { span, size: max(last.size, change.size) }
+    } else {
+      merged.push(change)
+    }
+  }
+
+  merged
+}
+
+fn are_pair(a: Change, b: Change) -> Bool {
+  a.span.end == b.span.start
+    and ((a.is_deletion() and b.is_insertion()) or (a.is_insertion() and b.is_deletion()))
+}
+
 // A list of changes, in which a position can be looked up without reading all of them.
 pub type Revision {
   pub readonly changes: List<Change>,
@@ -40,7 +77,7 @@ pub type Revision {
   claim every k in 0..@changes.size { @starts[k] == @changes[k].span.start + growth(@changes[..k]) }
 
 pub fn Revision.new(changes: [Change], old_size: Size, new_size: Size) -> Revision {
-  require are_possible(changes, old_size, new_size)
+  proved require are_possible(changes, old_size, new_size)
   claim result.changes == changes and result.old_size == old_size and result.new_size == new_size
 
   var starts = List<Size>(), shift = 0

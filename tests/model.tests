@@ -56,6 +56,17 @@ fn Listed.changes(self) -> List<braille.Change> {
   ]
 }
 
+// A plain deletion and a plain insertion that touch are one replacement.
+fn as_edits(changes: [braille.Change]) -> List<braille.Change> {
+  [a, b] = changes else return changes
+  are_plain = changes.all(change => (change.span.start == change.span.end) != (change.size == 0))
+  if not (are_plain and a.span.end == b.span.start and (a.size == 0) != (b.size == 0)) {
+    return changes
+  }
+
+  [braille.Change { span: Span { ..a.span, end: b.span.end }, size: a.size + b.size }]
+}
+
 // Walks through the old text up to a position, and counts the new text that it passes.
 fn relinked(position: Int, changes: [braille.Change]) -> Int {
   kept =
@@ -335,7 +346,12 @@ fn Model.is_cut_off(self, newer: Model, place: Int) -> Bool {
 fn Model.set_document(edit self, words: [Word], caret: Int?, changes: [braille.Change]? = none) {
   newer = Model.new(words, @width)
   is_held = caret is none or @is_waiting or @message is not none
-  var place = if changes is some(list) { @listed_place_in(newer, list) } else { @place_in(newer) }
+  var place = if changes is some(list) {
+    @listed_place_in(newer, as_edits(list))
+  } else {
+    @place_in(newer)
+  }
+
   var breaks = starts_of(newer.lines)
   if place == start_of(@windows, @at)
       and newer.pieces.map(piece => piece.size) == @pieces.map(piece => piece.size)
