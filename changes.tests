@@ -268,3 +268,37 @@ test "a list that would only be in order without its empty change is still refus
   changes = [change(0, 4, 0), change(2, 2, 0), change(4, 4, 4)]
   expect display.set_document(translated("new/two/six/"), none, changes) fails :bad_changes
 }
+
+test "a reader who's waiting at a log's end is shown a replacement that ends there" {
+  var display = reading("one/busy/", pans: 2)
+  if each(true, false) { display.show_message(spelled("ok")) }
+  lists: List<List<Change>> = [
+    [change(4, 9, 12)],
+    [change(4, 4, 12), change(4, 9, 0)],
+    [change(4, 9, 5), change(9, 9, 7)],
+  ]
+
+  display.set_document(translated("one/done/failed/"), none, lists[each(0..3)])
+  display.dismiss_message()
+  expect in_window(display) == "done/"
+  expect display.pan(:forward) and in_window(display) == "failed/"
+}
+
+test "a replacement at the end is shown from the word where it begins" {
+  var display = reading("one two busy/", pans: 2)
+  display.set_document(translated("one two bust/"), none, [change(11, 13, 2)])
+  expect in_window(display) == "bust/"
+}
+
+test "a reader stays at the end after a plain deletion, or a replacement that ends sooner" {
+  var display = reading("one/busy/", pans: 2)
+  (text, edit_made) = each(("new/busy/", change(0, 4, 4)), ("one/", change(4, 9, 0)))
+  display.set_document(translated(text), none, [edit_made])
+  expect in_window(display) == "$"
+}
+
+test "a reader at the end is shown a line that's deleted and then put in anew" {
+  var display = reading("one/")
+  display.set_document(translated("two/"), none, [change(0, 4, 0), change(4, 4, 4)])
+  expect in_window(display) == "two/"
+}
