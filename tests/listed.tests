@@ -13,12 +13,13 @@ type Kind = letter | space | newline | capital | tab | markup | percent | item
 type Kinds = List<Kind> where it.size <= 30
 type Typed = List<Kind> where it.size <= 4
 
-// Each edit begins this far after the one before, so they often touch, or else at the text's end.
+// Each edit begins this far after the one before, so they often touch, or else ends the text.
 data Edit { gap: Gap?, removed: Few, typed: Typed }
 type Edits = List<Edit> where it.size <= 4
 
 type Step =
   | pan(Direction)
+  | pan_to_end
   | resize(TextCells)
   | revise(Edits)
   | revise_under_message(Edits)
@@ -41,7 +42,7 @@ fn Editor.new(kinds: [Kind]) -> Editor {
 fn Editor.apply(edit self, edits: [Edit]) -> List<Change> {
   var text = List<Sign>(), changes = List<Change>(), done = 0
   for Edit { gap, removed, typed } in edits {
-    start = min(done + (gap else @text.size), @text.size)
+    start = min(done + (gap else max(@text.size - removed - done, 0)), @text.size)
     end = min(start + removed, @text.size)
     text.extend(@text[done..start])
     text.extend(List.filled_by(typed.size, i => Sign { id: @signs_made + i, kind: typed[i] }))
@@ -148,10 +149,13 @@ fn revise(edit display: Display, edit editor: Editor, edits: [Edit]) {
   display.set_document(editor.document(), caret, listed)
   (now, changes) = (view(display, editor), as_edits(listed))
 
-  // Text that's put in at the reader's place, or in place of it, is theirs to read too.
+  // Text that's put in at the reader's place, or in place of it, is theirs to read too. If they
+  // were waiting at the end, so is whatever replaced the text there.
+  first = was.origins[was.start]
   var new_position = position, put_in = 0
   for Change { span, size } in changes {
-    if span.start == position or span.has(position) {
+    is_awaited = first.id < 0 and span.end == position and size > 0
+    if span.start == position or span.has(position) or is_awaited {
       new_position -= position - span.start
       put_in += size
     } else if span.end <= position {
@@ -166,9 +170,13 @@ fn revise(edit display: Display, edit editor: Editor, edits: [Edit]) {
 
   expect not now.origins[..now.start].any(origin => was.origins[was.start..].has(origin))
 
+  // With nothing new to read, they go on waiting.
+  if first.id < 0 {
+    if put_in == 0 { expect now.start == now.origins.size - 1 }
+    return
+  }
+
   // The window is blank only if it was already, or the document is empty.
-  first = was.origins[was.start]
-  if first.id < 0 { return }
   expect now.start < now.origins.size - 1 or now.start == 0
 
   // If the first cell's text is still there, the window has it, unless it went back for other text.
@@ -206,6 +214,7 @@ test "listed changes skip no unread text, and leave a window alone if its words 
   for step in steps {
     match step {
       :pan(direction) => _ = display.pan(direction)
+      :pan_to_end => while display.pan(:forward) {}
       :resize(cells) => display.set_layout(cells, 0, :left)
       :revise(edits) => revise(edit display, edit editor, edits)
       :revise_under_message(edits) => {
