@@ -85,7 +85,7 @@ fn scroll(edit display: Display, edit log: Text, dropped: Size, line: Str) {
 }
 ```
 
-A reader who has panned, or is reading a message, then keeps exactly their window, however often its words occur elsewhere. If those words changed or scrolled off, they get what replaced or followed them.
+A reader who has panned, or is reading a message, then keeps exactly their window, however often its words occur elsewhere. If those words changed or scrolled off, they get what replaced or followed them. A replacement that ends where their window begins stays behind them, unless they're waiting on the blank window at the end of the text. Then it's shown, from the word where it begins.
 
 **With no list, the reader's place is a guess** from the two versions' dots and breaks. If the text changed on both sides of the window, that finds it only if each version has its dots just once, counting any copy inside other words. Otherwise it goes by its old position, and can skip unread text or bring back other words after a message. In a scrolling log, that happens if the window holds a repeated line, has scrolled off the top, or is the blank one at the end.
 

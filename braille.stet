@@ -7,7 +7,7 @@ must only panic explicitly
 
 part dots
 
-import ./changes as changing { Revision, are_possible, paired }
+import ./changes as changing { Revision, are_possible, changes_to_follow }
 import ./document as documents { cuts_are_kept }
 import ./layout as layouts { Layout }
 import ./message as messages { Message }
@@ -456,7 +456,11 @@ pub fn Display.set_document(
   // The rest is about a window that's being held for the reader.
   spec is_guessed = changes is none and not (old self).follows(caret)
   spec is_listed = changes is not none and not (old self).follows(caret)
-  spec list = paired(changes else [])
+  spec list = changes_to_follow(
+    changes else [],
+    (old @document).text_size,
+    not (old self).follows(caret) and (old self).is_past_text(),
+  )
   spec text_end = end_without_end_cell(old @document, start, end)
 
   claim if succeeds and is_guessed {
@@ -513,8 +517,11 @@ pub fn Display.set_document(
     fail :bad_changes
   }
 
-  place = if changes is some(list) {
-    revision = Revision.new(paired(list), @document.text_size, document.text_size)
+  is_held = caret is none or not @is_tracking or @has_message()
+  is_past_text = @windows.start() == @document.cells.size - 1
+  place = if changes is some(given) {
+    followed = changes_to_follow(given, @document.text_size, is_held and is_past_text)
+    revision = Revision.new(followed, @document.text_size, document.text_size)
     follow_changes(@document, document, revision, @windows.start(), @windows.end())
   } else {
     document.follow_edit(@document, @windows.start(), @windows.end())
@@ -533,7 +540,7 @@ pub fn Display.set_document(
     // A window that's following the caret takes in all that fits, so that typing at its end stays
     // in view, and gives up its start if that would hide what the reader is deleting. Any other is
     // being held for the reader, and has to keep both of its ends.
-    if caret is some(at) and @is_tracking and not @has_message() {
+    if caret is some(at) and not is_held {
       gives_way = document.hides_edit(@document, @windows.start(), place, at)
       @windows = Windows.new(
         document.joined,
@@ -542,7 +549,7 @@ pub fn Display.set_document(
         if gives_way { 0 } else { place },
         cuts_at_place: cuts_at_place,
       )
-    } else if place == document.cells.size - 1 and @windows.start() < @document.cells.size - 1 {
+    } else if place == document.cells.size - 1 and not is_past_text {
       // Its text was cut off, and a blank display would feel like an empty document.
       @windows = Windows.new(document.joined, document.line_starts, @layout.text_cells())
       @windows.show(max(place - 1, 0))

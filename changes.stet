@@ -32,9 +32,26 @@ pub fn are_possible(changes: [Change], old_size: Size, new_size: Size) -> Bool {
   size == new_size
 }
 
+// Returns the changes that the reader's window is to follow. A replacement that ends at a window's
+// start stays behind it, and an insertion there is shown. So for a reader who's waiting at the end
+// of the text, a replacement that ends there becomes a deletion and then an insertion.
+pub fn changes_to_follow(changes: [Change], old_size: Size, waits_at_end: Bool) -> List<Change> {
+  claim growth(result) == growth(changes)
+  claim if are_in_order(changes, old_size) { are_in_order(result, old_size) }
+  claim if changes.is_empty() or not waits_at_end { result == paired(changes) }
+
+  merged = paired(changes)
+  if not waits_at_end { return merged }
+  index = merged.find_where(change => change.span.end == old_size) else return merged
+  Change { span, size } = merged[index]
+  if span.size() == 0 or size == 0 { return merged }
+  insertion = Change { span: Span { start: old_size, end: old_size }, size }
+  merged[..index] + [Change { span, size: 0 }, insertion] + merged[index + 1..]
+}
+
 // Makes one replacement of each plain deletion and plain insertion that touch, pairing them from
 // the start of the list, and leaves out the changes that do nothing.
-pub fn paired(changes: [Change]) -> List<Change> {
+fn paired(changes: [Change]) -> List<Change> {
   claim growth(result) == growth(changes)
   claim every old_size: Int {
     if are_in_order(changes, old_size) { are_in_order(result, old_size) }

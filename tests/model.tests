@@ -273,6 +273,16 @@ fn Model.copies(self, run: [List<Cell>], is_last: Bool) -> List<Int> {
 
 fn size_of(cell: Cell) -> Int { cell.source.end - cell.source.start }
 
+// For a reader who's waiting at the end, a replacement that ends there is text that's put in there.
+fn Model.as_awaited(self, changes: [braille.Change]) -> List<braille.Change> {
+  if start_of(@windows, @at) < @cells().size - 1 { return changes }
+  end = Span { start: text_size, end: text_size }
+  changes.flat_map(change => {
+    if change.span.end < text_size { return [change] }
+    [braille.Change { ..change, size: 0 }, braille.Change { ..change, span: end }]
+  })
+}
+
 // The index in a newer version of the window's first cell, if the caller has listed the changes.
 fn Model.listed_place_in(self, newer: Model, changes: [braille.Change]) -> Int {
   (was, now, start) = (@cells(), newer.cells(), start_of(@windows, @at))
@@ -347,7 +357,7 @@ fn Model.set_document(edit self, words: [Word], caret: Int?, changes: [braille.C
   newer = Model.new(words, @width)
   is_held = caret is none or @is_waiting or @message is not none
   var place = if changes is some(list) {
-    @listed_place_in(newer, as_edits(list))
+    @listed_place_in(newer, if is_held { @as_awaited(as_edits(list)) } else { as_edits(list) })
   } else {
     @place_in(newer)
   }
