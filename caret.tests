@@ -1,0 +1,78 @@
+import ./braille { Change, Display }
+import ./samples { change, in_window, shown, translated }
+
+fn typing(text: Str, caret: Size, width: Size = 8) -> Display {
+  var display = Display.new(translated(text), width)
+  display.set_caret(caret)
+  display
+}
+
+// Gives a new text, and tries it both with its list of changes and with none.
+fn revise(edit display: Display, text: Str, caret: Size, changes: [Change]) {
+  if each(true, false) {
+    display.set_document(translated(text), caret, changes)
+  } else {
+    display.set_document(translated(text), caret)
+  }
+}
+
+test "a backspace that undoes a contraction is felt" {
+  (was, now, row) = each(
+    ("we saw the/end", "we saw th/end", "th[_]_____"),
+    ("we saw the cat", "we saw th cat", "th[_]cat__"),
+  )
+  var display = typing(was, 10)
+  expect shown(display).starts_with("[_]")
+  revise(edit display, now, 9, [change(9, 10, 0)])
+  expect shown(display) == row
+}
+
+test "a window that the reader panned to keeps its start through that backspace" {
+  var display = typing("we saw the cat", 0)
+  expect display.pan(:forward)
+  revise(edit display, "we saw th cat", 9, [change(9, 10, 0)])
+  expect in_window(display) == " cat$"
+}
+
+test "a backspace is felt though a count of characters changes with it" {
+  var display = typing("9/one four/end", 10)
+  display.set_document(translated("8/one fou/end"), 9, [change(0, 1, 1), change(9, 10, 0)])
+  expect shown(display) == "one_fou[_]"
+}
+
+test "the line before is felt when the caret deletes a newline and an indent" {
+  (was, at, now, caret, edit_made, width, row) = each(
+    ("one/  two", 6, "one two", 4, change(3, 6, 1), 8, "one_[t]wo_"),
+    ("call /    next/end", 10, "call next/end", 5, change(5, 10, 0), 12, "call_[n]ext___"),
+  )
+
+  var display = typing(was, at, width)
+  revise(edit display, now, caret, [edit_made])
+  expect shown(display) == row
+}
+
+test "a window keeps its start if the caret didn't delete the text just before it" {
+  (text, caret, edit_made, row) = each(
+    ("one win far", 7, change(4, 5, 0), "[_]far____"),
+    ("ne twin far", 7, change(0, 1, 0), "[_]far____"),
+    ("one twin fa", 8, change(11, 12, 0), "[_]fa_____"),
+    ("one twin ar", 9, change(9, 10, 0), "_[a]r_____"),
+    ("one twi far", 9, change(7, 8, 0), "_f[a]r____"),
+  )
+
+  var display = typing("one twin far", 8)
+  revise(edit display, text, caret, [edit_made])
+  expect shown(display) == row
+}
+
+test "a listed deletion of earlier text isn't mistaken for a backspace, though the dots allow it" {
+  var display = typing("one aaaa far", 8)
+  display.set_document(translated("one aaa far"), 7, [change(4, 5, 0)])
+  expect shown(display) == "[_]far____"
+}
+
+test "with no list, edits on both sides of a window's start aren't mistaken for one deletion" {
+  var display = typing("9/one twin far", 14)
+  display.set_document(translated("8/one twin fa"), 13)
+  expect shown(display) == "_fa[_]____"
+}
