@@ -7,6 +7,7 @@ must only panic explicitly
 
 part dots
 
+import ./caret as carets { deletes_text_before }
 import ./changes as changing { Revision, are_possible, changes_to_follow }
 import ./document as documents { cuts_are_kept }
 import ./layout as layouts { Layout }
@@ -453,14 +454,23 @@ pub fn Display.set_document(
     has_full_cuts(@windows.edges, @document.joined, @text_cells())
   }
 
-  // The rest is about a window that's being held for the reader.
-  spec is_guessed = changes is none and not (old self).follows(caret)
-  spec is_listed = changes is not none and not (old self).follows(caret)
   spec list = changes_to_follow(
     changes else [],
     (old @document).text_size,
     not (old self).follows(caret) and (old self).is_past_text(),
   )
+
+  // If the caret deletes the text just before its window, the windows are divided from the top.
+  claim if succeeds
+      and @follows(caret)
+      and caret is some(at)
+      and deletes_text_before(old @document, list, start, end, at) {
+    are_full(@windows.edges, @document.joined, @document.line_starts, @text_cells())
+  }
+
+  // The rest is about a window that's being held for the reader.
+  spec is_guessed = changes is none and not (old self).follows(caret)
+  spec is_listed = changes is not none and not (old self).follows(caret)
   spec text_end = end_without_end_cell(old @document, start, end)
 
   claim if succeeds and is_guessed {

@@ -76,3 +76,55 @@ test "with no list, edits on both sides of a window's start aren't mistaken for 
   display.set_document(translated("8/one twin fa"), 13)
   expect shown(display) == "_fa[_]____"
 }
+
+// "the" is contracted, a capital takes two cells, and a percent sign is written first in its word.
+table Piece | text: Str {
+  letter    | "a"
+  start     | "th"
+  ending    | "e"
+  the       | "the"
+  capital   | "A"
+  percent   | "%"
+  space     | " "
+  newline   | "/"
+}
+
+type Pieces = List<Piece> where it.size <= 12
+type Few = Int where 1 <= it <= 4
+type Width = Int where 1 <= it <= 6
+
+fn windows_from_top(take display: Display) -> List<Text> {
+  display.pan_to(0)
+  var windows: List<Text> = [in_window(display)]
+  while display.pan(:forward) { windows.push(in_window(display)) }
+  windows
+}
+
+test "deleting just before a window that's following the caret divides the windows from the top" (
+  pieces: Pieces,
+  widths: (Width, Width),
+  position: Size,
+  deleted: Few,
+  has_count: Bool,
+) {
+  text = "9/" + pieces.map(piece => piece.text).join("")
+
+  // A change of layout leaves windows that dividing from the top wouldn't make.
+  var display = typing(text, position % (text.size + 1), widths.0)
+  display.set_layout(widths.1, 0, :left)
+  end = display.window().map(cell => cell.source.start).min() else panic("it has a cell")
+  display.set_caret(end)
+  if end <= 2 or display.document.cells.count(cell => cell.source.has(end)) > 1 { return }
+  start = max(end - deleted, 2)
+  edited = text[..start] + text[end..]
+  if has_count {
+    display.set_document(translated("1" + edited), start + 1, [
+      change(0, 1, 2),
+      change(start, end, 0),
+    ])
+  } else {
+    revise(edit display, edited, start, [change(start, end, 0)])
+  }
+
+  expect windows_from_top(display) == windows_from_top(Display.new(display.document, widths.1))
+}
