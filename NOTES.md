@@ -16,6 +16,7 @@ None.
 10. Going forward by lines visits every later line once, in order, and going back visits every earlier one.
 11. While tracking waits, a change of layout never puts a cell that was in or after my window behind me.
 12. A change of layout never moves me to another line.
+13. When I delete just before a window that's following the caret, the windows are divided from the top.
 
 ## Other rules
 - A word that's too long for the display begins a new window, and is cut every full window from there. If a change of layout finds the reader partway through it, it's also cut where their window begins, and every full window from there. So the part just before may be short.
@@ -52,7 +53,9 @@ None.
 - With no list, a blank newline has the same dots as the spaces beside it. So if the dots differ only by blank cells that came or went at the window's start, and the breaks up to there changed too, the edit is taken to be before the window.
 - After any edit, the other windows are divided afresh, and the one before the reader's may be short.
 - If an edit leaves a held window nothing but the cell for the end of the text, and it had more before, the windows are divided from the top, and the last one that has any other cell is shown. The wait goes on, and a message stays. An empty document is blank.
-- A window that's following the caret gives up its start if an edit leaves it no text, or if the caret deletes the cells or the break just before it. The windows are then divided from the top, so the reader feels what they're deleting.
+- A window that's following the caret gives up its start if an edit leaves it no text, or if the caret deletes the text or the break just before it. The windows are then divided from the top, so the reader feels what they're deleting.
+- That goes by the text that was deleted, whatever becomes of its cells, and includes text that was replaced. Hidden markup and labels may lie between it and the window. The caret mustn't be past whatever took its place.
+- With no list, that's recognized for a single edit that shortens the text and leaves the caret at its end. Cells that go from just before the window count too, unless a list shows that other text went.
 - A window that's following the caret goes with it onto a new line.
 - If the caret deletes a break, and the text before it fills its window, the reader gets the caret's window.
 - The caller may change the layout in one call: the width, the number of status cells and their side. If that leaves no cell for text, it fails and changes nothing. Otherwise it first dismisses any message, even if the layout is the same, and the row and the buttons follow at once.

@@ -87,6 +87,8 @@ fn scroll(edit display: Display, edit log: Text, dropped: Size, line: Str) {
 
 A reader who has panned, or is reading a message, then keeps exactly their window, however often its words occur elsewhere. If those words changed or scrolled off, they get what replaced or followed them. A replacement that ends where their window begins stays behind them, unless they're waiting on the blank window at the end of the text. Then it's shown, from the word where it begins.
 
+If the caret deletes the text just before a window that's following it, the windows are divided from the top, so the reader feels what's left. With no list, that's only recognized if it's the only edit, and shortens the text.
+
 **With no list, the reader's place is a guess** from the two versions' dots and breaks. If the text changed on both sides of the window, that finds it only if each version has its dots just once, counting any copy inside other words. Otherwise it goes by its old position, and can skip unread text or bring back other words after a message. In a scrolling log, that happens if the window holds a repeated line, has scrolled off the top, or is the blank one at the end.
 
 ## What's proved
@@ -125,6 +127,7 @@ A window is *held* if the reader has panned, a message is showing or there's no 
 
 With a list of changes:
 - The call fails and changes nothing if the list is out of order, overlaps, runs past the old text or doesn't account for the new size. Any other list is accepted.
+- If the window isn't held, and a change takes out the text just before it, the windows are divided from the top. That's the last of the previous cell's text, or what comes just before all of the window's. The caret mustn't be past whatever took its place.
 - A held window keeps exactly its cells if its words are unchanged, and the last window may also take in more. Its words are unchanged if they're translated as before, and no change replaces their text or puts text in among them or at the window's start. The check of whether a change touches a word is only tested.
 - If its words did change, no unread text gets behind it. Unread text is what was in or after the window, or was put in at its start. It doesn't include bullets, text that also belongs to a cell that the reader had passed, or a replacement that ends at the window's start.
 - Unless it's cut off, such a window goes to what has become of its first cell's text, to a bullet or label there, or to other text that was in or after it.
@@ -144,7 +147,7 @@ No index or sum in the package can go out of range.
 ## What's only tested
 - How many words the windows take in after an edit, and so where one ends if its own words changed.
 - With a list, that no unread text gets behind a window whose words are unchanged (unless a translator moves it there), and which copy it stays on if several have the same dots and links. If its words changed, which of the places above it goes to, and so whether a bullet is shown.
-- Which window shows the caret after an edit, such as one that deletes backward past the window's start, or deletes a break. That some window does is proved.
+- Which window shows the caret after any other edit, such as a backspace with no list, or one that deletes a break with no text. That some window does is proved.
 - That moving by lines and asking where you are don't read through the document.
 - The default dots for the marks, `Span.between`, which word a `BadLink` names, the wording of failures, and the Unicode conversions.
 

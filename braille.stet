@@ -7,7 +7,7 @@ must only panic explicitly
 
 part dots
 
-import ./caret as carets { deletes_text_before }
+import ./caret as carets { deletes_text_before, is_deleting }
 import ./changes as changing { Revision, are_possible, changes_to_follow }
 import ./document as documents { cuts_are_kept }
 import ./layout as layouts { Layout }
@@ -529,18 +529,29 @@ pub fn Display.set_document(
 
   is_held = caret is none or not @is_tracking or @has_message()
   is_past_text = @windows.start() == @document.cells.size - 1
-  place = if changes is some(given) {
-    followed = changes_to_follow(given, @document.text_size, is_held and is_past_text)
-    revision = Revision.new(followed, @document.text_size, document.text_size)
-    follow_changes(@document, document, revision, @windows.start(), @windows.end())
+  revision = changes.map(
+    given => Revision.new(
+      changes_to_follow(given, @document.text_size, is_held and is_past_text),
+      @document.text_size,
+      document.text_size,
+    )
+  )
+
+  place = if revision is some(listed) {
+    follow_changes(@document, document, listed, @windows.start(), @windows.end())
   } else {
     document.follow_edit(@document, @windows.start(), @windows.end())
   }
 
+  hides_deletion = not is_held
+    and caret is some(at)
+    and is_deleting(@document, document, revision, @windows.start(), @windows.end(), place, at)
+
   proof window_is_whole(@document, document, list, @text_cells(), start, text_end, place)
   proof cuts_are_kept(@document, document, @text_cells(), start, end, place)
   proof cuts_are_kept(@document, document, @text_cells(), start, text_end, place)
-  if place != @windows.start()
+  if hides_deletion
+      or place != @windows.start()
       or document.joined != @document.joined
       or document.line_starts != @document.line_starts {
     // A change of layout may have left the window at a cut in a long word that wouldn't be made
@@ -548,10 +559,10 @@ pub fn Display.set_document(
     cuts_at_place = document.offset_in_word(place) == @document.offset_in_word(@windows.start())
 
     // A window that's following the caret takes in all that fits, so that typing at its end stays
-    // in view, and gives up its start if that would hide what the reader is deleting. Any other is
-    // being held for the reader, and has to keep both of its ends.
-    if caret is some(at) and not is_held {
-      gives_way = document.hides_edit(@document, @windows.start(), place, at)
+    // in view, and gives up its start if that would hide what the reader is deleting, or leave it
+    // no text. Any other is being held for the reader, and has to keep both of its ends.
+    if not is_held {
+      gives_way = hides_deletion or place == document.cells.size - 1
       @windows = Windows.new(
         document.joined,
         document.line_starts,

@@ -51,6 +51,12 @@ test "the line before is felt when the caret deletes a newline and an indent" {
   expect shown(display) == row
 }
 
+test "words that the caret replaces just before the window are felt" {
+  var display = typing("one twin far", 8)
+  revise(edit display, "a b far", 3, [change(0, 8, 3)])
+  expect shown(display) == "a_b[_]far_"
+}
+
 test "a window keeps its start if the caret didn't delete the text just before it" {
   (text, caret, edit_made, row) = each(
     ("one win far", 7, change(4, 5, 0), "[_]far____"),
@@ -75,6 +81,26 @@ test "with no list, edits on both sides of a window's start aren't mistaken for 
   var display = typing("9/one twin far", 14)
   display.set_document(translated("8/one twin fa"), 13)
   expect shown(display) == "_fa[_]____"
+}
+
+test "with no list, a deletion that could have been at the caret is taken to be there" {
+  (was, at, now, caret, row) = each(
+    ("9/thththth", 7, "9/ththth", 5, "t[h]"),
+    ("9/A/A/Ath%", 7, "9/A/Ath%", 5, "a[t]"),
+    ("9//eetheee", 8, "9//eethee", 7, "[!]e"),
+  )
+
+  var display = typing(was, at, 1)
+  display.set_layout(2, 0, :left)
+  display.set_document(translated(now), caret)
+  expect shown(display) == row
+}
+
+test "a backspace before a window's earliest text counts, though the window begins with a sign" {
+  var display = typing("9/% a%%%", 4, 2)
+  display.set_layout(3, 0, :left)
+  revise(edit display, "9/%a%%%", 3, [change(3, 4, 0)])
+  expect shown(display) == "%[a]_"
 }
 
 // "the" is contracted, a capital takes two cells, and a percent sign is written first in its word.

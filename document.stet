@@ -299,27 +299,9 @@ internal fn Document.offset_in_word(self, cell: Size) -> Size {
   cell - word_around(@joined, cell).0
 }
 
-// Whether a window would hide the edit at the caret, if it kept the first cell that has moved from
-// `start` to `place`. It would if it had no text left, or the caret is deleting the cells or the
-// break just before it.
-internal fn Document.hides_edit(
-  self,
-  earlier: Document,
-  start: Size,
-  place: Size,
-  caret: Size,
-) -> Bool {
-  require start < earlier.cells.size and place < @cells.size
+internal fn Document.dots(self) -> List<Dots> { @cells.map(cell => cell.dots) }
 
-  if place == @cells.size - 1 { return true }
-  if caret > @cells[place].source.start { return false }
-  (earlier.begins_line(start) and not @begins_line(place))
-    or (place < start and have_same_dots(@cells[..place], earlier.cells[..place]))
-}
-
-fn Document.dots(self) -> List<Dots> { @cells.map(cell => cell.dots) }
-
-fn have_same_dots(a: [Cell], b: [Cell]) -> Bool {
+internal fn have_same_dots(a: [Cell], b: [Cell]) -> Bool {
   a.size == b.size and every i in 0..a.size { a[i].dots == b[i].dots }
 }
 

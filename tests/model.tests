@@ -338,14 +338,36 @@ fn Model.listed_place_in(self, newer: Model, changes: [braille.Change]) -> Int {
   }
 }
 
-// Whether the newer version has no text from `place` on, or has lost the cells or the break just
-// before that one to a caret that isn't past it.
-fn Model.gives_way(self, newer: Model, place: Int, caret: Int) -> Bool {
-  cells = newer.windows.flat_map(window => window)
-  is_deletion = dots_of(@windows[..@at]).starts_with(dots_of([cells[..place]]))
+// Whether the caret has deleted the text just before the window. The model's text keeps its size,
+// so that takes a list.
+fn Model.loses_text_before(self, changes: [braille.Change], caret: Int) -> Bool {
+  first = @windows[@at].map(cell => cell.source.start).min()
+  previous = @cells()[..start_of(@windows, @at)].filter(cell => size_of(cell) > 0).last()
+  positions = List.filled_by(text_size, at => at)
+  gone = positions.filter(at => changes.any(change => change.span.has(at)))
+  gone.any(at => {
+    next_kept = positions.first_where(later => later > at and not gone.has(later))
+    (previous?.source.end == at + 1 or first == at + 1)
+      and caret <= (next_kept.map(later => relinked(later + 1, changes) - 1) else text_size)
+  })
+}
+
+// Whether a caret that isn't past the window's start has deleted the text or the break just before
+// it, or else its cells, if no text is said to have gone.
+fn Model.is_deleting(
+  self,
+  newer: Model,
+  place: Int,
+  caret: Int,
+  changes: [braille.Change],
+) -> Bool {
+  cells = newer.cells()
+  loses_cells = dots_of(@windows[..@at]).starts_with(dots_of([cells[..place]]))
     and place != start_of(@windows, @at)
+    and changes.all(change => change.span.start == change.span.end)
   is_join = starts_of(@lines).has(start_of(@windows, @at)) and not starts_of(newer.lines).has(place)
-  place == cells.size - 1 or ((is_deletion or is_join) and caret <= cells[place].source.start)
+  @loses_text_before(changes, caret)
+    or ((loses_cells or is_join) and caret <= cells[place].source.start)
 }
 
 // Whether the window had more than the cell for the end of the text, and would now have only that.
@@ -363,12 +385,16 @@ fn Model.set_document(edit self, words: [Word], caret: Int?, changes: [braille.C
   }
 
   var breaks = starts_of(newer.lines)
-  if place == start_of(@windows, @at)
+  if not is_held
+      and caret is some(at)
+      and @is_deleting(newer, place, at, as_edits(changes else [])) {
+    place = 0
+  } else if place == start_of(@windows, @at)
       and newer.pieces.map(piece => piece.size) == @pieces.map(piece => piece.size)
       and breaks == starts_of(@lines) {
     // No word or break has moved, so no window does.
     breaks = starts_of(@windows)
-  } else if not is_held and caret is some(at) and @gives_way(newer, place, at) {
+  } else if not is_held and place == newer.cells().size - 1 {
     place = 0
   } else if is_held and @is_cut_off(newer, place) {
     place = max(place - 1, 0)
