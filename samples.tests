@@ -56,6 +56,47 @@ pub fn bulleted(items: [Text]) -> Document {
   Document.new(words, at)
 }
 
+// Has a cell for each character. A "/" is a newline, and a "|" is a line's end that stands for no
+// text. Nor do the cells in square brackets. Those in round brackets repeat the first place where
+// the text has the same characters.
+pub fn drawn(picture: Str) -> Document {
+  var text = "", shapes = List<(u8, Span)>(), group = "", opener: u8? = none
+  for char in picture.bytes {
+    here = Span { start: text.size, end: text.size }
+    if char is '[' | '(' {
+      opener = char
+    } else if char == ')' {
+      start = text.find_bytes(group) else panic("it repeats earlier text")
+      for index, letter in replace(edit group, "").bytes {
+        shapes.push((letter, Span { start: start + index, end: start + index + 1 }))
+      }
+
+      opener = none
+    } else if char == ']' {
+      opener = none
+    } else if opener == '(' {
+      group.push(char)
+    } else if opener == '[' or char == '|' {
+      shapes.push((char, here))
+    } else {
+      shapes.push((char, Span { ..here, end: here.end + 1 }))
+      text.push(char)
+    }
+  }
+
+  var words = List<Word>(), cells = List<Cell>()
+  for (char, source) in shapes {
+    if char is ' ' | '/' | '|' {
+      spaces: List<Cell> = [Cell { dots: 0, source }]
+      words.push(Word { cells: replace(edit cells, []), spaces, ends_line: char != ' ' })
+    } else {
+      cells.push(Cell { dots: spelled("{Char(char)}")[0], source })
+    }
+  }
+
+  Document.new(words + [Word { cells }], text.size)
+}
+
 pub fn change(start: Size, end: Size, size: Size) -> Change {
   Change { span: Span { start, end }, size }
 }
@@ -76,15 +117,25 @@ pub fn shown(display: Display) -> Text {
     .join("")
 }
 
-// The window's cells as text, even under a message. A space before a break is "/", and the cell for
-// the end of the text is "$".
+// The window's cells as text, even under a message. A space before a break is "/", or "|" if it has
+// no text, and the cell for the end of the text is "$".
 pub fn in_window(display: Display) -> Text {
-  Document { cells, line_starts, .. } = display.document
-  display.window()
-    .map(cell => {
-      if cell == cells.last() { return "$" }
-      if cell.dots != 0 { return "{Char(alphabet[cell.dots])}" }
-      if line_starts.any(start => cells.get(start - 1) == cell) { "/" } else { " " }
-    })
-    .join("")
+  var text = ""
+  for index, cell in display.window() {
+    text.push_char(
+      if cell.dots != 0 {
+        Char(alphabet[cell.dots])
+      } else if index < display.window().size - 1 or not display.ends_line() {
+        ' '
+      } else if display.line() == display.line_count() - 1 {
+        '$'
+      } else if cell.source.start == cell.source.end {
+        '|'
+      } else {
+        '/'
+      }
+    )
+  }
+
+  text
 }

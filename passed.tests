@@ -1,0 +1,75 @@
+// Edits near text that's repeated, or cells that stand for no text.
+
+import ./braille { Change, Display }
+import ./samples { change, drawn, in_window, spelled }
+
+// Goes to a line, pans forward, and then makes the edit. Returns the window and its line.
+fn after_edit(was: Str, line: Int, now: Str, changes: [Change], pans: Int = 0) -> Text {
+  var display = Display.new(drawn(was), 8)
+  display.pan_to_line(line)
+  for _ in 0..pans { expect display.pan(:forward) }
+  if each(true, false) { display.show_message(spelled("ok")) }
+  display.set_document(drawn(now), none, changes)
+  display.dismiss_message()
+  "{in_window(display)} in {display.line()}"
+}
+
+test "a heading that was read doesn't pull the window back because a later line repeats it" {
+  expect after_edit("age/ann/bob/(age)[ ]41", 2, "age/ann/rob/(age)[ ]41", [change(8, 9, 1)])
+    == "rob/ in 2"
+}
+
+test "a window that begins with a repeat stays on that copy" {
+  expect after_edit("age/ann/bob/(age)[ ]41", 3, "age/ann/bob/(age)[ ]42", [change(13, 14, 1)])
+    == "age 42$ in 3"
+}
+
+test "it stays on that copy though the heading or the rows above it change" {
+  cases: List<(Text, List<Change>, Text)> = [
+    ("age/(age)[ ]52/end", [change(4, 7, 0), change(7, 9, 2)], "age 52/ in 1"),
+    (
+      "age/(age)[ ]39/(age)[ ]40/(age)[ ]42/end",
+      [change(4, 4, 3), change(8, 9, 1)],
+      "age 42/ in 3",
+    ),
+    (
+      "age/(age)[ ]38/(age)[ ]39/(age)[ ]42/end",
+      [change(4, 7, 6), change(8, 9, 1)],
+      "age 42/ in 3",
+    ),
+    ("top/age/(age)[ ]40/(age)[ ]41/end", [change(0, 0, 4)], "age 41/ in 3"),
+    ("old/(old)[ ]40/(old)[ ]41/end", [change(0, 3, 3)], "old 41/ in 2"),
+    ("aged/(aged)[ ]40/(aged)[ ]41/end", [change(3, 3, 1)], "aged 41/ in 2"),
+    ("40/41/end", [change(0, 4, 0)], "41/ in 1"),
+  ]
+
+  (now, changes, window) = cases[each(0..7)]
+  expect after_edit("age/(age)[ ]40/(age)[ ]41/end", 2, now, changes) == window
+}
+
+test "what follows a deleted row is shown with its own repeat, if it has one" {
+  expect after_edit("age/bob/(age)[ ]41", 1, "age/(age)[ ]41", [change(4, 8, 0)]) == "age 41$ in 1"
+  expect after_edit("age/(age)[ ]41/end", 1, "age/end", [change(4, 7, 0)]) == "end$ in 1"
+}
+
+test "a repeat that was read in the window's own line stays behind" {
+  (was, now) = ("age/(age)[ ]goodbye/(age)[ ]41", "age/(age)[ ]welcome/(age)[ ]41")
+  expect after_edit(was, 1, now, [change(4, 11, 7)], pans: 1) == "welcome/ in 1"
+}
+
+test "a window that has only a repeat keeps it when a row above comes or goes" {
+  was = "age/(age)[ ]goodbye/(age)[ ]welcome/"
+  expect after_edit(was, 2, "age/(age)[ ]welcome/", [change(4, 12, 0)]) == "age  in 1"
+
+  cards = "headings/(headings)|40/(headings)|41/(headings)|42/"
+  expect after_edit(cards, 3, "headings/(headings)|41/(headings)|42/", [change(9, 12, 0)])
+    == "headings in 1"
+}
+
+test "copies that nothing else tells apart are counted from the last text that was read" {
+  var display = Display.new(drawn("headings/(headings)(headings)(headings)"), 8)
+  for _ in 0..3 { expect display.pan(:forward) }
+  display.set_document(drawn("headings/a/(headings)(headings)(headings)"), none, [change(8, 8, 2)])
+  expect display.pan(:forward) and in_window(display) == "headings"
+  expect display.pan(:forward) and in_window(display) == "$"
+}
