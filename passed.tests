@@ -73,3 +73,46 @@ test "copies that nothing else tells apart are counted from the last text that w
   expect display.pan(:forward) and in_window(display) == "headings"
   expect display.pan(:forward) and in_window(display) == "$"
 }
+
+test "the end of the line before stays behind when the reader's line is deleted" {
+  (was, now, window) = each(
+    ("one|two|end|", "one|end|", "end| in 1"),
+    ("one[ btn]|two[ btn]|end[ btn]|", "one[ btn]|end[ btn]|", "end btn| in 1"),
+    ("one[ btn]|two[ btn]|end[ btn]|", "one[ ok]|end[ btn]|", "end btn| in 1"),
+    ("one|two|end|", "one||end|", "| in 1"),
+    ("one|two||end|", "one||end|", "| in 1"),
+  )
+
+  expect after_edit(was, 1, now, [change(3, 6, 0)]) == window
+}
+
+test "an empty line that's filled is shown, and one that's deleted gives way to the next" {
+  expect after_edit("one||end|", 1, "one|new|end|", [change(3, 3, 3)]) == "new| in 1"
+  expect after_edit("one|||end|", 2, "one||new|end|", [change(3, 3, 3)]) == "new| in 2"
+  expect after_edit("one||end|", 1, "one|end|", []) == "end| in 1"
+}
+
+test "what follows a deletion has its own bullet, even if that's renumbered" {
+  was = "[1 ]one|[2 ]elephant|[3 ]end|"
+  (now, window) = each(("[1 ]one|[3 ]end|", "3 end| in 1"), ("[1 ]one|[2 ]end|", "2 end| in 1"))
+  expect after_edit(was, 1, now, [change(3, 11, 0)], pans: 1) == window
+}
+
+test "a bullet that was passed stays behind when its item is rewritten" {
+  (was, now) = ("[0 ]one two six|", "[0 ]ten far off|")
+  expect after_edit(was, 0, now, [change(0, 11, 11)], pans: 1) == "ten far  in 0"
+}
+
+test "an empty line that was passed stays behind when the lines after it are deleted" {
+  expect after_edit("one||two|six|end|", 3, "one||end|", [change(3, 9, 0)]) == "end| in 2"
+}
+
+test "a reader stays on their empty line when the one before is cleared or deleted" {
+  (now, window) = each(("one||||end|", "| in 3"), ("one|||end|", "| in 2"))
+  expect after_edit("one||two||end|", 3, now, [change(3, 6, 0)]) == window
+}
+
+test "a reader at the end is shown a new line, and not the end of the last" {
+  expect after_edit("one|", 1, "one|new|", [change(3, 3, 3)]) == "new| in 1"
+  expect after_edit("one|busy|", 2, "one|done|", [change(3, 7, 4)]) == "done| in 1"
+}
