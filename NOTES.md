@@ -1,7 +1,7 @@
 # Notes
 
 ## Open questions
-None.
+- **Can rule 13 be kept among lines that have no text at all, not even for their ends?** Such lines share one position, so a list can't say which of them new text went into. If text is inserted there right beside other text that's taken out, the two can be taken for one edit in the wrong line, and the reader may be sent back to one of those lines. No unread text is skipped. Giving each line's end a character of text avoids it.
 
 ## Rules that must always hold
 1. Panning forward shows me every cell once, in order, and panning back retraces the same windows.
@@ -16,7 +16,8 @@ None.
 10. Going forward by lines visits every later line once, in order, and going back visits every earlier one.
 11. While tracking waits, a change of layout never puts a cell that was in or after my window behind me.
 12. A change of layout never moves me to another line.
-13. When I delete just before a window that's following the caret, the windows are divided from the top.
+13. When I say what changed, an edit never sends me back to an earlier line that it left alone, unless my text was cut off, or unread text moved there.
+14. When I delete just before a window that's following the caret, the windows are divided from the top.
 
 ## Other rules
 - A word that's too long for the display begins a new window, and is cut every full window from there. If a change of layout finds the reader partway through it, it's also cut where their window begins, and every full window from there. So the part just before may be short.
@@ -46,7 +47,9 @@ None.
 - Text that's put in exactly at the window's start is shown. A replacement that ends there isn't, since it replaced what had been read. Nor is text that's put in before unchanged words, if the window began partway through the cells for their first piece of text.
 - But if a held window has only the cell for the end of the text, a listed replacement that ends there is shown, from the word where it begins, or that part of a long word. A plain deletion leaves the reader at the end.
 - With a list, a window whose words changed goes to the word that now holds its first cell's text, or to that part of a long word. If that text was replaced, it goes to where the replacement begins, or after a plain deletion to what followed. If the translator has put unread text earlier than that, it goes there.
-- It also goes back for a bullet or a label at that place, if the reader had yet to reach it or it came with new text. One that was just before the window stays behind.
+- It also goes back for a bullet or a label at that place, if the reader had yet to reach it or it came with new text. A line's end or a label that they had passed stays behind, even if its line is rewritten. What follows a deletion is shown with its own bullet.
+- With a list, text that the reader has passed doesn't pull them back because a later cell repeats it. A window that begins with such a repeat stays on that copy, or goes to what followed if the copy has gone.
+- Repeats, labels and lines' ends that look alike are counted in order, from the last text that was read and is shown only once. If text was deleted among them, those that are left go to the reader's own line and what follows it. Otherwise it's the reader's copy that is taken to have gone.
 - With no list, after an edit that's wholly before or after the window's first cell, the window begins at the same cell, as long as that cell's word is unchanged. If none of the window's words changed, it ends at the same cell too, or at a break that has come inside it, unless it's following the caret, when it takes in whatever now fits. Where text repeats, an edit that could have been at the window's start is taken to be there. If the text changed on both sides, the window stays on its own dots if each version has them just once. Otherwise it goes to the word at its old position, or to where the last change ends if that comes first.
 - The new document's breaks always apply, with or without a list, even if nothing else differs. One that comes inside a held window is an edit to its own words: the reader keeps their place, and the window ends at the break.
 - A break that comes or goes anywhere else leaves a held window its cells, if its words are unchanged. That includes joining its line to the one before. A newline that's put in exactly at the window's start is shown, like any other text.

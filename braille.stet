@@ -13,7 +13,8 @@ import ./document as documents { cuts_are_kept }
 import ./layout as layouts { Layout }
 import ./message as messages { Message }
 import ./place as places {
-  end_without_end_cell, follow_changes, has_same_words, is_place_after, is_unread, window_is_whole,
+  end_without_end_cell, follow_changes, has_own_words, has_same_words, is_place_after, is_unread,
+  window_is_whole,
 }
 import ./windows as windowing {
   Windows, are_full, are_full_except_before, cuts_are_regular, divides, has_full_cuts,
@@ -499,26 +500,21 @@ pub fn Display.set_document(
 
   // With a list, it keeps exactly its cells if its words are unchanged, up to any new break, though
   // the last window may take in more. Otherwise it goes to its first cell's text, and no unread
-  // text gets behind it.
-  claim if succeeds and is_listed {
-    if any place in 0..@document.cells.size {
-      has_same_words(old @document, @document, list, start, text_end, place)
-    } {
-      has_same_words(old @document, @document, list, start, text_end, @start())
-        and if end == text_end {
-          @ends_at(@start() + end - start)
-        } else {
-          @end() >= @start() + text_end - start or @ends_at(@start() + text_end - start)
-        }
-    } else {
-      (every cell in 0..@start() {
-        not is_unread(old @document, list, start, @document.cells[cell])
-      })
-        and any place in 0..@document.cells.size {
-          is_place_after(old @document, @document, list, start, place)
-            and @is_held_at(old self, place)
-        }
-    }
+  // text gets behind it. Words that look like ones that were passed may do either.
+  claim if succeeds
+      and is_listed
+      and has_own_words(old @document, @document, list, start, text_end) {
+    @keeps_words(old self, list)
+  }
+
+  claim if succeeds and is_listed and not @keeps_words(old self, list) {
+    (every cell in 0..@start() {
+      not is_unread(old @document, list, start, @document.cells[cell])
+    })
+      and any place in 0..@document.cells.size {
+        is_place_after(old @document, @document, list, start, place)
+          and @is_held_at(old self, place)
+      }
   }
 
   proof cuts_are_regular(@windows.edges, @document.joined, @layout.text_cells(), @windows.current)
@@ -834,6 +830,16 @@ pub spec fn Display.shows_caret(self) -> Bool { @caret is some(cell) and @start(
 
 // Whether the window has nothing but the cell for the end of the text.
 pub spec fn Display.is_past_text(self) -> Bool { @start() == @document.cells.size - 1 }
+
+// Whether the window has the same words as before these changes, up to any new break. The last
+// window may take in more.
+pub spec fn Display.keeps_words(self, earlier: Display, changes: [Change]) -> Bool {
+  (start, end) = (earlier.start(), earlier.end())
+  text_end = end_without_end_cell(earlier.document, start, end)
+  stop = @start() + text_end - start
+  has_same_words(earlier.document, @document, changes, start, text_end, @start())
+    and (@ends_at(stop) or (text_end < end and @end() >= stop))
+}
 
 // Whether this is the window for a reader whose place is at a cell, after an edit. It holds that
 // cell, and begins there if that's the start of a word. But if the rest of the text was cut off,

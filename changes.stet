@@ -1,6 +1,7 @@
 // What a caller says has changed between two versions of a text.
 
 import ./document { Span }
+import ./spans { Spans }
 
 // A span of the old text, and the size of the text that replaced it. Either may be empty.
 pub data Change { span: Span, size: Size }
@@ -142,6 +143,19 @@ pub fn Revision.alters(self, span: Span, is_begun: Bool) -> Bool {
   }
 
   false
+}
+
+// The new text that replaced nothing.
+pub fn Revision.inserted(self) -> Spans {
+  var spans = List<Span>()
+  for index, change in @changes {
+    proof replacement_fits(@changes, @old_size, index)
+    if change.is_insertion() {
+      spans.push(Span { start: @starts[index], end: @starts[index] + change.size })
+    }
+  }
+
+  Spans.new(spans)
 }
 
 // Returns the text that the changes put at a position in the new version, which may be empty.

@@ -302,3 +302,10 @@ test "a reader at the end is shown a line that's deleted and then put in anew" {
   display.set_document(translated("two/"), none, [change(0, 4, 0), change(4, 4, 4)])
   expect in_window(display) == "two/"
 }
+
+test "the rest of a letter isn't skipped when a sign that was read is replaced by text after it" {
+  var display = Display.new(translated("A%"), 2)
+  expect display.pan(:forward) and in_window(display) == "a$"
+  display.set_document(translated("A b"), none, [change(1, 2, 2)])
+  expect in_window(display).contains("a")
+}

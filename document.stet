@@ -292,6 +292,24 @@ internal fn Document.follow_end(
   if have_same_dots(@cells[place..new_end], earlier.cells[start..end]) { new_end } else { none }
 }
 
+// The first of the cells in a row that have the same text as this one, as a capital's two do. A
+// cell with no text stands alone.
+internal fn Document.first_with_text_of(self, cell: Size) -> Size {
+  require cell < @cells.size
+  claim result <= cell
+
+  source = @cells[cell].source
+  if source.size() == 0 { return cell }
+  (@cells[..cell].find_last_where(other => other.source != source) else -1) + 1
+}
+
+// Whether a cell begins with text that was shown in an earlier place, as a table's heading may be.
+internal fn Document.is_repeat(self, cell: Size) -> Bool {
+  require cell < @cells.size
+
+  @cells[..@first_with_text_of(cell)].any(other => other.source.has(@cells[cell].source.start))
+}
+
 // How many of its word's cells come before this one.
 internal fn Document.offset_in_word(self, cell: Size) -> Size {
   require cell < @cells.size

@@ -116,3 +116,18 @@ test "a reader at the end is shown a new line, and not the end of the last" {
   expect after_edit("one|", 1, "one|new|", [change(3, 3, 3)]) == "new| in 1"
   expect after_edit("one|busy|", 2, "one|done|", [change(3, 7, 4)]) == "done| in 1"
 }
+
+test "an empty line that's filled is shown, though a heading above is rewritten" {
+  (was, now) = ("age|||(age)|", "id||new|(id)|")
+  expect after_edit(was, 2, now, [change(0, 3, 2), change(3, 3, 3)]) == "new| in 2"
+}
+
+test "a reader stays on their empty line when several lines before it are replaced at once" {
+  (now, window) = each(("a|red|big||end|", "| in 3"), ("a|yellow||end|", "| in 2"))
+  expect after_edit("a|one|two||end|", 3, now, [change(1, 7, 6)]) == window
+}
+
+test "new text beside a deletion doesn't send the reader back to an empty line" {
+  changes = [change(3, 6, 0), change(6, 6, 3)]
+  expect after_edit("age|one||(age)[ ]41|", 3, "age||(age)[ ]new41|", changes).ends_with("in 2")
+}

@@ -7,6 +7,7 @@
 import ./braille { Dots }
 import ./changes { Change, Revision, end_of_put_in, moved }
 import ./document { Cell, Document, Span }
+import ./progress { Progress }
 import ./spans { Spans }
 import ./windows { end_of_word, may_cut, splits, start_of_word }
 
@@ -26,14 +27,13 @@ pub fn follow_changes(
 
   claim result < newer.cells.size
   claim if is_unchanged(earlier, newer, changes) { result == start }
-  claim if any place in 0..newer.cells.size {
-    has_same_words(earlier, newer, changes, start, text_end, place)
-  } {
+  claim if has_own_words(earlier, newer, changes, start, text_end) {
     has_same_words(earlier, newer, changes, start, text_end, result)
-  } else {
-    is_place_after(earlier, newer, changes, start, result)
-      and every cell in 0..result { not is_unread(earlier, changes, start, newer.cells[cell]) }
   }
+
+  claim has_same_words(earlier, newer, changes, start, text_end, result)
+    or (is_place_after(earlier, newer, changes, start, result)
+      and every cell in 0..result { not is_unread(earlier, changes, start, newer.cells[cell]) })
 
   find_words(earlier, newer, revision, start, end_without_end_cell(earlier, start, end))
     else find_text(earlier, newer, revision, start)
@@ -48,7 +48,7 @@ pub fn end_without_end_cell(document: Document, start: Int, end: Int) -> Int {
 }
 
 // Returns where the window's first cell is now, if its words haven't changed. That includes any
-// parts of a long word that are outside it.
+// parts of a long word that are outside it. Words that look like passed ones may be left unfound.
 fn find_words(
   earlier: Document,
   newer: Document,
@@ -60,9 +60,7 @@ fn find_words(
   claim if result is some(place) {
     has_same_words(earlier, newer, revision.changes, start, end, place)
   } else {
-    every place in 0..newer.cells.size {
-      not has_same_words(earlier, newer, revision.changes, start, end, place)
-    }
+    not has_own_words(earlier, newer, revision.changes, start, end)
   }
 
   claim if is_unchanged(earlier, newer, revision.changes) { result == some(start) }
@@ -81,8 +79,8 @@ fn find_words(
 
   // Words can be just alike, as the spaces for a tab are. The reader stays on the same copy.
   next = earlier.joined.get(last)
-  copies_read =
-    copies_in(earlier, cells, joined, next).find(first) else panic("they came from there")
+  earlier_copies = copies_in(earlier, cells, joined, next)
+  copies_read = earlier_copies.find(first) else panic("they came from there")
   wanted = cells.map(cell => Look { ..cell, end: revision.follow(cell.end) })
   copies = copies_in(newer, wanted, joined, next)
   prove every place in 0..newer.cells.size {
@@ -105,8 +103,32 @@ fn find_words(
   }
 
   prove if is_unchanged(earlier, newer, revision.changes) { wanted == cells }
+
+  // If copies may have come or gone, the one that's found could be one that the reader had passed.
+  if (copies.size != earlier_copies.size or not revision.changes.is_empty())
+      and looks_passed(earlier, revision, start, end) {
+    return none
+  }
+
   found = if copies_read < copies.size { copies[copies_read] } else { try copies.last() }
   found + start - first
+}
+
+fn looks_passed(earlier: Document, revision: Revision, start: Size, end: Size) -> Bool {
+  require start < end <= earlier.cells.size and revision.old_size == earlier.text_size
+  claim result == is_like_passed(earlier, revision.changes, start, end)
+
+  (cell, passed) = (earlier.cells[start], earlier.cells[..earlier.first_with_text_of(start)])
+  moved_end = revision.follow(cell.source.end)
+  has_twin = passed.any(other => {
+    other.dots == cell.dots
+      and other.source.size() == cell.source.size()
+      and revision.follow(other.source.end) == moved_end
+  })
+
+  if not has_twin or start == earlier.cells.size - 1 { return false }
+  read = Spans.new(passed.map(other => other.source))
+  earlier.cells[start..end].all(own => own.source.size() == 0 or read.overlaps(own.source))
 }
 
 // What a cell is recognized by. Its text is known by where it ends, which text that's put in before
@@ -154,6 +176,7 @@ fn is_copy(document: Document, cells: [Look], joined: [Bool], next: Bool?, at: S
 }
 
 // Returns the cell for what has become of the first cell's text, or an earlier one that's unread.
+// It's never one that the reader had passed.
 fn find_text(earlier: Document, newer: Document, revision: Revision, start: Size) -> Size {
   require start < earlier.cells.size
   require revision.old_size == earlier.text_size and revision.new_size == newer.text_size
@@ -164,16 +187,24 @@ fn find_text(earlier: Document, newer: Document, revision: Revision, start: Size
 
   source = earlier.cells[start].source
   position = revision.follow(source.start)
-  var place = newer.locate(position, 0, 0)
-
-  // A translator may reorder signs, so the cells before that one can still have unread text.
-  place = first_ahead(newer.cells[..place], earlier, revision, start) else place
-  if has_unread_label(earlier, revision, start, position) {
-    place = first_label(newer, position, place, earlier.joined[start]) else place
+  Progress { ahead, passed } = Progress.new(earlier, newer, revision, start)
+  var place = if earlier.is_repeat(start) {
+    passed
+  } else {
+    max(newer.locate(position, 0, 0), passed)
   }
 
-  // The window may have begun partway through the cells for one piece of text, or through a label.
-  first = (earlier.cells[..start].find_last_where(cell => cell.source != source) else -1) + 1
+  // A translator may reorder signs, so the cells before that one can still have unread text.
+  if newer.cells[passed..place].find_where(cell => ahead.overlaps(cell.source)) is some(offset) {
+    place = passed + offset
+  }
+
+  if has_unread_label(earlier, revision, start, position) {
+    place = first_label(newer, position, passed, place, earlier.joined[start]) else place
+  }
+
+  // The window may have begun partway through the cells for one piece of text.
+  first = earlier.first_with_text_of(start)
   after = place + start - first
   if first == start or after >= newer.cells.size { return place }
   if newer.cells[place..after] != followed(earlier.cells[first..start], revision) { return place }
@@ -187,34 +218,7 @@ fn find_text(earlier: Document, newer: Document, revision: Revision, start: Size
 
   is_same_text =
     newer.cells[after].source.has(position) and revision.put_in_at(position).size() == 0
-  if source.size() == 0 or is_same_text { after } else { place }
-}
-
-// Returns the first of some cells of the newer version that has any text that's ahead of the
-// reader.
-fn first_ahead(cells: [Cell], earlier: Document, revision: Revision, start: Size) -> Size? {
-  require start < earlier.cells.size and revision.old_size == earlier.text_size
-  claim if result is some(index) {
-    index < cells.size and has_text_ahead(earlier, revision.changes, start, cells[index])
-  }
-
-  claim every index in 0..(result else cells.size) {
-    not has_text_ahead(earlier, revision.changes, start, cells[index])
-  }
-
-  var spans = earlier.cells[start..].map(cell => revision.follow_span(cell.source))
-  spans.push(revision.put_in_at(spans[0].start))
-  prove every index in start..earlier.cells.size {
-    spans[index - start].start == moved(revision.changes, earlier.cells[index].source.start)
-      and spans[index - start].end == moved(revision.changes, earlier.cells[index].source.end)
-  }
-
-  ahead = Spans.new(spans)
-  prove every position: Int {
-    ahead.has(position) == is_ahead(earlier, revision.changes, start, position)
-  }
-
-  cells.find_where(cell => ahead.overlaps(cell.source))
+  if is_same_text { after } else { place }
 }
 
 // Whether the reader has yet to read a label at this position in the new text. One that they hadn't
@@ -234,13 +238,20 @@ fn is_label_for(cell: Cell, revision: Revision, position: Size) -> Bool {
   cell.source.size() == 0 and revision.follow(cell.source.start) == position
 }
 
-// Returns the first label at a position, among the cells up to `end`. One that's inside a word
-// belongs to the text before it, so it counts only if the window began inside a word too.
-fn first_label(document: Document, position: Size, end: Size, is_in_word: Bool) -> Size? {
-  require end <= document.cells.size
+// Returns the first label at a position, among the cells from `start` up to `end`. One that's
+// inside a word belongs to the text before it, so it counts only if the window began inside a word
+// too.
+fn first_label(
+  document: Document,
+  position: Size,
+  start: Size,
+  end: Size,
+  is_in_word: Bool,
+) -> Size? {
+  require start <= end <= document.cells.size
 
-  for index, cell in document.cells[..end] {
-    if cell.source == Span { start: position, end: position }
+  for index in start..end {
+    if document.cells[index].source == Span { start: position, end: position }
         and (is_in_word or not document.joined[index]) {
       return index
     }
@@ -258,6 +269,38 @@ fn followed(cells: [Cell], revision: Revision) -> List<Cell> {
 
 pub spec fn is_unchanged(earlier: Document, newer: Document, changes: [Change]) -> Bool {
   newer == earlier and changes.is_empty()
+}
+
+// Whether the newer version has the window's words, and they can't be taken for passed ones.
+pub spec fn has_own_words(
+  earlier: Document,
+  newer: Document,
+  changes: [Change],
+  start: Int,
+  end: Int,
+) -> Bool {
+  (any place in 0..newer.cells.size { has_same_words(earlier, newer, changes, start, end, place) })
+    and not is_like_passed(earlier, changes, start, end)
+}
+
+// Whether the window has only labels and repeats of text that was read, and the reader had passed a
+// cell that the changes leave just like its first.
+spec fn is_like_passed(earlier: Document, changes: [Change], start: Int, end: Int) -> Bool {
+  if not (0 <= start < end <= earlier.cells.size and start < earlier.cells.size - 1) {
+    return false
+  }
+
+  (cell, passed) = (earlier.cells[start], earlier.cells[..earlier.first_with_text_of(start)])
+  (any other in passed {
+    other.dots == cell.dots
+      and other.source.size() == cell.source.size()
+      and moved(changes, other.source.end) == moved(changes, cell.source.end)
+  })
+    and every own in earlier.cells[start..end] {
+      own.source.size() == 0 or any position in own.source.start..own.source.end {
+        any other in passed { other.source.start <= position < other.source.end }
+      }
+    }
 }
 
 // Whether the window's words are unchanged, with its first cell at `place`. They begin and end at
@@ -318,7 +361,8 @@ pub spec fn comes_from(
 }
 
 // Whether a window whose words have changed may go to this cell. That's the one for its first
-// cell's text, a label there or the cell after one, or else a cell for text that it hadn't passed.
+// cell's text or a later one, a label there or the cell after one, or else a cell for text that it
+// hadn't passed. If its first cell is a repeat, that text doesn't say where it belongs.
 pub spec fn is_place_after(
   earlier: Document,
   newer: Document,
@@ -328,7 +372,8 @@ pub spec fn is_place_after(
 ) -> Bool {
   if not (0 <= start < earlier.cells.size and 0 <= place < newer.cells.size) { return false }
   position = moved(changes, earlier.cells[start].source.start)
-  newer.is_cell_for(place, position)
+  earlier.is_repeat(start)
+    or (any cell in 0..=place { newer.is_cell_for(cell, position) })
     or (any index in max(place - 1, 0)..=place {
       newer.cells[index].source.start == position == newer.cells[index].source.end
     })

@@ -17,7 +17,7 @@ pub fn Spans.new(spans: [Span]) -> Spans {
     result.has(position) == any span in spans { span.start <= position < span.end }
   }
 
-  var sorted = spans.filter(span => span.size() > 0)
+  var sorted = chained(spans)
   sorted.sort_by_int(span => span.start)
   var reach = List<Size>(), furthest: Size = 0
   for span in sorted {
@@ -26,6 +26,79 @@ pub fn Spans.new(spans: [Span]) -> Spans {
   }
 
   Spans { sorted, reach }
+}
+
+// Leaves out empty spans, and joins each to the one before if it's the same or carries on from it.
+// So the cells of an ordinary text come to a single span.
+fn chained(spans: [Span]) -> List<Span> {
+  claim every span in result { span.start < span.end }
+  claim every position: Int { covers(result, position) == covers(spans, position) }
+
+  var chains = List<Span>()
+  for index, span in spans {
+    invariant every chain in chains { chain.start < chain.end }
+    invariant every position: Int { covers(chains, position) == covers(spans[..index], position) }
+
+    if span.size() == 0 or spans.get(index - 1) == span { continue }
+    if chains.last() is some(last) and last.end == span.start {
+      chains[chains.size - 1] = Span { ..last, end: span.end }
+    } else {
+      chains.push(span)
+    }
+  }
+
+  chains
+}
+
+// The text that's in these spans and isn't in the others.
+pub fn Spans.without(self, other: Spans) -> Spans {
+  claim every position: Int {
+    result.has(position) == (@has(position) and not other.has(position))
+  }
+
+  // Everything before `at` has been dealt with, and so have the first `next` of the others.
+  var parts = List<Span>(), at: Size = 0, next: Size = 0
+  for index, span in @sorted {
+    invariant every position: Int {
+      covers(parts, position) == (position < at and @has(position) and not other.has(position))
+    }
+
+    invariant every k in 0..index { @sorted[k].end <= at }
+    invariant every k in 0..min(next, other.sorted.size) { other.sorted[k].end <= at }
+
+    at = max(at, span.start)
+    while at < span.end {
+      decreases other.sorted.size - next + span.end - at
+      invariant every position: Int {
+        covers(parts, position) == (position < at and @has(position) and not other.has(position))
+      }
+
+      invariant span.start <= at and every k in 0..index { @sorted[k].end <= at }
+      invariant every k in 0..min(next, other.sorted.size) { other.sorted[k].end <= at }
+
+      cut = other.sorted.get(next) else Span { start: span.end, end: span.end }
+      if cut.start <= at {
+        at = max(at, cut.end)
+        next += 1
+      } else {
+        parts.push(Span { start: at, end: min(cut.start, span.end) })
+        at = min(cut.start, span.end)
+      }
+    }
+  }
+
+  Spans.new(parts)
+}
+
+// The text that these have in more than one place. Neighbors with the same text count as one.
+pub fn Spans.repeated(self) -> Spans {
+  var parts = List<Span>()
+  for k in 1..@sorted.size {
+    Span { start, end } = @sorted[k]
+    if start < @reach[k - 1] { parts.push(Span { start, end: min(end, @reach[k - 1]) }) }
+  }
+
+  Spans.new(parts)
 }
 
 // Whether any of a span's text is in these.
@@ -46,4 +119,8 @@ pub fn Spans.overlaps(self, span: Span) -> Bool {
 
 pub spec fn Spans.has(self, position: Int) -> Bool {
   any span in @sorted { span.start <= position < span.end }
+}
+
+spec fn covers(spans: [Span], position: Int) -> Bool {
+  any span in spans { span.start <= position < span.end }
 }

@@ -273,6 +273,144 @@ fn Model.copies(self, run: [List<Cell>], is_last: Bool) -> List<Int> {
 
 fn size_of(cell: Cell) -> Int { cell.source.end - cell.source.start }
 
+fn text_of(spans: [Span]) -> List<Int> {
+  spans.flat_map(span => List.filled_by(span.end - span.start, i => span.start + i))
+}
+
+fn sources(cells: [Cell]) -> List<Span> { cells.map(cell => cell.source) }
+
+fn has_any(cell: Cell, text: [Int]) -> Bool { text_of([cell.source]).any(at => text.has(at)) }
+
+fn does_nothing(change: braille.Change) -> Bool {
+  change.size == 0 and change.span.start == change.span.end
+}
+
+// The window's first cell, or the first of those just before it that have the same text.
+fn Model.first_unbegun(self) -> Int {
+  cells = @cells()
+  var first = start_of(@windows, @at)
+  while size_of(cells[first]) > 0 and cells.get(first - 1)?.source == cells[first].source {
+    first -= 1
+  }
+
+  first
+}
+
+fn Model.text_read(self) -> List<Int> { text_of(sources(@cells()[..@first_unbegun()])) }
+
+fn Model.begins_with_repeat(self) -> Bool { @text_read().has(@windows[@at][0].source.start) }
+
+// Whether the window's first cells are all labels and repeats, and begin like a cell that was
+// passed.
+fn Model.looks_passed(self, moved: [Cell], count: Int) -> Bool {
+  (cells, start) = (@cells(), start_of(@windows, @at))
+  looks = List.filled_by(cells.size, i => (cells[i].dots, size_of(cells[i]), moved[i].source.end))
+  start < cells.size - 1
+    and looks[..@first_unbegun()].has(looks[start])
+    and @windows[@at].first_items(count)
+      .all(cell => size_of(cell) == 0 or has_any(cell, @text_read()))
+}
+
+// A cell's line, and what it's known by in the new text.
+data Known { line: Int, ends_line: Bool, end: Int, label: Dots?, is_gone: Bool }
+
+fn Model.known(self, moved: [Cell], start: Int, end: Int) -> List<Known> {
+  cells = @cells()
+  List.filled_by(end - start, i => start + i).map(index => Known {
+    line: index_holding(@lines, index),
+    ends_line: starts_of(@lines).has(index + 1),
+    end: moved[index].source.end,
+    label: if size_of(cells[index]) == 0 { cells[index].dots } else { none },
+    is_gone: size_of(cells[index]) > 0 and size_of(moved[index]) == 0,
+  })
+}
+
+// How many of the newer cells it takes to find all that can be found of the earlier ones, in order.
+fn used_up(earlier: [Known], newer: [Known], is_like: fn(Known, Known) -> Bool) -> Int {
+  var count = 0
+  for cell in earlier.filter(cell => not cell.is_gone) {
+    count += (newer[count..].find_where(other => is_like(cell, other)) else -1) + 1
+  }
+
+  count
+}
+
+// The first of a newer version's cells that the reader hadn't passed.
+fn Model.passed_in(self, newer: Model, changes: [braille.Change], put_in: Span) -> Int {
+  (now, start, first) = (newer.cells(), start_of(@windows, @at), @first_unbegun())
+  moved = relinked_cells(@cells(), changes)
+  (behind, ahead) = (text_of(sources(moved[..start])), text_of(sources(moved[start..]) + [put_in]))
+  unread = ahead.filter(at => not behind.has(at))
+  at_end = Span { start: relinked(text_size, changes), end: text_size }
+  added = text_of(if @begins_with_repeat() { [at_end] } else { [moved[start].source, put_in] })
+  end = now.find_where(cell => has_any(cell, unread + added)) else now.size - 1
+
+  // The last cell that was surely read has no text that's ahead, is new or is shown twice.
+  shown = text_of(
+    List
+      .filled_by(end, i => i)
+      .filter(i => now.get(i - 1)?.source != now[i].source)
+      .map(i => now[i].source)
+  )
+  insertions = changes.filter(change => change.span.start == change.span.end)
+  inserted = text_of(insertions.map(change => {
+    at = relinked(change.span.start, changes)
+    Span {
+      start: at,
+      end: at + insertions.filter(other => other.span == change.span).sum(other => other.size),
+    }
+  }))
+
+  unsure = ahead + inserted + shown.filter(at => shown.count(other => other == at) > 1)
+  last_read =
+    now[..end].find_last_where(cell => has_any(cell, behind) and not has_any(cell, unsure))
+  read_text = text_of(sources(last_read.map(at => now[at..at + 1]) else []))
+  was_start = (moved[..first].find_where(cell => has_any(cell, read_text)) else -1) + 1
+  was_end =
+    start + (moved[start..].find_where(cell => has_any(cell, unread)) else moved.size - 1 - start)
+  (passed, to_come) = (@known(moved, was_start, first), @known(moved, first, was_end))
+  gap = newer.known(now, (last_read else -1) + 1, end)
+
+  // First come the ends of the lines that were passed.
+  (own, last_line) = (index_holding(@lines, first), index_holding(newer.lines, end))
+  cut = (passed + to_come).filter(cell => cell.is_gone).map(cell => cell.line)
+  ends = passed.filter(cell => cell.ends_line and not cell.is_gone)
+  var line = gap.first()?.line else last_line, new_ends = gap.filter(cell => cell.ends_line)
+  for cell in ends {
+    found = new_ends.find_where(other => other.end >= cell.end) else break
+    line = new_ends[found].line + 1
+    new_ends.remove_range(0, found + 1)
+  }
+
+  if cut.any(other => other < own) and not has_any(now[end], inserted) {
+    whole = to_come.count(cell => cell.ends_line and not cut.has(cell.line))
+    line = min(
+      line,
+      max(last_line - whole, last_read.map(at => index_holding(newer.lines, at) + 1) else 0),
+    )
+  }
+
+  // Then come the cells that were passed in the reader's own line.
+  rest = gap.filter(cell => cell.line >= line)
+  from_start = end
+    - rest.size
+    + used_up(
+      passed.filter(cell => cell.line == own),
+      rest.filter(cell => cell.line == line and not cell.ends_line),
+      (a, b) => a.end == b.end and a.label == b.label,
+    )
+
+  if not cut.has(own) { return from_start }
+  min(
+    from_start,
+    end - used_up(
+      to_come.reversed(),
+      rest.reversed(),
+      (a, b) => a.end == b.end and (a.label is none) == (b.label is none),
+    ),
+  )
+}
+
 // For a reader who's waiting at the end, a replacement that ends there is text that's put in there.
 fn Model.as_awaited(self, changes: [braille.Change]) -> List<braille.Change> {
   if start_of(@windows, @at) < @cells().size - 1 { return changes }
@@ -303,8 +441,10 @@ fn Model.listed_place_in(self, newer: Model, changes: [braille.Change]) -> Int {
     is_intact(was[cell].source, changes, is_begun)
   }
 
-  if are_intact and not copies.is_empty() {
-    rank = @copies(words, is_last).count(at => at < start - lead)
+  was_copies = @copies(words, is_last)
+  is_as_it_was = copies.size == was_copies.size and changes.all(does_nothing)
+  if are_intact and not copies.is_empty() and (is_as_it_was or not @looks_passed(moved, ahead)) {
+    rank = was_copies.count(at => at < start - lead)
     return copies[min(rank, copies.size - 1)] + lead
   }
 
@@ -318,8 +458,14 @@ fn Model.listed_place_in(self, newer: Model, changes: [braille.Change]) -> Int {
   unread = moved[start..].map(cell => cell.source) + [Span { start: position, end: next_kept }]
   shows_label = labels[start..start + ahead].has(true) or (is_new and labels.get(start - 1) != true)
   (at, index) = Model { ..newer, at: -1 }.find(position)
-  var place = start_of(newer.windows, at) + index
-  for cell in reverse 0..place {
+  passed = @passed_in(newer, changes, Span { start: position, end: next_kept })
+  var place = if @begins_with_repeat() {
+    passed
+  } else {
+    max(start_of(newer.windows, at) + index, passed)
+  }
+
+  for cell in reverse passed..place {
     Span { start: from, end: to } = now[cell].source
     is_unread = unread.any(span => max(from, span.start) < min(to, span.end))
     is_label = from == position == to and (newer.begins_piece(cell) or not @begins_piece(start))
@@ -327,10 +473,9 @@ fn Model.listed_place_in(self, newer: Model, changes: [braille.Change]) -> Int {
   }
 
   // Cells for the same text as the window's first may have been read already.
-  var read = 0
-  while read < start and was[start - read - 1].source == was[start].source { read += 1 }
+  read = start - @first_unbegun()
   next = now.get(place + read) else return place
-  is_same_text = size_of(was[start]) == 0 or (next.source.has(position) and not is_new)
+  is_same_text = next.source.has(position) and not is_new
   if is_same_text and now[place..].starts_with(moved[start - read..start]) {
     place + read
   } else {

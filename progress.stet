@@ -1,0 +1,195 @@
+// Works out how far the reader has got in a newer version of a document.
+//
+// Most cells settle that by their text, which was either read or unread. That leaves a gap between
+// the last of the one kind and the first of the other, with labels, which have no text, and repeats
+// of text that was read. Those are matched, in order, with the ones in the earlier version's gap.
+
+import ./braille { Dots, blank }
+import ./changes { Revision }
+import ./document { Cell, Document, Span }
+import ./place { is_ahead, is_unread }
+import ./spans { Spans }
+
+pub data Progress {
+  // The text of the window and the cells after it, and any that was put in at its start.
+  ahead: Spans,
+  // The index in the newer version of the first cell that the reader hadn't passed.
+  passed: Size,
+}
+
+// The reader's window began at the earlier version's cell `start`.
+pub fn Progress.new(
+  earlier: Document,
+  newer: Document,
+  revision: Revision,
+  start: Size,
+) -> Progress {
+  require start < earlier.cells.size and revision.old_size == earlier.text_size
+  claim result.passed < newer.cells.size
+  claim every position: Int {
+    result.ahead.has(position) == is_ahead(earlier, revision.changes, start, position)
+  }
+
+  claim every cell in 0..result.passed {
+    not is_unread(earlier, revision.changes, start, newer.cells[cell])
+  }
+
+  var spans = earlier.cells.map(cell => revision.follow_span(cell.source))
+  put_in = revision.put_in_at(spans[start].start)
+  spans.push(put_in)
+  (behind, ahead) = (Spans.new(spans[..start]), Spans.new(spans[start..]))
+  unread = ahead.without(behind)
+
+  // The text at the reader's place is theirs to read, even if they've begun it, or it replaced some
+  // that was read. A repeat's text is elsewhere, but any that's added at the end is still to come.
+  at_end = revision.put_in_at(revision.follow(revision.old_size))
+  own = Spans.new(if earlier.is_repeat(start) { [at_end] } else { [spans[start], put_in] })
+  end = newer.cells.find_where(cell => unread.overlaps(cell.source) or own.overlaps(cell.source))
+    else newer.cells.size - 1
+  now = Gap {
+    document: newer,
+    start: end_of_read(newer.cells[..end], revision, behind, ahead),
+    end,
+  }
+
+  first = earlier.first_with_text_of(start)
+  last_read = Spans.new(newer.cells[..now.start].last_items(1).map(cell => cell.source))
+  rest = spans[start..earlier.cells.size - 1]
+  was = Gap {
+    document: earlier,
+    start: (spans[..first].find_where(span => last_read.overlaps(span)) else -1) + 1,
+    end: start + (rest.find_where(span => unread.overlaps(span)) else rest.size),
+  }
+
+  Progress { ahead, passed: follow_cell(was, now, revision, first) }
+}
+
+// Returns the index after the last of these cells whose text was read, or replaced what was, and is
+// shown nowhere else.
+fn end_of_read(cells: [Cell], revision: Revision, behind: Spans, ahead: Spans) -> Size {
+  claim result <= cells.size
+
+  repeated = Spans.new(cells.map(cell => cell.source)).repeated()
+  inserted = revision.inserted()
+  index = cells.find_last_where(cell => {
+    source = cell.source
+    behind.overlaps(source)
+      and not (ahead.overlaps(source) or repeated.overlaps(source) or inserted.overlaps(source))
+  })
+
+  (index else -1) + 1
+}
+
+// The cell at `end` is the first with unread text, or else the one for the end of the text.
+type Gap { document: read Document, start: Size, end: Size }
+  where start <= end < document.cells.size
+
+// Returns what has become of the place just before a cell of the earlier gap.
+fn follow_cell(was: Gap, now: Gap, revision: Revision, cell: Size) -> Size {
+  require was.start <= cell <= was.end and revision.old_size == was.document.text_size
+  claim result <= now.end
+
+  (own_line, line) = (was.document.line_of(cell), follow_line(was, now, revision, cell))
+  start = max(now.document.line_starts[line], now.start)
+  passed = was.document.cells[max(was.document.line_starts[own_line], was.start)..cell]
+  marks = now.document.cells[start..now.end].map(mark_of)
+  in_line = marks.first_items(now.document.line_end(line) - 1 - start)
+  end = start + end_of_match(followed(passed, revision), in_line)
+  if not was.is_cut(own_line, revision) { return end }
+
+  // They may have gone with the deleted text, so don't skip a cell that could be one that's to
+  // come.
+  to_come = followed(was.document.cells[cell..was.end], revision)
+  min(end, now.end - end_of_match(backward(to_come), backward(marks)))
+}
+
+// Returns the line of the newer version that comes after those before a cell of the earlier gap.
+fn follow_line(was: Gap, now: Gap, revision: Revision, cell: Size) -> Size {
+  require was.start <= cell <= was.end and revision.old_size == was.document.text_size
+  claim now.document.line_of(now.start) <= result <= now.document.line_of(now.end)
+
+  // Each line's end is now the next one that's at its place, or later if text was added to it.
+  (earlier, newer) = (was.document, now.document)
+  passed = followed(Gap { ..was, end: cell }.line_ends(), revision)
+  var line = newer.line_of(now.start), found: Size = 0
+  for index, end in now.line_ends() {
+    if passed.get(found) is some(mark) and mark.end <= end.source.end {
+      found += 1
+      line = newer.line_of(now.start) + index + 1
+    }
+  }
+
+  // If one of them lost its text, its end may have gone too. So leave room for the lines to come,
+  // unless the gap now ends at inserted text, which may be in any of them.
+  own_line = earlier.line_of(cell)
+  is_any_cut = any other in earlier.line_of(was.start)..own_line { was.is_cut(other, revision) }
+  if not is_any_cut or revision.inserted().overlaps(newer.cells[now.end].source) { return line }
+
+  var latest = Int(newer.line_of(now.end))
+  for other in own_line..earlier.line_of(was.end) {
+    if not was.is_cut(other, revision) { latest -= 1 }
+  }
+
+  earliest = if now.start == 0 { 0 } else { newer.line_of(now.start - 1) + 1 }
+  min(line, max(latest, earliest))
+}
+
+// The gap's cells that are the last in their line.
+fn Gap.line_ends(self) -> List<Cell> {
+  starts = @document.line_starts[@document.line_of(@start) + 1..@document.line_of(@end) + 1]
+  starts.map(next => @document.cells[next - 1])
+}
+
+// Whether any of a line's cells in the gap has lost its text.
+fn Gap.is_cut(self, line: Size, revision: Revision) -> Bool {
+  require line < @document.line_starts.size and revision.old_size == @document.text_size
+
+  any index in max(@document.line_starts[line], @start)..min(@document.line_end(line), @end) {
+    is_gone(@document.cells[index], revision)
+  }
+}
+
+fn is_gone(cell: Cell, revision: Revision) -> Bool {
+  require cell.source.end <= revision.old_size
+
+  cell.source.size() > 0 and revision.follow_span(cell.source).size() == 0
+}
+
+// What a cell is matched by. That's where its text ends, or else a label's place and dots.
+data Mark { end: Size, label: Dots? }
+
+fn mark_of(cell: Cell) -> Mark {
+  Mark { end: cell.source.end, label: if cell.source.size() == 0 { cell.dots } else { none } }
+}
+
+// The marks that some of the earlier version's cells would have in the newer one.
+fn followed(cells: [Cell], revision: Revision) -> List<Mark> {
+  proved require every cell in cells { cell.source.end <= revision.old_size }
+
+  cells
+    .filter(cell => not is_gone(cell, revision))
+    .map(cell => Mark { ..mark_of(cell), end: revision.follow(cell.source.end) })
+}
+
+// Reverses some marks, and ignores their labels' dots, since a deletion may renumber what follows.
+fn backward(marks: [Mark]) -> List<Mark> {
+  marks.reversed().map(mark => Mark { ..mark, label: mark.label.map(_ => blank) })
+}
+
+// Finds each wanted mark after the one before, if it's there. Returns the index after the last.
+fn end_of_match(wanted: [Mark], among: [Mark]) -> Size {
+  claim result <= among.size
+
+  // This saves searching to the end for each one that isn't there.
+  var last_places = Map<Mark, Size>(), at: Size = 0
+  for index, mark in among { last_places[mark] = index }
+  for mark in wanted {
+    if last_places.get(mark) is some(last)
+        and last >= at
+        and among[at..].find(mark) is some(offset) {
+      at += offset + 1
+    }
+  }
+
+  at
+}
