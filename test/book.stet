@@ -1,5 +1,5 @@
 // Reads a document of a million words, which is longer than most books, on a display of 40 cells.
-// Then it reads one of a million lines.
+// Then it reads one of a million lines, and edits a table of a million rows.
 
 import braille { Cell, Change, Display, Document, Span, Word }
 
@@ -34,6 +34,24 @@ fn listing(is_first_joined: Bool = false) -> Document {
     ends_line = line < line_count - 1 and not (is_first_joined and line == 0)
     words.push(Word { cells, spaces: [cell_at(at + size, braille.blank)], ends_line })
     at += size + 1
+  }
+
+  Document.new(words, at)
+}
+
+// Each row after the first repeats its one cell, and has one of its own unless `is_bare`. No line's
+// end stands for any text.
+fn table_of(row_count: Size, is_bare: Bool = false) -> Document {
+  var words = List<Word>(), at = 0
+  for row in 0..row_count {
+    var cells: List<Cell> = if row == 0 { [] } else { [cell_at(0, 1)] }
+    if row == 0 or not is_bare {
+      cells.push(cell_at(at, 1))
+      at += 1
+    }
+
+    end = Cell { dots: braille.blank, source: Span { start: at, end: at } }
+    words.push(Word { cells, spaces: [end], ends_line: true })
   }
 
   Document.new(words, at)
@@ -150,6 +168,39 @@ fn read_listing() {
   time_layouts(edit display)
 }
 
+// Takes out some of the text, and puts one character in its place.
+fn edit_rows(edit display: Display, take edited: Document, start: Size, end: Size, line: Size) {
+  display.set_document(edited, none, [Change { span: Span { start, end }, size: 1 }])
+  if display.line() != line or not display.begins_line() { panic("lost the reader's row") }
+}
+
+// The caret deletes the last character of the line before its own.
+fn delete_backward(edit display: Display, take edited: Document, caret: Size) {
+  display.set_document(edited, caret)
+  if not display.window().any(cell => cell.source.has(caret)) { panic("lost the caret") }
+}
+
+fn edit_table() {
+  (middle, last) = (line_count / 2, line_count - 1)
+  (whole, half, bare) = (table_of(line_count), table_of(middle), table_of(line_count, true))
+  var display = Display.new(whole, width)
+  display.pan_to_line(middle)
+  timed("editing a row", () => edit_rows(edit display, whole, middle, middle + 1, middle))
+  timed("replacing half of the rows", () => edit_rows(edit display, half, 1, middle + 2, 1))
+
+  display = Display.new(bare, width)
+  display.pan_to_line(last)
+  timed(
+    "editing the heading of rows that are all alike",
+    () => edit_rows(edit display, bare, 0, 1, last),
+  )
+
+  display = Display.new(whole, width)
+  display.set_caret(middle)
+  shorter = table_of(last)
+  timed("a backspace with no list", () => delete_backward(edit display, shorter, middle - 1))
+}
+
 fn read_book() {
   document = book()
   var display = Display.new(document, width)
@@ -174,6 +225,11 @@ fn read_book() {
   top = Span { start: 0, end: 1 }
   timed("listing a change to its start", () => replace_parts(edit display, [top], start))
   spaces = document.cells.filter(cell => cell.dots == braille.blank).map(cell => cell.source)
+  own = Span { start, end: start + 1 }
+  timed(
+    "listing a change to the window's own text",
+    () => replace_parts(edit display, [own], start),
+  )
   timed("listing a change to every space", () => replace_parts(edit display, spaces, start))
   time_layouts(edit display)
   display.follow_caret()
@@ -190,4 +246,5 @@ fn read_book() {
 fn main() {
   read_book()
   read_listing()
+  edit_table()
 }
