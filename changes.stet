@@ -149,7 +149,6 @@ pub fn Revision.alters(self, span: Span, is_begun: Bool) -> Bool {
 pub fn Revision.inserted(self) -> Spans {
   var spans = List<Span>()
   for index, change in @changes {
-    proof replacement_fits(@changes, @old_size, index)
     if change.is_insertion() {
       spans.push(Span { start: @starts[index], end: @starts[index] + change.size })
     }

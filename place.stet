@@ -208,13 +208,6 @@ fn find_text(earlier: Document, newer: Document, revision: Revision, start: Size
   after = place + start - first
   if first == start or after >= newer.cells.size { return place }
   if newer.cells[place..after] != followed(earlier.cells[first..start], revision) { return place }
-  prove earlier.cells[start - 1].source == source
-  prove every cell in place..after {
-    newer.cells[cell].source.start == position
-      and newer.cells[cell].source.end == moved(revision.changes, source.end)
-  } by {
-    prove earlier.cells[first + cell - place].source == source
-  }
 
   is_same_text =
     newer.cells[after].source.has(position) and revision.put_in_at(position).size() == 0

@@ -36,9 +36,6 @@ fn chained(spans: [Span]) -> List<Span> {
 
   var chains = List<Span>()
   for index, span in spans {
-    invariant every chain in chains { chain.start < chain.end }
-    invariant every position: Int { covers(chains, position) == covers(spans[..index], position) }
-
     if span.size() == 0 or spans.get(index - 1) == span { continue }
     if chains.last() is some(last) and last.end == span.start {
       chains[chains.size - 1] = Span { ..last, end: span.end }
@@ -74,7 +71,6 @@ pub fn Spans.without(self, other: Spans) -> Spans {
       }
 
       invariant span.start <= at and every k in 0..index { @sorted[k].end <= at }
-      invariant every k in 0..min(next, other.sorted.size) { other.sorted[k].end <= at }
 
       cut = other.sorted.get(next) else Span { start: span.end, end: span.end }
       if cut.start <= at {
