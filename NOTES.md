@@ -44,7 +44,7 @@
 - `set_document` may be given a list of changes. They come in the text's order, may touch but not overlap, lie within the old text, and account for the new text's size. Otherwise the call fails and changes nothing.
 - A plain deletion and a plain insertion that touch, in either order, count as one replacement. They're paired from the start of the list, ignoring changes that do nothing. Other changes that touch stay separate.
 - With a list, a held window whose words are unchanged keeps exactly its cells, up to any break that has come inside it. A word has changed if any of its text was replaced, or it's translated differently, even in a part that's outside the window. The last window takes in text that's added at the end.
-- Text that's put in exactly at the window's start is shown. A replacement that ends there isn't, since it replaced what had been read. Nor is text that's put in before unchanged words, if the window began partway through the cells for their first piece of text.
+- Text that's put in exactly at the window's start is shown. A replacement that ends there isn't, since it replaced what had been read (but see the next rule). Nor is text that's put in before unchanged words, if the window began partway through the cells for their first piece of text.
 - But if a held window has only the cell for the end of the text, a listed replacement that ends there is shown, from the word where it begins, or that part of a long word. A plain deletion leaves the reader at the end.
 - With a list, a window whose words changed goes to the word that now holds its first cell's text, or to that part of a long word. If that text was replaced, it goes to where the replacement begins, or after a plain deletion to what followed. If the translator has put unread text earlier than that, it goes there.
 - It also goes back for a bullet or a label at that place, if the reader had yet to reach it or it came with new text. A line's end or a label that they had passed stays behind, even if its line is rewritten. What follows a deletion is shown with its own bullet.

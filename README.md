@@ -87,6 +87,10 @@ fn scroll(edit display: Display, edit log: Text, dropped: Size, line: Str) {
 
 A reader who has panned, or is reading a message, then keeps exactly their window, however often its words occur elsewhere. If those words changed or scrolled off, they get what replaced or followed them. A replacement that ends where their window begins stays behind them, unless they're waiting on the blank window at the end of the text. Then it's shown, from the word where it begins.
 
+Cells that the reader has passed stay behind them, even if they stand for no text, like a label or a terminal's line end, or for text that a later cell repeats, like a table's heading. A window that begins with a repeat stays on that copy, and what follows a deletion is shown with its own bullet.
+
+**Copies that have the same links are told apart by counting,** from the last text that was read and is shown only once. If some have gone along with deleted text, those that are left go to the reader's line and what follows it. If one has gone with no text, it's taken to be the reader's. So among lines that have no text of their own, not even for their ends, the reader can land on the wrong one, or pass one. That happens if such a line comes or goes, if one line is emptied and its neighbor deleted, or if a repeated heading changes along with a deletion. It can send them back to an earlier line if text is inserted right beside other text that's taken out. No unread text is skipped, and giving each line's end a character of text tells the lines apart.
+
 If the caret deletes the text just before a window that's following it, the windows are divided from the top, so the reader feels what's left. With no list, that's only recognized if it's the only edit, and shortens the text.
 
 **With no list, the reader's place is a guess** from the two versions' dots and breaks. If the text changed on both sides of the window, that finds it only if each version has its dots just once, counting any copy inside other words. Otherwise it goes by its old position, and can skip unread text or bring back other words after a message. In a scrolling log, that happens if the window holds a repeated line, has scrolled off the top, or is the blank one at the end.
@@ -127,10 +131,11 @@ A window is *held* if the reader has panned, a message is showing or there's no 
 
 With a list of changes:
 - The call fails and changes nothing if the list is out of order, overlaps, runs past the old text or doesn't account for the new size. Any other list is accepted.
+- The rest is about the list once touching deletions and insertions are paired, and a replacement that a held window awaits at the end is counted as text that's put in there. Those two steps are only tested, but are proved to leave any other window's list alone if it has no pair and no empty change.
 - If the window isn't held, and a change takes out the text just before it, the windows are divided from the top. That's the last of the previous cell's text, or what comes just before all of the window's. The caret mustn't be past whatever took its place.
-- A held window keeps exactly its cells if its words are unchanged, and the last window may also take in more. Its words are unchanged if they're translated as before, and no change replaces their text or puts text in among them or at the window's start. The check of whether a change touches a word is only tested.
-- If its words did change, no unread text gets behind it. Unread text is what was in or after the window, or was put in at its start. It doesn't include bullets, text that also belongs to a cell that the reader had passed, or a replacement that ends at the window's start.
-- Unless it's cut off, such a window goes to what has become of its first cell's text, to a bullet or label there, or to other text that was in or after it.
+- A held window keeps exactly its cells if its words are unchanged, and the last window may also take in more. Its words are unchanged if they're translated as before, and no change replaces their text or puts text in among them or at the window's start. The check of whether a change touches a word is only tested. This leaves out a window that has only labels and repeats, if the reader had passed a cell just like its first.
+- If it doesn't keep its words, no unread text gets behind it. Unread text is what was in or after the window, or was put in at its start. It doesn't include bullets, text that also belongs to a cell that the reader had passed, or a replacement that ends at the window's start.
+- Unless it's cut off or began with a repeat, such a window goes no further back than the first cell for what has become of its first cell's text, except to a bullet or label there, or to other text that was in or after it.
 
 With no list, edits are known only by the dots and the breaks, and **unread text can be skipped**:
 - A held window keeps its cells if the edit is wholly after it, or wholly before its words. It also does after edits on both sides, if each version has the window's dots just once, counting any copy inside other words.
@@ -146,9 +151,10 @@ No index or sum in the package can go out of range.
 
 ## What's only tested
 - How many words the windows take in after an edit, and so where one ends if its own words changed.
-- With a list, that no unread text gets behind a window whose words are unchanged (unless a translator moves it there), and which copy it stays on if several have the same dots and links. If its words changed, which of the places above it goes to, and so whether a bullet is shown.
+- With a list, that no unread text gets behind a window whose words are unchanged (unless a translator moves it there), and which copy it stays on if several have the same dots and links. If its words changed, just where it goes, and so whether a bullet is shown.
+- With a list, that labels, lines' ends and repeats that were passed stay behind, so that an edit doesn't send the reader back to a line that it left alone. Also which cells count as repeats.
 - Which window shows the caret after any other edit, such as a backspace with no list, or one that deletes a break with no text. That some window does is proved.
 - That moving by lines and asking where you are don't read through the document.
 - The default dots for the marks, `Span.between`, which word a `BadLink` names, the wording of failures, and the Unicode conversions.
 
-tests/model.tests compares generated documents, edits, layouts and events with a plain model. tests/edits.tests follows the cells under the reader's fingers through generated edits and widths, tests/listed.tests does that with lists of changes and dots that repeat, and test/book.stet reads, edits and changes the layout of a million words, and a million lines.
+tests/model.tests compares generated documents, edits, layouts and events with a plain model. tests/edits.tests follows the cells under the reader's fingers through generated edits and widths, tests/listed.tests does that with lists of changes and dots that repeat, and tests/rows.tests follows the reader's row through a table with labels and a repeated heading. caret.tests generates backspaces. test/book.stet reads, edits and changes the layout of a million words, and a million lines.
