@@ -1,8 +1,5 @@
 # Notes
 
-## Open questions
-- **Can rule 13 be kept among lines that have no text at all, not even for their ends?** Such lines share one position, so a list can't say which of them new text went into. If text is inserted there right beside other text that's taken out, the two can be taken for one edit in the wrong line, and the reader may be sent back to one of those lines. No unread text is skipped. Giving each line's end a character of text avoids it.
-
 ## Rules that must always hold
 1. Panning forward shows me every cell once, in order, and panning back retraces the same windows.
 2. A word is split only if it's too long for the cells that the status cells leave.
@@ -16,7 +13,7 @@
 10. Going forward by lines visits every later line once, in order, and going back visits every earlier one.
 11. While tracking waits, a change of layout never puts a cell that was in or after my window behind me.
 12. A change of layout never moves me to another line.
-13. When I say what changed, an edit never sends me back to an earlier line that it left alone, unless my text was cut off, or unread text moved there.
+13. When I say what changed, an edit never sends me back to an earlier line that it left alone, unless my text was cut off, or unread text moved there. It has one limit: among lines with no text at all, not even for their ends, an insertion right beside text that's taken out may send me back to one of those lines.
 14. When I delete just before a window that's following the caret, the windows are divided from the top.
 
 ## Other rules
