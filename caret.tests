@@ -1,20 +1,5 @@
-import ./braille { Change, Display }
-import ./samples { change, in_window, shown, translated }
-
-fn typing(text: Str, caret: Size, width: Size = 8) -> Display {
-  var display = Display.new(translated(text), width)
-  display.set_caret(caret)
-  display
-}
-
-// Gives a new text, and tries it both with its list of changes and with none.
-fn revise(edit display: Display, text: Str, caret: Size, changes: [Change]) {
-  if each(true, false) {
-    display.set_document(translated(text), caret, changes)
-  } else {
-    display.set_document(translated(text), caret)
-  }
-}
+import ./braille { Display }
+import ./samples { change, in_window, revise, shown, translated, typing, windows_of }
 
 test "a backspace that undoes a contraction is felt" {
   (was, now, row) = each(
@@ -119,13 +104,6 @@ type Pieces = List<Piece> where it.size <= 12
 type Few = Int where 1 <= it <= 4
 type Width = Int where 1 <= it <= 6
 
-fn windows_from_top(take display: Display) -> List<Text> {
-  display.pan_to(0)
-  var windows: List<Text> = [in_window(display)]
-  while display.pan(:forward) { windows.push(in_window(display)) }
-  windows
-}
-
 test "deleting just before a window that's following the caret divides the windows from the top" (
   pieces: Pieces,
   widths: (Width, Width),
@@ -152,5 +130,5 @@ test "deleting just before a window that's following the caret divides the windo
     revise(edit display, edited, start, [change(start, end, 0)])
   }
 
-  expect windows_from_top(display) == windows_from_top(Display.new(display.document, widths.1))
+  expect windows_of(display) == windows_of(Display.new(display.document, widths.1))
 }

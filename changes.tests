@@ -1,12 +1,5 @@
 import ./braille { Display, Document, Word }
-import ./samples { bulleted, change, in_window, shown, spelled, translated, uncontracted }
-
-// A display of 8 cells that has been panned forward.
-fn reading(text: Str, pans: Int = 1) -> Display {
-  var display = Display.new(translated(text), 8)
-  for _ in 0..pans { expect display.pan(:forward) }
-  display
-}
+import ./samples { bulleted, change, in_window, reading, shown, spelled, translated, uncontracted }
 
 test "changes that couldn't have made the new text are refused" {
   var display = reading("one two six ten far off")

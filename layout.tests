@@ -1,12 +1,10 @@
-import ./braille { Change, Display, Options, Span }
-import ./samples { change, in_window, shown, spelled, translated }
+import ./braille { Display, Options, Span }
+import ./samples { change, in_window, opened, revise, shown, spelled, translated, windows_of }
 
-fn opened(width: Size, options: Options = Options {}) -> Display {
-  Display.new(translated("one two six ten far off"), width, options)
-}
+const six_words = "one two six ten far off"
 
 test "a wider window keeps its start, and takes in more words" {
-  var display = opened(8)
+  var display = opened(six_words, 8)
   expect display.pan(:forward) and in_window(display) == "six ten "
   display.set_layout(12, 0, :left)
   expect in_window(display) == "six ten far " and not display.is_tracking
@@ -15,7 +13,7 @@ test "a wider window keeps its start, and takes in more words" {
 }
 
 test "new status cells take room from the window, and the one before it may be short" {
-  var display = opened(12)
+  var display = opened(six_words, 12)
   expect display.pan(:forward) and in_window(display) == "ten far off$"
   display.set_layout(12, 4, :left)
   expect shown(display) == "____ten_far_"
@@ -26,7 +24,7 @@ test "new status cells take room from the window, and the one before it may be s
 }
 
 test "the windows stay as they are until the room for text changes" {
-  var display = opened(12)
+  var display = opened(six_words, 12)
   expect display.pan(:forward)
   display.set_layout(12, 4, :left)
   expect display.pan(:back)
@@ -40,7 +38,7 @@ test "the windows stay as they are until the room for text changes" {
 }
 
 test "a window that loses the caret goes to it, unless tracking waits" {
-  var display = opened(12)
+  var display = opened(six_words, 12)
   display.set_caret(9)
   has_panned = each(false, true)
   if has_panned { expect display.pan(:forward) and display.pan(:back) }
@@ -50,7 +48,7 @@ test "a window that loses the caret goes to it, unless tracking waits" {
 }
 
 test "a window that didn't have the caret doesn't go to it, though tracking is on" {
-  var display = opened(12)
+  var display = opened(six_words, 12)
   display.show_message(spelled("hi"))
   display.set_caret(21)
   display.set_layout(8, 0, :left)
@@ -58,7 +56,7 @@ test "a window that didn't have the caret doesn't go to it, though tracking is o
 }
 
 test "the status keeps the cells that fit, and the selection stays" {
-  var display = opened(12, Options { status_cells: 4 })
+  var display = opened(six_words, 12, Options { status_cells: 4 })
   display.set_status(spelled("abcd"))
   display.set_selection(Span { start: 4, end: 7 })
   display.set_layout(10, 2, :right)
@@ -70,7 +68,7 @@ test "the status keeps the cells that fit, and the selection stays" {
 }
 
 test "the caller's own dots for the marks stay" {
-  var display = opened(12, Options { caret_dots: 0x80, selection_dots: 0xc0 })
+  var display = opened(six_words, 12, Options { caret_dots: 0x80, selection_dots: 0xc0 })
   display.set_caret(0)
   display.set_selection(Span { start: 1, end: 2 })
   display.set_layout(4, 0, :left)
@@ -86,7 +84,7 @@ test "a wider window stops at the end of its line" {
 }
 
 test "a layout with no room for text changes nothing, and any other dismisses a message" {
-  var display = opened(8)
+  var display = opened(six_words, 8)
   expect display.pan(:forward)
   display.show_message(spelled("hi"))
   before = copy display
@@ -98,7 +96,7 @@ test "a layout with no room for text changes nothing, and any other dismisses a 
 }
 
 test "the same layout again only dismisses a message" {
-  var display = opened(8)
+  var display = opened(six_words, 8)
   before = copy display
   display.show_message(spelled("hi"), Clock.monotonic() + 1s)
   display.set_layout(8, 0, :left)
@@ -112,26 +110,16 @@ fn in_long_word() -> Display {
   display
 }
 
-// Pans to the top, and lists the windows from there, with a bar after each.
-fn all_windows(display: Display) -> Text {
-  var probe = copy display, seen = ""
-  probe.pan_to(0)
-  loop {
-    seen.add("{in_window(probe)}|")
-    if not probe.pan(:forward) { return seen }
-  }
-}
-
 test "a window keeps its start inside a word that's still too long" {
   var display = in_long_word()
   (width, window, windows) = each(
-    (3, "efg", "go |abc|d|efg|hij|klm|n |on |up$|"),
-    (6, "efghij", "go |abcd|efghij|klmn |on up$|"),
-    (13, "efghijklmn on", "go |abcd|efghijklmn on| up$|"),
+    (3, "efg", "go |abc|d|efg|hij|klm|n |on |up$"),
+    (6, "efghij", "go |abcd|efghij|klmn |on up$"),
+    (13, "efghijklmn on", "go |abcd|efghijklmn on| up$"),
   )
 
   display.set_layout(width, 0, :left)
-  expect in_window(display) == window and all_windows(display) == windows
+  expect in_window(display) == window and windows_of(display).join("|") == windows
 }
 
 test "a window goes back to the start of a word that now fits" {
@@ -145,16 +133,7 @@ test "a word that no longer fits is cut from its start" {
   var display = Display.new(translated("a elephant"), 12)
   display.set_caret(9)
   display.set_layout(3, 0, :left)
-  expect shown(display) == "n[t]_" and all_windows(display) == "a |ele|pha|nt$|"
-}
-
-// Gives a new text, and tries it both with its list of changes and with none.
-fn revise(edit display: Display, text: Str, changes: [Change], caret: Size? = none) {
-  if each(true, false) {
-    display.set_document(translated(text), caret, changes)
-  } else {
-    display.set_document(translated(text), caret)
-  }
+  expect shown(display) == "n[t]_" and windows_of(display) == ["a ", "ele", "pha", "nt$"]
 }
 
 test "a held window keeps the cuts that a change of layout made, through an edit elsewhere" {
@@ -163,9 +142,9 @@ test "a held window keeps the cuts that a change of layout made, through an edit
   window = each("efghij", "abcd")
   if window == "abcd" { expect display.pan(:back) }
   display.show_message(spelled("hi"))
-  revise(edit display, "we go abcdefghijklmn on up", [change(0, 0, 3)])
+  revise(edit display, "we go abcdefghijklmn on up", none, [change(0, 0, 3)])
   expect in_window(display) == window
-  revise(edit display, "we go abcdefghijklmn on", [change(23, 26, 0)])
+  revise(edit display, "we go abcdefghijklmn on", none, [change(23, 26, 0)])
   display.dismiss_message()
   expect in_window(display) == window
 }
@@ -175,7 +154,7 @@ test "a window that's following the caret keeps its cut as the reader types" {
   display.set_layout(13, 0, :left)
   display.set_caret(17)
   display.follow_caret()
-  revise(edit display, "go abcdefghijklmnz on up", [change(17, 17, 1)], 18)
+  revise(edit display, "go abcdefghijklmnz on up", 18, [change(17, 17, 1)])
   expect shown(display) == "efghijklmnz[_]_"
 }
 
@@ -183,14 +162,14 @@ test "a word is shown whole if an edit makes it fit, whichever part the window h
   var display = in_long_word()
   display.set_layout(6, 0, :left)
   if each(true, false) { expect display.pan(:back) }
-  revise(edit display, "go abcdef on up", [change(9, 17, 0)])
+  revise(edit display, "go abcdef on up", none, [change(9, 17, 0)])
   expect in_window(display) == "abcdef"
 }
 
 test "a long word is cut afresh if an edit changes how much of it comes before the window" {
   var display = in_long_word()
   display.set_layout(6, 0, :left)
-  revise(edit display, "go zabcdefghijklmn on up", [change(3, 3, 1)])
+  revise(edit display, "go zabcdefghijklmn on up", none, [change(3, 3, 1)])
   expect in_window(display) == "zabcde"
 }
 
@@ -199,6 +178,6 @@ test "a short window doesn't cut its word short if an edit makes that too long" 
   expect display.pan(:forward)
   display.set_layout(4, 0, :left)
   expect display.pan(:back) and in_window(display) == "ab"
-  revise(edit display, "abcdefg", [change(2, 2, 5)])
+  revise(edit display, "abcdefg", none, [change(2, 2, 5)])
   expect in_window(display) == "abcd"
 }

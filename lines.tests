@@ -1,17 +1,6 @@
-import ./braille { Cell, Change, Display, Document, Span, Word }
-import ./samples { change, in_window, shown, spelled, translated }
-
-fn opened(text: Str) -> Display { Display.new(translated(text), 8) }
-
-// Pans to the end, and checks that panning back retraces the same windows.
-fn windows_of(document: Document) -> List<Text> {
-  var display = Display.new(document, 8), seen: List<Text> = [whereabouts(display)]
-  while display.pan(:forward) { seen.push(whereabouts(display)) }
-  for index, window in reverse seen {
-    expect whereabouts(display) == window and display.pan(:back) == (index > 0)
-  }
-
-  seen
+import ./braille { Cell, Display, Document, Span, Word }
+import ./samples {
+  change, in_window, opened, revise, shown, spelled, translated, whereabouts, windows_of,
 }
 
 fn cells_of(text: Str, start: Size) -> List<Cell> {
@@ -22,24 +11,8 @@ fn cells_of(text: Str, start: Size) -> List<Cell> {
   })
 }
 
-// The window, and where it is. A bar marks each end of the line that the window has.
-fn whereabouts(display: Display) -> Text {
-  (left, right) =
-    (if display.begins_line() { "|" } else { "" }, if display.ends_line() { "|" } else { "" })
-  "{left}{in_window(display)}{right} in {display.line()} of {display.line_count()}"
-}
-
-// Gives a new text, and tries it both with its list of changes and with none.
-fn revise(edit display: Display, text: Str, changes: [Change], caret: Size? = none) {
-  if each(true, false) {
-    display.set_document(translated(text), caret, changes)
-  } else {
-    display.set_document(translated(text), caret)
-  }
-}
-
 test "every line begins a window, and an empty one has its own" {
-  expect windows_of(translated("if x/  go/end//run")) == [
+  expect windows_of(opened("if x/  go/end//run"), whereabouts) == [
     "|if x/| in 0 of 5", "|  go/| in 1 of 5", "|end/| in 2 of 5", "|/| in 3 of 5",
     "|run$| in 4 of 5",
   ]
@@ -53,7 +26,7 @@ test "a newline has a button, and the cells after it have none" {
 }
 
 test "a newline that doesn't fit gets a window, as does the end of the text after a final break" {
-  expect windows_of(translated("elephant/hi/"))
+  expect windows_of(opened("elephant/hi/"), whereabouts)
     == ["|elephant in 0 of 3", "/| in 0 of 3", "|hi/| in 1 of 3", "|$| in 2 of 3"]
 }
 
@@ -67,12 +40,12 @@ test "a mark needs no space, and never makes a line that has no cell" {
     [Word { ..ab, ends_line: false }, mark, cd],
   ]
   document = Document.new(words[each(0..3)], 4)
-  expect windows_of(document) == ["|ab| in 0 of 2", "|cd$| in 1 of 2"]
+  expect windows_of(Display.new(document, 8), whereabouts) == ["|ab| in 0 of 2", "|cd$| in 1 of 2"]
 }
 
 test "a document with no marks is one line, even if it's empty" {
-  expect windows_of(translated("")) == ["|$| in 0 of 1"]
-  expect windows_of(translated("one two six ten far"))
+  expect windows_of(opened(""), whereabouts) == ["|$| in 0 of 1"]
+  expect windows_of(opened("one two six ten far"), whereabouts)
     == ["|one two  in 0 of 1", "six ten  in 0 of 1", "far$| in 0 of 1"]
 }
 
@@ -81,10 +54,10 @@ test "a held window keeps its cells when a line comes before it, and when it's j
   expect display.pan_line(:forward)
   display.show_message(spelled("hi"))
   expect whereabouts(display) == "|two six/| in 1 of 3"
-  revise(edit display, "new/one/two six/ten", [change(0, 0, 4)])
+  revise(edit display, "new/one/two six/ten", none, [change(0, 0, 4)])
   display.dismiss_message()
   expect whereabouts(display) == "|two six/| in 2 of 4"
-  revise(edit display, "new/one two six/ten", [change(7, 8, 1)])
+  revise(edit display, "new/one two six/ten", none, [change(7, 8, 1)])
   expect whereabouts(display) == "two six/| in 1 of 3"
   expect display.pan(:back) and in_window(display) == "one "
 }
@@ -95,6 +68,7 @@ test "a break that comes inside a held window ends it" {
   revise(
     edit display,
     "one two six/ten far off",
+    none,
     if each(true, false) { [change(11, 12, 1)] } else { [] },
   )
   expect in_window(display) == "six/"
@@ -105,21 +79,21 @@ test "a held window keeps its cells when the break at either of its ends goes" {
   var display = opened("a/two/b")
   expect display.pan(:forward)
   (text, window) = each(("a two/b", "two/"), ("a/two b", "two "), ("a two b", "two "))
-  revise(edit display, text, [])
+  revise(edit display, text, none, [])
   expect in_window(display) == window
 }
 
 test "a held window keeps its indent when its line is joined to the one before" {
   var display = opened("if x/  go/end")
   expect display.pan_line(:forward)
-  revise(edit display, "if x  go/end", [change(4, 5, 0)])
+  revise(edit display, "if x  go/end", none, [change(4, 5, 0)])
   expect whereabouts(display) == "  go/| in 0 of 2"
 }
 
 test "a held window keeps its cells when a newline is put in before the space before it" {
   var display = opened("one two six ten far off")
   expect display.pan(:forward)
-  revise(edit display, "one two/ six ten far off", [change(7, 7, 1)])
+  revise(edit display, "one two/ six ten far off", none, [change(7, 7, 1)])
   expect in_window(display) == "six ten "
 }
 
@@ -179,7 +153,7 @@ test "a newline that's typed or deleted outside a held window's words leaves it 
 test "a newline that's put in at a held window's start is shown" {
   var display = opened("one two six ten far off")
   expect display.pan(:forward)
-  revise(edit display, "one two /six ten far off", [change(8, 8, 1)])
+  revise(edit display, "one two /six ten far off", none, [change(8, 8, 1)])
   expect in_window(display) == "/"
   expect display.pan(:forward) and in_window(display) == "six ten "
 }
@@ -187,7 +161,7 @@ test "a newline that's put in at a held window's start is shown" {
 test "a cut leaves a held window on the last line that has any text" {
   var display = opened("a/b/c")
   display.pan_to(4)
-  revise(edit display, "a/b/", [change(4, 5, 0)])
+  revise(edit display, "a/b/", none, [change(4, 5, 0)])
   expect in_window(display) == "b/"
 }
 
@@ -279,9 +253,9 @@ test "a line is blank if its cells are spaces, whatever their dots" {
 test "the window follows the caret onto a new line, and back when it deletes the break" {
   var display = opened("one two")
   display.set_caret(7)
-  revise(edit display, "one two/", [change(7, 7, 1)], 8)
+  revise(edit display, "one two/", 8, [change(7, 7, 1)])
   expect shown(display) == "[_]_______" and whereabouts(display) == "|$| in 1 of 2"
-  revise(edit display, "one two", [change(7, 8, 0)], 7)
+  revise(edit display, "one two", 7, [change(7, 8, 0)])
   expect shown(display) == "one_two[_]" and whereabouts(display) == "|one two$| in 0 of 1"
 }
 
@@ -296,23 +270,23 @@ test "the caret can split a line and join it again, wherever it is" {
 
   var display = opened(text)
   display.set_caret(at)
-  revise(edit display, text[..at] + "/" + text[at..], [change(at, at, 1)], at + 1)
+  revise(edit display, text[..at] + "/" + text[at..], at + 1, [change(at, at, 1)])
   expect shown(display) == below and display.line() == 1
-  revise(edit display, text, [change(at, at + 1, 0)], at)
+  revise(edit display, text, at, [change(at, at + 1, 0)])
   expect shown(display) == joined and display.line() == 0
 }
 
 test "the line before is felt when the caret turns a break into a space" {
   var display = opened("one/two")
   display.set_caret(4)
-  revise(edit display, "one two", [change(3, 4, 1)], each(3, 4))
+  revise(edit display, "one two", each(3, 4), [change(3, 4, 1)])
   expect in_window(display) == "one two$"
 }
 
 test "a window that's following the caret keeps its start if a break goes away from the caret" {
   var display = opened("one/two")
   display.set_caret(6)
-  revise(edit display, "one two", [change(3, 4, 1)], 6)
+  revise(edit display, "one two", 6, [change(3, 4, 1)])
   expect shown(display) == "tw[o]_____"
 }
 
@@ -328,6 +302,6 @@ test "the line before is felt when the caret deletes a newline that has no cell"
 test "the caret keeps its own window if it deletes a break after a word that fills one" {
   var display = opened("elephant/")
   display.set_caret(9)
-  revise(edit display, "elephant", [change(8, 9, 0)], 8)
+  revise(edit display, "elephant", 8, [change(8, 9, 0)])
   expect shown(display) == "[_]_______" and whereabouts(display) == "$| in 0 of 1"
 }

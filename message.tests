@@ -2,7 +2,7 @@ import ./braille { Display, Options, Span }
 import ./samples { shown, spelled, translated }
 
 // A display that's following the caret, in its second window.
-fn reading() -> Display {
+fn in_second_window() -> Display {
   var display = Display.new(translated("one two six"), 5, Options { status_cells: 1 })
   display.set_status(spelled("9"))
   display.set_selection(Span.between(4, 6))
@@ -13,7 +13,7 @@ fn reading() -> Display {
 const earlier_row = "9(t)(w)[o]_"
 
 test "a message covers the text and its marks, and leaves the status" {
-  var display = reading()
+  var display = in_second_window()
   expect shown(display) == earlier_row
   display.show_message(spelled("ok"))
   expect shown(display) == "9ok__" and display.has_message()
@@ -22,7 +22,7 @@ test "a message covers the text and its marks, and leaves the status" {
 type Ending = dismissal | deadline | button | pan_forward | pan_back
 
 test "the earlier window returns, however a message ends" {
-  var display = reading()
+  var display = in_second_window()
   if each(false, true) { expect display.pan(:forward) }
   before = copy display
   now = Clock.monotonic()
@@ -39,7 +39,7 @@ test "the earlier window returns, however a message ends" {
 }
 
 test "a long message pans by words, and stays for a reader who pans it" {
-  var display = reading()
+  var display = in_second_window()
   now = Clock.monotonic()
   display.show_message(spelled("no_such_folder"), now + 2s)
   expect shown(display) == "9no__"
@@ -53,7 +53,7 @@ test "a long message pans by words, and stays for a reader who pans it" {
 }
 
 test "a newer message replaces the older one and its deadline" {
-  var display = reading()
+  var display = in_second_window()
   now = Clock.monotonic()
   display.show_message(spelled("old"), now + 1s)
   display.show_message(spelled("new"), now + 3s)
@@ -65,7 +65,7 @@ test "a newer message replaces the older one and its deadline" {
 }
 
 test "a caret that moves during a message isn't followed until it moves again" {
-  var display = reading()
+  var display = in_second_window()
   display.show_message(spelled("ok"))
   display.set_caret(0)
   expect shown(display) == "9ok__"
@@ -76,7 +76,7 @@ test "a caret that moves during a message isn't followed until it moves again" {
 }
 
 test "asking for the caret dismisses a message, and a status button doesn't" {
-  var display = reading()
+  var display = in_second_window()
   display.show_message(spelled("ok"))
   expect display.press(0) == :status(0) and display.has_message()
   display.follow_caret()
@@ -84,7 +84,7 @@ test "asking for the caret dismisses a message, and a status button doesn't" {
 }
 
 test "an empty message is refused" {
-  var display = reading()
+  var display = in_second_window()
   expect display.show_message([]) fails :empty_message
   expect shown(display) == earlier_row
 }

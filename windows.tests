@@ -1,5 +1,5 @@
 // Pans across some text that has a cell for each letter, and lists the windows.
-fn panned(text: Str, width: Width) -> List<Text> {
+fn divided(text: Str, width: Width) -> List<Text> {
   joined = List.filled_by(text.size, i => i > 0 and text[i - 1] != ' ' and text[i] != ' ')
   var windows = Windows.new(joined, [], width), seen = List<Text>()
   loop {
@@ -8,7 +8,7 @@ fn panned(text: Str, width: Width) -> List<Text> {
   }
 }
 
-test panned {
+test divided {
   "a", 1                => ["a"]
   "to be", 5            => ["to be"]
   "to be or not", 7     => ["to be ", "or not"]
