@@ -7,15 +7,16 @@ must only panic explicitly
 
 part dots
 
-import ./caret as carets { deletes_text_before, is_deleting }
-import ./changes as changing { Revision, are_possible, changes_to_follow }
 import ./document as documents { cuts_are_kept }
-import ./layout as layouts { Layout }
-import ./message as messages { Message }
-import ./place as places {
-  end_without_end_cell, follow_changes, has_own_words, has_same_words, is_place_after, is_unread,
+import ./edits/caret as carets { deletes_text_before, is_deleting }
+import ./edits/changes as changing { Revision, are_possible, changes_to_follow }
+import ./edits/listed as listing {
+  end_without_end_cell, follow_changes, has_own_words, has_same_words, is_place_after,
   window_is_whole,
 }
+import ./edits/progress { is_unread }
+import ./layout as layouts { Layout }
+import ./message as messages { Message }
 import ./windows as windowing {
   Windows, are_full, are_full_except_before, cuts_are_regular, divides, has_full_cuts,
   is_cut_at_line, keeps_lines_apart, may_cut, splits, start_of_word,

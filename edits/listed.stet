@@ -4,12 +4,12 @@
 // cells before it have been read, and the rest haven't. A label is a cell that stands for no text,
 // such as a bullet.
 
-import ./braille { Dots }
-import ./changes { Change, Revision, end_of_put_in, moved }
-import ./document { Cell, Document, Span }
-import ./progress { Progress }
+import ../braille { Dots }
+import ../document { Cell, Document, Span }
+import ../windows { end_of_word, may_cut, splits, start_of_word }
+import ./changes { Change, Revision, moved }
+import ./progress { Progress, is_ahead, is_unread }
 import ./spans { Spans }
-import ./windows { end_of_word, may_cut, splits, start_of_word }
 
 // Returns the index in the newer version of the cell that the window should begin with.
 pub fn follow_changes(
@@ -318,41 +318,6 @@ pub spec fn has_same_words(
     }
 }
 
-// Whether a cell of the newer version stands for any text that the reader had yet to read.
-pub spec fn is_unread(earlier: Document, changes: [Change], start: Int, cell: Cell) -> Bool {
-  any position in cell.source.start..cell.source.end {
-    is_ahead(earlier, changes, start, position)
-      and not comes_from(earlier, changes, 0, start, position)
-  }
-}
-
-spec fn has_text_ahead(earlier: Document, changes: [Change], start: Int, cell: Cell) -> Bool {
-  any position in cell.source.start..cell.source.end { is_ahead(earlier, changes, start, position) }
-}
-
-// Whether the text at a new position is that of the window or the cells after it, or was put in at
-// the window's start.
-pub spec fn is_ahead(earlier: Document, changes: [Change], start: Int, position: Int) -> Bool {
-  cell = earlier.cells.get(start) else return false
-  first = moved(changes, cell.source.start)
-  comes_from(earlier, changes, start, earlier.cells.size, position)
-    or first <= position < end_of_put_in(changes, first)
-}
-
-// Whether the text at a new position is what has become of any of these earlier cells' text.
-pub spec fn comes_from(
-  earlier: Document,
-  changes: [Change],
-  start: Int,
-  end: Int,
-  position: Int,
-) -> Bool {
-  any index in max(start, 0)..min(end, earlier.cells.size) {
-    source = earlier.cells[index].source
-    moved(changes, source.start) <= position < moved(changes, source.end)
-  }
-}
-
 // Whether a window whose words have changed may go to this cell. That's the one for its first
 // cell's text or a later one, a label there or the cell after one, or else a cell for text that it
 // hadn't passed. If its first cell is a repeat, that text doesn't say where it belongs.
@@ -371,6 +336,10 @@ pub spec fn is_place_after(
       newer.cells[index].source.start == position == newer.cells[index].source.end
     })
     or has_text_ahead(earlier, changes, start, newer.cells[place])
+}
+
+spec fn has_text_ahead(earlier: Document, changes: [Change], start: Int, cell: Cell) -> Bool {
+  any position in cell.source.start..cell.source.end { is_ahead(earlier, changes, start, position) }
 }
 
 // If the words are unchanged, so is the part of them that's in the window, and a word that it

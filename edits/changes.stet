@@ -1,6 +1,6 @@
 // What a caller says has changed between two versions of a text.
 
-import ./document { Span }
+import ../document { Span }
 import ./spans { Spans }
 
 // A span of the old text, and the size of the text that replaced it. Either may be empty.

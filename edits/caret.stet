@@ -1,9 +1,9 @@
 // Decides whether an edit was the caret deleting what's just before its window. That window was the
 // earlier version's cells from `start` up to `end`.
 
+import ../document { Document, Span, have_same_dots }
+import ../windows { word_around }
 import ./changes { Change, Revision, end_of_put_in, moved }
-import ./document { Document, Span, have_same_dots }
-import ./windows { word_around }
 
 // Whether the caret is deleting what's just before the window, whose first cell is now at `place`.
 pub fn is_deleting(

@@ -1,7 +1,7 @@
 // Edits near text that's repeated, or cells that stand for no text.
 
-import ./braille { Change, Display }
-import ./samples { change, drawn, in_window, spelled }
+import ../braille { Change, Display }
+import ../samples { change, drawn, in_window, spelled }
 
 // Goes to a line, pans forward, and then makes the edit. Returns the window and its line.
 fn after_edit(was: Str, line: Int, now: Str, changes: [Change], pans: Int = 0) -> Text {

@@ -1,6 +1,6 @@
 // Some parts of a text, which may overlap and come in any order.
 
-import ./document { Span }
+import ../document { Span }
 
 // `reach[k]` is the furthest end among the spans up to and including span k.
 pub type Spans { sorted: List<Span>, reach: List<Size> } where reach.size == sorted.size

@@ -4,10 +4,9 @@
 // the last of the one kind and the first of the other, with labels, which have no text, and repeats
 // of text that was read. Those are matched, in order, with the ones in the earlier version's gap.
 
-import ./braille { Dots, blank }
-import ./changes { Revision }
-import ./document { Cell, Document, Span }
-import ./place { is_ahead, is_unread }
+import ../braille { Dots, blank }
+import ../document { Cell, Document, Span }
+import ./changes as changing { Change, Revision, end_of_put_in, moved }
 import ./spans { Spans }
 
 pub data Progress {
@@ -192,4 +191,35 @@ fn end_of_match(wanted: [Mark], among: [Mark]) -> Size {
   }
 
   at
+}
+
+// Whether a cell of the newer version stands for any text that the reader had yet to read.
+pub spec fn is_unread(earlier: Document, changes: [Change], start: Int, cell: Cell) -> Bool {
+  any position in cell.source.start..cell.source.end {
+    is_ahead(earlier, changes, start, position)
+      and not comes_from(earlier, changes, 0, start, position)
+  }
+}
+
+// Whether the text at a new position is that of the window or the cells after it, or was put in at
+// the window's start.
+pub spec fn is_ahead(earlier: Document, changes: [Change], start: Int, position: Int) -> Bool {
+  cell = earlier.cells.get(start) else return false
+  first = moved(changes, cell.source.start)
+  comes_from(earlier, changes, start, earlier.cells.size, position)
+    or first <= position < end_of_put_in(changes, first)
+}
+
+// Whether the text at a new position is what has become of any of these earlier cells' text.
+pub spec fn comes_from(
+  earlier: Document,
+  changes: [Change],
+  start: Int,
+  end: Int,
+  position: Int,
+) -> Bool {
+  any index in max(start, 0)..min(end, earlier.cells.size) {
+    source = earlier.cells[index].source
+    moved(changes, source.start) <= position < moved(changes, source.end)
+  }
 }

@@ -1,5 +1,5 @@
-import ./braille { Display, Document, Word }
-import ./samples { bulleted, change, in_window, reading, shown, spelled, translated, uncontracted }
+import ../braille { Display, Document, Word }
+import ../samples { bulleted, change, in_window, reading, shown, spelled, translated, uncontracted }
 
 test "changes that couldn't have made the new text are refused" {
   var display = reading("one two six ten far off")

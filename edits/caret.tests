@@ -1,5 +1,5 @@
-import ./braille { Display }
-import ./samples { change, in_window, revise, shown, translated, typing, windows_of }
+import ../braille { Display }
+import ../samples { change, in_window, revise, shown, translated, typing, windows_of }
 
 test "a backspace that undoes a contraction is felt" {
   (was, now, row) = each(
