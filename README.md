@@ -157,4 +157,4 @@ No index or sum in the package can go out of range.
 - That moving by lines and asking where you are don't read through the document.
 - The default dots for the marks, `Span.between`, which word a `BadLink` names, the wording of failures, and the Unicode conversions.
 
-tests/model.tests compares generated documents, edits, layouts and events with a plain model. tests/edits.tests follows the cells under the reader's fingers through generated edits and widths, tests/listed.tests does that with lists of changes and dots that repeat, and tests/rows.tests follows the reader's row through a table with labels and a repeated heading. edits/caret.tests generates backspaces. test/book.stet reads, edits and changes the layout of a million words, and a million lines.
+tests/model.tests compares generated documents, edits, layouts and events with a plain model. tests/guessed.tests follows the cells under the reader's fingers through generated edits and widths, tests/listed.tests does that with lists of changes and dots that repeat, and tests/rows.tests follows the reader's row through a table with labels and a repeated heading. edits/caret.tests generates backspaces. test/book.stet reads, edits and changes the layout of a million words, and a million lines.

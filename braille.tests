@@ -214,34 +214,6 @@ test "the window follows the reader's typing, and stays put while it can" {
   expect display.pan(:back) and shown(display) == "one____"
 }
 
-test "deleting backward from the end shows the text that's left" {
-  text = "one two six"
-  var display = Display.new(translated(text), 8)
-  display.set_caret(text.size)
-  for row in ["si[_]_____", "s[_]______", "[_]_______", "one_two[_]", "one_tw[_]_", "one_t[_]__"] {
-    left = display.document.text_size - 1
-    display.set_document(translated(text[..left]), left)
-    expect shown(display) == row
-  }
-}
-
-test "deleting backward from the window's first cell shows the word that's being deleted" {
-  var display = Display.new(translated("one twin far"), 8)
-  display.set_caret(8)
-  expect shown(display) == "[_]far____"
-  display.set_document(translated("one twi far"), 7)
-  expect shown(display) == "one_twi[_]"
-}
-
-test "a window that's following the caret keeps its start through a deletion elsewhere" {
-  var display = Display.new(translated("a one twin far"), 10)
-  display.set_caret(10)
-  (text, caret, row) =
-    each(("one twin far", 8, "[_]far______"), ("a one twi far", 10, "_[f]ar______"))
-  display.set_document(translated(text), caret)
-  expect shown(display) == row
-}
-
 test "a short text that replaces a longer one is shown, along with its caret" {
   var display = Display.new(translated("one two six"), 8)
   display.set_caret(11)

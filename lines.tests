@@ -1,14 +1,6 @@
 import ./braille { Cell, Display, Document, Span, Word }
 import ./samples {
-  change, in_window, opened, revise, shown, spelled, translated, whereabouts, windows_of,
-}
-
-fn cells_of(text: Str, start: Size) -> List<Cell> {
-  dots = spelled(text)
-  List.filled_by(dots.size, i => Cell {
-    dots: dots[i],
-    source: Span { start: start + i, end: start + i + 1 },
-  })
+  cells_of, change, in_window, opened, revise, shown, spelled, translated, whereabouts, windows_of,
 }
 
 test "every line begins a window, and an empty one has its own" {
@@ -248,60 +240,4 @@ test "a line is blank if its cells are spaces, whatever their dots" {
   var display = Display.new(Document.new(words.map(word => Word { ..word, ends_line: true }), 3), 8)
   expect display.pan_paragraph(:forward) == is_space
   expect display.line() == if is_space { 2 } else { 0 }
-}
-
-test "the window follows the caret onto a new line, and back when it deletes the break" {
-  var display = opened("one two")
-  display.set_caret(7)
-  revise(edit display, "one two/", 8, [change(7, 7, 1)])
-  expect shown(display) == "[_]_______" and whereabouts(display) == "|$| in 1 of 2"
-  revise(edit display, "one two", 7, [change(7, 8, 0)])
-  expect shown(display) == "one_two[_]" and whereabouts(display) == "|one two$| in 0 of 1"
-}
-
-test "the caret can split a line and join it again, wherever it is" {
-  text = "a to b/c"
-  (at, below, joined) = each(
-    (2, "[t]o_b____", "a_[t]o_b__"),
-    (3, "[o]_b_____", "a_t[o]_b__"),
-    (4, "[_]b______", "a_to[_]b__"),
-    (6, "[_]_______", "a_to_b[_]_"),
-  )
-
-  var display = opened(text)
-  display.set_caret(at)
-  revise(edit display, text[..at] + "/" + text[at..], at + 1, [change(at, at, 1)])
-  expect shown(display) == below and display.line() == 1
-  revise(edit display, text, at, [change(at, at + 1, 0)])
-  expect shown(display) == joined and display.line() == 0
-}
-
-test "the line before is felt when the caret turns a break into a space" {
-  var display = opened("one/two")
-  display.set_caret(4)
-  revise(edit display, "one two", each(3, 4), [change(3, 4, 1)])
-  expect in_window(display) == "one two$"
-}
-
-test "a window that's following the caret keeps its start if a break goes away from the caret" {
-  var display = opened("one/two")
-  display.set_caret(6)
-  revise(edit display, "one two", 6, [change(3, 4, 1)])
-  expect shown(display) == "tw[o]_____"
-}
-
-test "the line before is felt when the caret deletes a newline that has no cell" {
-  first = Word { cells: cells_of("ab", 0), spaces: cells_of("_", 2) }
-  lines = Document.new([Word { ..first, ends_line: true }, Word { cells: cells_of("cd", 4) }], 6)
-  var display = Display.new(lines, 8)
-  display.set_caret(4)
-  display.set_document(translated("ab cd"), 3, [change(3, 4, 0)])
-  expect shown(display) == "ab_[c]d___"
-}
-
-test "the caret keeps its own window if it deletes a break after a word that fills one" {
-  var display = opened("elephant/")
-  display.set_caret(9)
-  revise(edit display, "elephant", 8, [change(8, 9, 0)])
-  expect shown(display) == "[_]_______" and whereabouts(display) == "$| in 0 of 1"
 }

@@ -10,6 +10,15 @@ pub fn spelled(text: Str) -> List<Dots> {
   text.bytes.map(char => u8(alphabet.find(char) else panic("it's in the alphabet")))
 }
 
+// A cell for each character, linked to the text from `start` on.
+pub fn cells_of(text: Str, start: Size) -> List<Cell> {
+  dots = spelled(text)
+  List.filled_by(dots.size, i => Cell {
+    dots: dots[i],
+    source: Span { start: start + i, end: start + i + 1 },
+  })
+}
+
 // A cell, before it's put in a word.
 data Sign { char: u8, source: Span }
 

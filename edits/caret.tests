@@ -1,5 +1,40 @@
-import ../braille { Display }
-import ../samples { change, in_window, revise, shown, translated, typing, windows_of }
+// When the caret deletes the text or the break just before its window, the reader feels what's
+// left.
+
+import ../braille { Display, Document, Word }
+import ../samples {
+  cells_of, change, in_window, opened, reading, revise, shown, translated, typing, whereabouts,
+  windows_of,
+}
+import ../tests/unique_text { Editor, WordSizes }
+
+test "deleting backward from the end shows the text that's left" {
+  text = "one two six"
+  var display = Display.new(translated(text), 8)
+  display.set_caret(text.size)
+  for row in ["si[_]_____", "s[_]______", "[_]_______", "one_two[_]", "one_tw[_]_", "one_t[_]__"] {
+    left = display.document.text_size - 1
+    display.set_document(translated(text[..left]), left)
+    expect shown(display) == row
+  }
+}
+
+test "deleting backward from the window's first cell shows the word that's being deleted" {
+  var display = Display.new(translated("one twin far"), 8)
+  display.set_caret(8)
+  expect shown(display) == "[_]far____"
+  display.set_document(translated("one twi far"), 7)
+  expect shown(display) == "one_twi[_]"
+}
+
+test "a window that's following the caret shows typing and deleting, as it does with no list" {
+  var display = reading("one twin far", pans: 0)
+  display.set_caret(8)
+  display.set_document(translated("one twi far"), 7, [change(7, 8, 0)])
+  expect shown(display) == "one_twi[_]"
+  display.set_document(translated("one twine far"), 9, [change(7, 7, 2)])
+  expect shown(display) == "twine[_]__" and display.is_tracking
+}
 
 test "a backspace that undoes a contraction is felt" {
   (was, now, row) = each(
@@ -23,6 +58,55 @@ test "a backspace is felt though a count of characters changes with it" {
   var display = typing("9/one four/end", 10)
   display.set_document(translated("8/one fou/end"), 9, [change(0, 1, 1), change(9, 10, 0)])
   expect shown(display) == "one_fou[_]"
+}
+
+test "the window follows the caret onto a new line, and back when it deletes the break" {
+  var display = opened("one two")
+  display.set_caret(7)
+  revise(edit display, "one two/", 8, [change(7, 7, 1)])
+  expect shown(display) == "[_]_______" and whereabouts(display) == "|$| in 1 of 2"
+  revise(edit display, "one two", 7, [change(7, 8, 0)])
+  expect shown(display) == "one_two[_]" and whereabouts(display) == "|one two$| in 0 of 1"
+}
+
+test "the caret can split a line and join it again, wherever it is" {
+  text = "a to b/c"
+  (at, below, joined) = each(
+    (2, "[t]o_b____", "a_[t]o_b__"),
+    (3, "[o]_b_____", "a_t[o]_b__"),
+    (4, "[_]b______", "a_to[_]b__"),
+    (6, "[_]_______", "a_to_b[_]_"),
+  )
+
+  var display = opened(text)
+  display.set_caret(at)
+  revise(edit display, text[..at] + "/" + text[at..], at + 1, [change(at, at, 1)])
+  expect shown(display) == below and display.line() == 1
+  revise(edit display, text, at, [change(at, at + 1, 0)])
+  expect shown(display) == joined and display.line() == 0
+}
+
+test "the line before is felt when the caret turns a break into a space" {
+  var display = opened("one/two")
+  display.set_caret(4)
+  revise(edit display, "one two", each(3, 4), [change(3, 4, 1)])
+  expect in_window(display) == "one two$"
+}
+
+test "the line before is felt when the caret deletes a newline that has no cell" {
+  first = Word { cells: cells_of("ab", 0), spaces: cells_of("_", 2) }
+  lines = Document.new([Word { ..first, ends_line: true }, Word { cells: cells_of("cd", 4) }], 6)
+  var display = Display.new(lines, 8)
+  display.set_caret(4)
+  display.set_document(translated("ab cd"), 3, [change(3, 4, 0)])
+  expect shown(display) == "ab_[c]d___"
+}
+
+test "the caret keeps its own window if it deletes a break after a word that fills one" {
+  var display = opened("elephant/")
+  display.set_caret(9)
+  revise(edit display, "elephant", 8, [change(8, 9, 0)])
+  expect shown(display) == "[_]_______" and whereabouts(display) == "$| in 0 of 1"
 }
 
 test "the line before is felt when the caret deletes a newline and an indent" {
@@ -54,6 +138,22 @@ test "a window keeps its start if the caret didn't delete the text just before i
   var display = typing("one twin far", 8)
   revise(edit display, text, caret, [edit_made])
   expect shown(display) == row
+}
+
+test "a window that's following the caret keeps its start through a deletion elsewhere" {
+  var display = Display.new(translated("a one twin far"), 10)
+  display.set_caret(10)
+  (text, caret, row) =
+    each(("one twin far", 8, "[_]far______"), ("a one twi far", 10, "_[f]ar______"))
+  display.set_document(translated(text), caret)
+  expect shown(display) == row
+}
+
+test "a window that's following the caret keeps its start if a break goes away from the caret" {
+  var display = opened("one/two")
+  display.set_caret(6)
+  revise(edit display, "one two", 6, [change(3, 4, 1)])
+  expect shown(display) == "tw[o]_____"
 }
 
 test "a listed deletion of earlier text isn't mistaken for a backspace, though the dots allow it" {
@@ -131,4 +231,36 @@ test "deleting just before a window that's following the caret divides the windo
   }
 
   expect windows_of(display) == windows_of(Display.new(display.document, widths.1))
+}
+
+type TextCells = Int where 1 <= it <= 8
+type WordIndex = Int where 0 <= it <= 40
+
+// How many characters go along with the one just before the caret.
+type ExtraCount = Int where 0 <= it <= 4
+
+test "deleting backward brings the text before the caret into view, if there's room" (
+  sizes: WordSizes,
+  width: TextCells,
+  word: WordIndex,
+  deletions: List<ExtraCount>,
+) {
+  var editor = Editor.new(sizes)
+  var display = Display.new(editor.document(), width)
+
+  // The caret is on a space or at the end, so its cell needs no others beside it.
+  var caret = editor.text.size
+  if word < sizes.size { caret = sizes[..word + 1].sum(size => size + 1) - 1 }
+  display.set_caret(caret)
+  for count in deletions {
+    was_first = display.window()[0].source.start == caret
+    start = max(caret - count - 1, 0)
+    editor.replace(start, caret, [])
+    caret = start
+    display.set_document(editor.document(), caret)
+    var probe = copy display
+    if was_first and display.window()[0].source.start == caret and probe.pan(:back) {
+      expect probe.window().size == width
+    }
+  }
 }

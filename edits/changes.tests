@@ -106,15 +106,6 @@ test "a cut leaves a held window on the last words, as it does with no list" {
   }
 }
 
-test "a window that's following the caret shows typing and deleting, as it does with no list" {
-  var display = reading("one twin far", pans: 0)
-  display.set_caret(8)
-  display.set_document(translated("one twi far"), 7, [change(7, 8, 0)])
-  expect shown(display) == "one_twi[_]"
-  display.set_document(translated("one twine far"), 9, [change(7, 7, 2)])
-  expect shown(display) == "twine[_]__" and display.is_tracking
-}
-
 test "a window in a long word goes to the part that now has its first cell's text" {
   var display = reading("abcdefghijklmnopqrst", pans: 2)
   display.set_document(translated("ghijklmnopqrst"), none, [change(0, 6, 0)])

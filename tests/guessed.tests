@@ -1,15 +1,13 @@
-// Edits a text in which every cell has dots of its own, so the test can tell which cells the reader
-// has under their fingers without working out any windows.
+// Edits a text in which every cell has dots of its own, and gives no list of changes.
 
-import braille { Cell, Direction, Display, Document, Dots, Span, Word }
+import braille { Cell, Direction, Display }
+import ./unique_text { Editor, WordSizes }
 
 type Few = Int where 0 <= it <= 4
 type Position = Int where 0 <= it <= 40
 type TextCells = Int where 1 <= it <= 8
 
-// A word's size is drawn, and a space follows it. The limits keep the dots from running out.
-type WordSize = Int where 0 <= it <= 9
-type WordSizes = List<WordSize> where it.size <= 12
+// These limits keep the dots from running out.
 type Typed = List<Bool> where it.size <= 6
 type Edits = List<Edit> where it.size <= 4
 type Steps = List<Step> where it.size <= 16
@@ -18,40 +16,8 @@ type Steps = List<Step> where it.size <= 16
 data Edit { at: Position, removed: Few, typed: Typed }
 type Step = pan(Direction) | resize(TextCells) | revise(Edit) | revise_under_message(Edit, Position)
 
-// There's one of these for each position in the text. The cell for the end of the text is blank.
-data Sign { dots: Dots, is_space: Bool }
-data Editor { text: List<Sign> = [], signs_made: Int = 0 }
-
-fn Editor.replace(edit self, start: Int, end: Int, typed: [Bool]) {
-  signs =
-    List.filled_by(typed.size, i => Sign { dots: u8(@signs_made + i + 1), is_space: typed[i] })
-  @signs_made += typed.size
-  @text = @text[..start] + signs + @text[end..]
-}
-
-fn Editor.document(self) -> Document {
-  var words = List<Word>(), cells = List<Cell>()
-  for start, sign in @text {
-    cell = Cell { dots: sign.dots, source: Span { start, end: start + 1 } }
-    if sign.is_space {
-      words.push(Word { cells: replace(edit cells, []), spaces: [cell] })
-    } else {
-      cells.push(cell)
-    }
-  }
-
-  Document.new(words + [Word { cells }], @text.size)
-}
-
-// Whether replacing this part of the text leaves a space between it and the window's words.
-fn Editor.is_apart(self, start: Int, end: Int, window: [Cell]) -> Bool {
-  (first, last) = (window[0].source.start, window[window.size - 1].source.start)
-  (end < first and @text[end..first].any(sign => sign.is_space))
-    or (last < start and @text[last..start].any(sign => sign.is_space))
-}
-
 // Makes the edit, and checks that it disturbed the reader no more than it had to.
-fn revise(edit display: Display, edit editor: Editor, change: Edit, caret: Position?) {
+fn check_edit(edit display: Display, edit editor: Editor, change: Edit, caret: Position?) {
   start = change.at % (editor.text.size + 1)
   end = min(start + change.removed, editor.text.size)
   window = copy display.window()
@@ -78,17 +44,16 @@ test "an edit apart from the window doesn't change it, and buttons lead to the n
   width: TextCells,
   steps: Steps,
 ) {
-  var editor = Editor {}
-  editor.replace(0, 0, sizes.flat_map(size => List.filled(size, false) + [true]))
+  var editor = Editor.new(sizes)
   var display = Display.new(editor.document(), width)
   for step in steps {
     match step {
       :pan(direction) => _ = display.pan(direction)
       :resize(cells) => display.set_layout(cells, 0, :left)
-      :revise(change) => revise(edit display, edit editor, change, none)
+      :revise(change) => check_edit(edit display, edit editor, change, none)
       :revise_under_message(change, caret) => {
         display.show_message([1])
-        revise(edit display, edit editor, change, caret)
+        check_edit(edit display, edit editor, change, caret)
         expect display.press(0) == :message
       }
     }
@@ -111,8 +76,7 @@ test "edits on both sides of the window, all in one version, leave the same cell
   at: Position,
   changes: Edits,
 ) {
-  var editor = Editor {}
-  editor.replace(0, 0, sizes.flat_map(size => List.filled(size, false) + [true]))
+  var editor = Editor.new(sizes)
   var display = Display.new(editor.document(), width)
   display.pan_to(at % (editor.text.size + 1))
   before = copy display.window()
@@ -127,31 +91,4 @@ test "edits on both sides of the window, all in one version, leave the same cell
 
   display.set_document(editor.document(), none)
   expect display.window() == window
-}
-
-test "deleting backward brings the text before the caret into view, if there's room" (
-  sizes: WordSizes,
-  width: TextCells,
-  word: Position,
-  deletions: List<Few>,
-) {
-  var editor = Editor {}
-  editor.replace(0, 0, sizes.flat_map(size => List.filled(size, false) + [true]))
-  var display = Display.new(editor.document(), width)
-
-  // The caret is on a space or at the end, so its cell needs no others beside it.
-  var caret = editor.text.size
-  if word < sizes.size { caret = sizes[..word + 1].sum(size => size + 1) - 1 }
-  display.set_caret(caret)
-  for count in deletions {
-    was_first = display.window()[0].source.start == caret
-    start = max(caret - count - 1, 0)
-    editor.replace(start, caret, [])
-    caret = start
-    display.set_document(editor.document(), caret)
-    var probe = copy display
-    if was_first and display.window()[0].source.start == caret and probe.pan(:back) {
-      expect probe.window().size == width
-    }
-  }
 }
