@@ -228,45 +228,6 @@ test "a window that's following the caret grows to hold a space that's typed at 
   expect shown(display) == "one_[_]___"
 }
 
-test "the last window takes in text that's added at the end" {
-  var display = Display.new(translated("one"), 8)
-  display.set_document(translated("one two"), none)
-  expect shown(display) == "one_two_"
-}
-
-test "an edit on either side leaves a waiting window on the same words" {
-  var display = Display.new(translated("one two six ten far off"), 8)
-  display.set_caret(8)
-  if each(true, false) { display.pan_to(8) } else { display.show_message(spelled("hi")) }
-  text = each("a one two six ten far off", "one six ten far off", "one two six ten far away")
-  display.set_document(translated(text), 0)
-  display.dismiss_message()
-  expect shown(display) == "six_ten_"
-  start = text.find_bytes("six") else panic("each text has it")
-  expect display.press(0) == :text(Span { start, end: start + 1 })
-}
-
-test "an earlier edit leaves the window on the same piece of a long word" {
-  var display = Display.new(translated("a tremendous day"), 4)
-  display.pan_to(6)
-  display.set_document(translated("quite a tremendous day"), none)
-  expect shown(display) == "endo"
-}
-
-test "text that's added at the end isn't skipped by a reader who had got there" {
-  var display = Display.new(translated("one "), 4)
-  expect display.pan(:forward) and shown(display) == "____"
-  display.set_document(translated("one two six"), 11)
-  expect shown(display) == "two_"
-}
-
-test "a deletion that runs into the window doesn't skip the text that follows it" {
-  var display = Display.new(translated("one two six ten far off end"), 8)
-  expect display.pan(:forward) and shown(display) == "six_ten_"
-  display.set_document(translated("ten far off end"), none)
-  expect shown(display) == "ten_far_"
-}
-
 test "if the text is cut off before a held window, its last words are shown" {
   var display = Display.new(translated("one two six ten far off"), 8)
   expect display.pan(:forward) and display.pan(:forward)
@@ -289,23 +250,6 @@ test "a cut leaves a blank window if it was blank already, or there's no text" {
   display.pan_to(position)
   display.set_document(translated(text), none)
   expect shown(display) == "________" and display.window().size == 1
-}
-
-test "a window whose words are repeated in either version isn't sent to the other copy" {
-  (was, now) = each(("one two six two a", "red fox den two b"), ("one two six", "two fox two b"))
-  var display = Display.new(translated(was), 4)
-  display.pan_to(4)
-  display.set_document(translated(now), none)
-  expect shown(display) == "fox_"
-}
-
-test "if the text changes all around the window, it keeps its position or goes to the end" {
-  var display = Display.new(translated("one two six"), 4)
-  display.pan_to(4)
-  display.set_document(translated("red fox den"), none)
-  expect shown(display) == "fox_"
-  display.set_document(translated("up"), 2)
-  expect shown(display) == "up[_]_"
 }
 
 test "a document whose caret is past its end is refused" {

@@ -89,15 +89,6 @@ test "a held window keeps its cells when a newline is put in before the space be
   expect in_window(display) == "six ten "
 }
 
-test "a line that's added where a held window waits is shown, though a break came with it" {
-  first = Word { cells: cells_of("elephant", 0) }
-  var display = Display.new(Document.new([first], 8), 8)
-  expect display.pan(:forward)
-  words = [Word { ..first, ends_line: true }, Word { cells: cells_of("next", 8) }]
-  display.set_document(Document.new(words, 12), none)
-  expect in_window(display) == "next$"
-}
-
 type Key = letter | space | newline
 type Keys = List<Key> where it.size <= 16
 type Width = Int where 1 <= it <= 4

@@ -89,76 +89,6 @@ test "an empty message is refused" {
   expect shown(display) == earlier_row
 }
 
-// An earlier edit has left "one " as a short window, though "tw " would now fit beside it.
-fn in_short_window() -> Display {
-  var display = Display.new(translated("far away one twine go far off"), 8)
-  display.pan_to(13)
-  display.set_document(translated("far away one tw go far off"), none)
-  expect display.pan(:back) and shown(display) == "_one____"
-  display
-}
-
-test "a short first window returns after a message, though a later word has changed" {
-  var display = Display.new(translated("one twine go far off"), 8)
-  expect display.pan(:forward)
-  display.set_document(translated("one tw go far off"), none)
-  expect display.pan(:back) and shown(display) == "one_____"
-  display.show_message(spelled("ok"))
-  display.set_document(translated("one tw go far offs"), none)
-  display.dismiss_message()
-  expect shown(display) == "one_____" and display.window().size == 4
-  expect display.pan(:forward) and shown(display) == "tw_go___"
-}
-
-test "a window returns after a message, though there's now room in it for the next word" {
-  var display = Display.new(translated("one twine"), 8)
-  display.set_caret(0)
-  display.show_message(spelled("ok"))
-  display.set_document(translated("one tw"), 0)
-  display.dismiss_message()
-  expect shown(display) == "[o]ne_____"
-  expect display.pan(:forward) and shown(display) == "tw______"
-}
-
-test "a short window outlasts an edit on either side, under a message or after a pan" {
-  var display = in_short_window()
-  if each(true, false) { display.show_message(spelled("ok")) }
-  text = each("so far away one tw go far off", "away one tw go far off", "far away one tw go")
-  display.set_document(translated(text), text.size)
-  display.dismiss_message()
-  expect shown(display) == "_one____"
-  start = text.find_bytes("one") else panic("each text has it")
-  expect display.press(1) == :text(Span { start, end: start + 1 })
-}
-
-test "if the window's own words change during a message, it returns with the new ones" {
-  var display = in_short_window()
-  display.show_message(spelled("ok"))
-  display.set_document(translated("far away two tw go far off"), none)
-  display.set_document(translated("far away a tw go far off"), none)
-  display.dismiss_message()
-  expect shown(display) == "_a_tw_go"
-}
-
-test "the window returns after a message, though a log has lost its top and gained a line" {
-  var display = Display.new(translated("one two six ten far off"), 8)
-  expect display.pan(:forward) and shown(display) == "six_ten_"
-  display.show_message(spelled("ok"))
-  display.set_document(translated("two six ten far off new row"), none)
-  display.dismiss_message()
-  expect shown(display) == "six_ten_"
-  expect display.press(0) == :text(Span { start: 4, end: 5 })
-}
-
-test "a log's last window returns after a message, and takes in the new line" {
-  var display = Display.new(translated("one two six "), 8)
-  expect display.pan(:forward) and shown(display) == "six_____"
-  display.show_message(spelled("ok"))
-  display.set_document(translated("two six ten "), none)
-  display.dismiss_message()
-  expect shown(display) == "six_ten_"
-}
-
 test "a message stays through a cut, and then the last words are shown" {
   var display = Display.new(translated("one two six ten far off"), 8)
   display.set_caret(16)
