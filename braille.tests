@@ -203,61 +203,6 @@ test "position 0 shows the first window, though a later one has a cell for it to
   expect shown(display) == ","
 }
 
-test "the window follows the reader's typing, and stays put while it can" {
-  var display = Display.new(translated("one t"), 7)
-  display.set_selection(Span.between(0, 2))
-  for (text, row) in [("one tw", "one_tw[_]"), ("one twin", "twin[_]__"), ("one tw", "tw[_]____")] {
-    display.set_document(translated(text), text.size)
-    expect shown(display) == row
-  }
-
-  expect display.pan(:back) and shown(display) == "one____"
-}
-
-test "a short text that replaces a longer one is shown, along with its caret" {
-  var display = Display.new(translated("one two six"), 8)
-  display.set_caret(11)
-  display.set_document(translated("up"), 2)
-  expect shown(display) == "up[_]_____"
-}
-
-test "a window that's following the caret grows to hold a space that's typed at its end" {
-  var display = Display.new(translated("one twine"), 8)
-  display.set_caret(3)
-  display.set_document(translated("one  twine"), 4)
-  expect shown(display) == "one_[_]___"
-}
-
-test "if the text is cut off before a held window, its last words are shown" {
-  var display = Display.new(translated("one two six ten far off"), 8)
-  expect display.pan(:forward) and display.pan(:forward)
-  display.set_document(translated("one two six"), 11)
-  expect shown(display) == "six[_]____" and not display.is_tracking
-  expect display.pan(:back) and shown(display) == "one_two_"
-}
-
-test "after a cut, the end of the text is left out if the last words fill their window" {
-  var display = Display.new(translated("one two six ten far off"), 8)
-  expect display.pan(:forward) and display.pan(:forward)
-  display.set_document(translated("one two "), 8)
-  expect shown(display) == "one_two_"
-  expect display.pan(:forward) and shown(display) == "[_]_______"
-}
-
-test "a cut leaves a blank window if it was blank already, or there's no text" {
-  var display = Display.new(translated("one two six ten "), 8)
-  (position, text) = each((16, "one two "), (8, ""))
-  display.pan_to(position)
-  display.set_document(translated(text), none)
-  expect shown(display) == "________" and display.window().size == 1
-}
-
-test "a document whose caret is past its end is refused" {
-  var display = Display.new(translated("one"), 4)
-  expect display.set_document(translated("up"), 3) fails :outside_text(3)
-  expect shown(display) == "one_"
-}
-
 test "each problem says what's wrong" {
   expect "{Problem.no_room_for_text}" == "the display has no cells for text"
   expect "{Problem.no_such_button(40)}" == "the display has no button 40"

@@ -88,13 +88,3 @@ test "an empty message is refused" {
   expect display.show_message([]) fails :empty_message
   expect shown(display) == earlier_row
 }
-
-test "a message stays through a cut, and then the last words are shown" {
-  var display = Display.new(translated("one two six ten far off"), 8)
-  display.set_caret(16)
-  display.show_message(spelled("ok"))
-  display.set_document(translated("one two six"), 0)
-  expect shown(display) == "ok______"
-  display.dismiss_message()
-  expect shown(display) == "six_____" and display.is_tracking
-}

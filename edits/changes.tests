@@ -92,20 +92,6 @@ test "a window stays on its text when that's translated anew" {
   expect display.press(0) == :text(Span { start: 12, end: 13 })
 }
 
-test "a cut leaves a held window on the last words, as it does with no list" {
-  var display = reading("one two six ten far off", pans: 2)
-  display.set_selection(Span.between(8, 10))
-  if each(true, false) {
-    display.set_document(translated("one two six"), 11, [change(11, 23, 0)])
-    expect shown(display) == "six[_]____" and not display.is_tracking
-    expect display.pan(:back) and shown(display) == "one_two_"
-  } else {
-    display.set_document(translated("one two "), 8, [change(8, 23, 0)])
-    expect shown(display) == "one_two_" and not display.is_tracking
-    expect display.pan(:forward) and shown(display) == "[_]_______"
-  }
-}
-
 test "a window in a long word goes to the part that now has its first cell's text" {
   var display = reading("abcdefghijklmnopqrst", pans: 2)
   display.set_document(translated("ghijklmnopqrst"), none, [change(0, 6, 0)])

@@ -5,7 +5,7 @@
 // of text that was read. Those are matched, in order, with the ones in the earlier version's gap.
 
 import ../braille { Dots, blank }
-import ../document { Cell, Document, Span }
+import ../document { Cell, Document }
 import ./changes as changing { Change, Revision, end_of_put_in, moved }
 import ./spans { Spans }
 

@@ -1,6 +1,6 @@
 // Edits a text in which every cell has dots of its own, and gives no list of changes.
 
-import braille { Cell, Direction, Display }
+import braille { Direction, Display }
 import ./unique_text { Editor, WordSizes }
 
 type Few = Int where 0 <= it <= 4
