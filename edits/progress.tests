@@ -1,7 +1,8 @@
-// Edits near text that's repeated, or cells that stand for no text.
+// Edits near text that's repeated, or cells that stand for no text. tests/rows.tests generates
+// such edits.
 
 import ../braille { Change, Display }
-import ../samples { change, drawn, in_window, spelled }
+import ../samples { bulleted, change, drawn, in_window, reading, shown, spelled }
 
 // Goes to a line, pans forward, and then makes the edit. Returns the window and its line.
 fn after_edit(was: Str, line: Int, now: Str, changes: [Change], pans: Int = 0) -> Text {
@@ -90,6 +91,35 @@ test "an empty line that's filled is shown, and one that's deleted gives way to 
   expect after_edit("one||end|", 1, "one|new|end|", [change(3, 3, 3)]) == "new| in 1"
   expect after_edit("one|||end|", 2, "one||new|end|", [change(3, 3, 3)]) == "new| in 2"
   expect after_edit("one||end|", 1, "one|end|", []) == "end| in 1"
+}
+
+test "a bullet that the reader has passed stays behind them" {
+  var display = Display.new(bulleted(["welcome ", "all"]), 8)
+  expect display.pan(:forward) and shown(display) == "welcome_"
+  display.set_document(bulleted(["goodbye ", "all"]), none, [change(0, 7, 7)])
+  expect shown(display) == "goodbye_"
+}
+
+test "the next item's bullet is shown when the window's own item is deleted" {
+  var display = Display.new(bulleted(["welcome ", "all"]), 8)
+  expect display.pan(:forward) and shown(display) == "welcome_"
+  display.set_document(bulleted(["all"]), none, [change(0, 8, 0)])
+  expect shown(display) == "0_all___"
+}
+
+test "a window keeps its own bullet when the item before it is emptied or deleted" {
+  var display = Display.new(bulleted(["first ", "all"]), 8)
+  expect display.pan(:forward) and shown(display) == "0_all___"
+  edited = if each(true, false) { bulleted(["", "all"]) } else { bulleted(["all"]) }
+  display.set_document(edited, none, [change(0, 6, 0)])
+  expect shown(display) == "0_all___"
+}
+
+test "an item that's put in at the window's start is shown with its bullet" {
+  var display = reading("one two six")
+  display.pan_to(0)
+  display.set_document(bulleted(["first one two six"]), none, [change(0, 0, 6)])
+  expect shown(display) == "0_first_"
 }
 
 test "what follows a deletion has its own bullet, even if that's renumbered" {

@@ -1,21 +1,10 @@
-// Edits a text whose dots repeat, and tells the display what changed. Each character has an id that
-// the display never sees, so the test knows which ones are under the reader's fingers.
+// Edits a text whose dots repeat, and tells the display what changed. The characters' ids say which
+// ones are under the reader's fingers.
 
-import braille { Cell, Change, Direction, Display, Document, Span, Word }
+import braille { Change, Direction, Display, Span }
+import ./repeating_text { Edit, Editor, Edits, Few, Kinds, Typed, deletes, replaces }
 
-type Few = Int where 0 <= it <= 6
-type Gap = Int where 0 <= it <= 12
 type TextCells = Int where 1 <= it <= 8
-
-// A capital takes two cells, a tab two spaces, and markup none. A percent sign is written first in
-// its word. An item is a letter that has a bullet before it, which stands for no text.
-type Kind = letter | space | newline | capital | tab | markup | percent | item
-type Kinds = List<Kind> where it.size <= 30
-type Typed = List<Kind> where it.size <= 4
-
-// Each edit begins this far after the one before, so they often touch, or else ends the text.
-data Edit { gap: Gap?, removed: Few, typed: Typed }
-type Edits = List<Edit> where it.size <= 4
 
 type Step =
   | pan(Direction)
@@ -26,61 +15,6 @@ type Step =
   | scroll(Few, Typed)
 
 type Steps = List<Step> where it.size <= 12
-
-data Sign { id: Int, kind: Kind }
-data Editor { text: List<Sign> = [], signs_made: Int = 0 }
-
-// One of a character's cells. The cell for the end of the text has the id -1.
-data Origin { id: Int, part: Int }
-
-fn Editor.new(kinds: [Kind]) -> Editor {
-  text = List.filled_by(kinds.size, id => Sign { id, kind: kinds[id] })
-  Editor { text, signs_made: kinds.size }
-}
-
-// Makes the edits, and returns the changes to report.
-fn Editor.apply(edit self, edits: [Edit]) -> List<Change> {
-  var text = List<Sign>(), changes = List<Change>(), done = 0
-  for Edit { gap, removed, typed } in edits {
-    start = min(done + (gap else max(@text.size - removed - done, 0)), @text.size)
-    end = min(start + removed, @text.size)
-    text.extend(@text[done..start])
-    text.extend(List.filled_by(typed.size, i => Sign { id: @signs_made + i, kind: typed[i] }))
-    changes.push(Change { span: Span { start, end }, size: typed.size })
-    @signs_made += typed.size
-    done = end
-  }
-
-  @text = text + @text[done..]
-  changes
-}
-
-fn Editor.document(self) -> Document {
-  var words = List<Word>(), cells = List<Cell>()
-  for start, sign in @text {
-    cell = Cell { dots: 1, source: Span { start, end: start + 1 } }
-    space = Cell { ..cell, dots: braille.blank }
-    match sign.kind {
-      :letter => cells.push(cell)
-      :space => words.push(Word { cells: replace(edit cells, []), spaces: [space] })
-      :newline =>
-        words.push(Word { cells: replace(edit cells, []), spaces: [space], ends_line: true })
-      :capital => cells.extend([Cell { ..cell, dots: 2 }, cell])
-      :tab => words.push(Word { cells: replace(edit cells, []), spaces: [space, space] })
-      :markup => {}
-      :percent => cells.insert(0, Cell { ..cell, dots: 3 })
-      :item => {
-        bullet = Cell { dots: 4, source: Span { start, end: start } }
-        words.extend([Word { cells: replace(edit cells, [cell]) }, Word { cells: [bullet] }])
-      }
-    }
-  }
-
-  Document.new(words + [Word { cells }], @text.size)
-}
-
-fn deletes(change: Change) -> Bool { change.span.start < change.span.end }
-fn replaces(change: Change) -> Bool { deletes(change) and change.size > 0 }
 
 // The changes as a reader thinks of them, with one replacement for a deletion and an insertion
 // that touch.
@@ -105,6 +39,9 @@ fn as_edits(changes: [Change]) -> List<Change> {
 
   edits
 }
+
+// One of a character's cells. The cell for the end of the text has the id -1.
+data Origin { id: Int, part: Int }
 
 // What the test knows of a display.
 data View { origins: List<Origin>, joined: List<Bool>, start: Int, end: Int }
@@ -137,7 +74,7 @@ fn View.words(self, start: Int, end: Int) -> List<(Origin, Bool)> {
 }
 
 // Makes the edits, and checks that they disturbed the reader no more than they had to.
-fn revise(edit display: Display, edit editor: Editor, edits: [Edit]) {
+fn check_edits(edit display: Display, edit editor: Editor, edits: [Edit]) {
   was = view(display, editor)
   sources = display.document.cells[was.start..was.word_end(was.end)].map(cell => cell.source)
   position = sources[0].start
@@ -216,66 +153,16 @@ test "listed changes skip no unread text, and leave a window alone if its words 
       :pan(direction) => _ = display.pan(direction)
       :pan_to_end => while display.pan(:forward) {}
       :resize(cells) => display.set_layout(cells, 0, :left)
-      :revise(edits) => revise(edit display, edit editor, edits)
+      :revise(edits) => check_edits(edit display, edit editor, edits)
       :revise_under_message(edits) => {
         display.show_message([1])
-        revise(edit display, edit editor, edits)
+        check_edits(edit display, edit editor, edits)
         expect display.press(0) == :message
       }
-      :scroll(removed, typed) => revise(edit display, edit editor, [
+      :scroll(removed, typed) => check_edits(edit display, edit editor, [
         Edit { gap: 0, removed, typed: [] },
         Edit { gap: none, removed: 0, typed },
       ])
     }
   }
-}
-
-// The ways that a diff can list a replacement.
-type Listing = whole | deletion_first | insertion_first
-
-fn parts_of(change: Change, listing: Listing) -> List<Change> {
-  Change { span, size } = change
-  deletion = Change { span, size: 0 }
-  (start, end) = (Span { ..span, end: span.start }, Span { ..span, start: span.end })
-  match listing {
-    :whole => [change]
-    :deletion_first => [deletion, Change { span: end, size }]
-    :insertion_first => [Change { span: start, size }, deletion]
-  }
-}
-
-test "a replacement has the same effect however it's listed" (
-  kinds: Kinds,
-  width: TextCells,
-  pans: Few,
-  edits: Edits,
-  listings: [Listing; 4],
-  has_empty_changes: Bool,
-  caret: Gap?,
-) {
-  var editor = Editor.new(kinds)
-  var display = Display.new(editor.document(), width)
-  for _ in 0..pans { _ = display.pan(:forward) }
-  if caret is not none { display.follow_caret() }
-  changes = editor.apply(edits).filter(change => change.size > 0 or deletes(change))
-  var parts = List<Change>()
-  for index, change in changes {
-    // A plain change that touches this one could be paired with its first part.
-    is_apart = changes.get(index - 1)?.span.end != change.span.start or replaces(changes[index - 1])
-    for part in parts_of(
-      change,
-      if is_apart and replaces(change) { listings[index] } else { :whole },
-    ) {
-      parts.push(part)
-      if has_empty_changes {
-        parts.push(Change { span: Span { ..part.span, start: part.span.end }, size: 0 })
-      }
-    }
-  }
-
-  position = caret.map(at => Size(min(at, editor.text.size)))
-  var other = copy display
-  display.set_document(editor.document(), position, changes)
-  other.set_document(editor.document(), position, parts)
-  expect other == display
 }
