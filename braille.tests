@@ -1,4 +1,4 @@
-import ./samples { bulleted, shown, spelled, translated }
+import ./samples { bulleted, drawn, in_window, shown, spelled, translated }
 
 test "panning goes from word to word, and stops at each end" {
   var display = Display.new(translated("Over the hills"), 8)
@@ -119,6 +119,17 @@ test "a button on the second half of a split sign doesn't send the window back" 
   expect display.press(0) == :text(Span { start: 1, end: 2 })
   display.set_caret(1)
   expect shown(display) == "[b]a"
+}
+
+test "the caret stays on a repeat of its text that's in view, and otherwise goes to the first" {
+  var display = Display.new(drawn("age/ann/bob/(age)[ ]41"), 8)
+  display.pan_to_line(3)
+  expect display.press(0) == :text(Span { start: 0, end: 1 })
+  display.set_caret(0)
+  expect shown(display) == "[a]ge_41__" and display.line() == 3
+  display.set_caret(4)
+  display.set_caret(0)
+  expect in_window(display) == "age/" and display.line() == 0
 }
 
 test "a caret past the end of the text is refused" {

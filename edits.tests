@@ -3,12 +3,31 @@
 // cut are in layout.tests.
 
 import ./braille { Display, Span }
-import ./samples { shown, translated }
+import ./samples { change, in_window, opened, shown, spelled, translated }
 
 test "a document whose caret is past its end is refused" {
   var display = Display.new(translated("one"), 4)
   expect display.set_document(translated("up"), 3) fails :outside_text(3)
   expect shown(display) == "one_"
+}
+
+test "a message and its deadline outlast an edit" {
+  var display = opened("one/two/six")
+  display.pan_to_line(1)
+  now = Clock.monotonic()
+  display.show_message(spelled("ok"), now + 2s)
+  display.set_document(translated("new/one/two/six"), none, [change(0, 0, 4)])
+  display.tick(now + 1s)
+  expect shown(display) == "ok______" and display.line() == 2
+  display.tick(now + 2s)
+  expect not display.has_message() and shown(display) == "two_____" and in_window(display) == "two/"
+}
+
+test "a paragraph that an edit makes can be moved to" {
+  var display = opened("one/two/six")
+  expect not display.pan_paragraph(:forward)
+  display.set_document(translated("one/two//six"), none, [change(8, 8, 1)])
+  expect display.pan_paragraph(:forward) and in_window(display) == "six$" and display.line() == 3
 }
 
 test "the window follows the reader's typing, and stays put while it can" {

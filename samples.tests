@@ -1,7 +1,7 @@
 // The helpers that tests share: documents that are easy to write, displays that show them, and ways
 // to read a display back as text.
 
-import ./braille { Cell, Change, Display, Document, Dots, Options, Span, Word }
+import ./braille { BadLink, Cell, Change, Display, Document, Dots, Options, Span, Word }
 
 // A cell's dots 1 to 6 are its character's index here, which leaves dots 7 and 8 for the marks.
 const alphabet = "_abcdefghijklmnopqrstuvwxyz0123456789,!%"
@@ -79,12 +79,12 @@ pub fn bulleted(items: [Text]) -> Document {
 
 // Has a cell for each character. A "/" is a newline, and a "|" is a line's end that stands for no
 // text. Nor do the cells in square brackets. Those in round brackets repeat the first place where
-// the text has the same characters.
+// the text has the same characters. Angle brackets hold markup, which is text that has no cells.
 pub fn drawn(picture: Str) -> Document {
   var text = "", signs = List<Sign>(), group = "", opener: u8? = none
   for char in picture.bytes {
     here = Span { start: text.size, end: text.size }
-    if char is '[' | '(' {
+    if char is '[' | '(' | '<' {
       opener = char
     } else if char == ')' {
       start = text.find_bytes(group) else panic("it repeats earlier text")
@@ -94,10 +94,12 @@ pub fn drawn(picture: Str) -> Document {
       }
 
       opener = none
-    } else if char == ']' {
+    } else if char is ']' | '>' {
       opener = none
     } else if opener == '(' {
       group.push(char)
+    } else if opener == '<' {
+      text.push(char)
     } else if opener == '[' or char == '|' {
       signs.push(Sign { char, source: here })
     } else {
@@ -133,11 +135,17 @@ pub fn typing(text: Str, caret: Size, width: Size = 8) -> Display {
 
 // Gives a new text, and tries it both with its list of changes and with none. The arguments are in
 // the order of `set_document`'s.
-pub fn revise(edit display: Display, text: Str, caret: Size?, changes: [Change]) {
+pub fn revise(
+  edit display: Display,
+  text: Str,
+  caret: Size?,
+  changes: [Change],
+  translate: fn(Str) -> Document fails BadLink = translated,
+) {
   if each(true, false) {
-    display.set_document(translated(text), caret, changes)
+    display.set_document(translate(text), caret, changes)
   } else {
-    display.set_document(translated(text), caret)
+    display.set_document(translate(text), caret)
   }
 }
 

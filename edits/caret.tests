@@ -3,8 +3,8 @@
 
 import ../braille { Display, Document, Word }
 import ../samples {
-  cells_of, change, in_window, opened, reading, revise, shown, translated, typing, whereabouts,
-  windows_of,
+  cells_of, change, drawn, in_window, opened, reading, revise, shown, translated, typing,
+  whereabouts, windows_of,
 }
 import ../tests/unique_text { Editor, WordSizes }
 
@@ -52,6 +52,22 @@ test "a window that the reader panned to keeps its start through that backspace"
   expect display.pan(:forward)
   revise(edit display, "we saw th cat", 9, [change(9, 10, 0)])
   expect in_window(display) == " cat$"
+}
+
+test "a backspace is felt after a pan, if the caret is asked for first" {
+  var display = typing("we saw the cat", 10)
+  expect display.pan(:back) and display.pan(:forward)
+  display.follow_caret()
+  revise(edit display, "we saw th cat", 9, [change(9, 10, 0)])
+  expect in_window(display) == "th cat$" and shown(display) == "th[_]cat__"
+}
+
+test "a backspace is felt though hidden markup lies between it and the window" {
+  var display = Display.new(drawn("one twin<xxx> far"), 8)
+  display.set_caret(8)
+  expect shown(display) == "[_]far____"
+  revise(edit display, "one twi<xxx> far", 7, [change(7, 8, 0)], drawn)
+  expect in_window(display) == "one twi " and shown(display) == "one_twi[_]"
 }
 
 test "a backspace is felt though a count of characters changes with it" {

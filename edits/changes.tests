@@ -2,7 +2,7 @@
 // for a reader who's waiting at the end of the text.
 
 import ../braille { Display }
-import ../samples { change, in_window, reading, shown, spelled, translated }
+import ../samples { change, in_window, reading, shown, spelled, translated, typing }
 import ../tests/repeating_text { Editor, Edits, Few, Kinds, deletes, replaces }
 
 test "changes that couldn't have made the new text are refused" {
@@ -141,6 +141,20 @@ test "a replacement at the end is shown from the word where it begins" {
   var display = reading("one two busy/", pans: 2)
   display.set_document(translated("one two bust/"), none, [change(11, 13, 2)])
   expect in_window(display) == "bust/"
+}
+
+test "a replacement at the end of a long word is shown from that part of it" {
+  var display = reading("abcdefghijkl/", pans: 2)
+  expect in_window(display) == "$"
+  display.set_document(translated("abcdefghijxy/"), none, [change(10, 13, 3)])
+  expect in_window(display) == "ijxy/" and display.line() == 0
+}
+
+test "a window that's following the caret at the end isn't taken back to a replacement" {
+  var display = typing("one/busy/", 9)
+  display.set_document(translated("one/done/failed/"), 16, [change(4, 9, 12)])
+  expect in_window(display) == "$" and shown(display) == "[_]_______" and display.line() == 3
+  expect display.pan(:back) and in_window(display) == "failed/"
 }
 
 test "a reader stays at the end after a plain deletion, or a replacement that ends sooner" {
