@@ -7,12 +7,11 @@ must only panic explicitly
 
 part dots
 
-import ./document as documents { cuts_are_kept }
+import ./document as documents { cuts_are_kept, end_without_end_cell }
 import ./edits/caret as carets { deletes_text_before, is_deleting }
 import ./edits/changes as changing { Revision, are_possible, changes_to_follow }
 import ./edits/listed as listing {
-  end_without_end_cell, follow_changes, has_own_words, has_same_words, is_place_after,
-  window_is_whole,
+  follow_changes, has_own_words, has_same_words, is_place_after, window_is_whole,
 }
 import ./edits/progress { is_unread }
 import ./layout as layouts { Layout }
@@ -525,7 +524,7 @@ pub fn Display.set_document(
   }
 
   is_held = caret is none or not @is_tracking or @has_message()
-  is_past_text = @windows.start() == @document.cells.size - 1
+  is_past_text = @windows.start() == @document.end_cell_index()
   revision = changes.map(
     given => Revision.new(
       changes_to_follow(given, @document.text_size, is_held and is_past_text),
@@ -559,7 +558,7 @@ pub fn Display.set_document(
     // in view, and gives up its start if that would hide what the reader is deleting, or leave it
     // no text. Any other is being held for the reader, and has to keep both of its ends.
     if not is_held {
-      gives_way = hides_deletion or place == document.cells.size - 1
+      gives_way = hides_deletion or place == document.end_cell_index()
       @windows = Windows.new(
         document.joined,
         document.line_starts,
@@ -567,7 +566,7 @@ pub fn Display.set_document(
         if gives_way { 0 } else { place },
         cuts_at_place: cuts_at_place,
       )
-    } else if place == document.cells.size - 1 and not is_past_text {
+    } else if place == document.end_cell_index() and not is_past_text {
       // Its text was cut off, and a blank display would feel like an empty document.
       @windows = Windows.new(document.joined, document.line_starts, @layout.text_cells())
       @windows.show(max(place - 1, 0))

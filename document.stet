@@ -23,6 +23,9 @@ internal fn Span.size(self) -> Size { @end - @start }
 // for no text, such as a list's bullet, has an empty source at the place where it belongs.
 pub data Cell { dots: Dots, source: Span }
 
+// Any cell that stands for no text is called a label, whether it's a bullet or a line's end.
+internal fn Cell.is_label(self) -> Bool { @source.size() == 0 }
+
 // A cell is selected if any of its text is. One that has no text goes with the text that follows.
 pub fn Cell.is_selected(self, selection: Span) -> Bool {
   claim result == any position in selection.start..selection.end {
@@ -139,6 +142,17 @@ fn find_paragraphs(line_starts: [Size], are_blank: [Bool]) -> List<Size> {
   starts
 }
 
+// The index of the cell for the end of the text.
+internal fn Document.end_cell_index(self) -> Size { @cells.size - 1 }
+
+// Where a window ends, leaving out the cell for the end of the text unless that's all it has. More
+// text may come there, which doesn't change the words before it.
+pub fn end_without_end_cell(document: Document, start: Int, end: Int) -> Int {
+  require 0 <= start < end <= document.cells.size
+
+  if end == document.cells.size and end > start + 1 { end - 1 } else { end }
+}
+
 // The number of the line that a cell is in.
 internal fn Document.line_of(self, cell: Size) -> Size {
   claim result < @line_starts.size and @line_starts[result] <= cell
@@ -178,7 +192,7 @@ internal fn Document.locate(self, position: Size, start: Size, end: Size) -> Siz
 
   // A translator may reorder signs, as in writing "5%" with the percent sign first, so the cells
   // can't be searched by halves. `next` is the cell for the nearest later text that's been seen.
-  var next = @cells.size - 1
+  var next = @end_cell_index()
   for index, cell in @cells {
     if cell.source.has(position) { return index }
     if position <= cell.source.start < @cells[next].source.start { next = index }
@@ -210,13 +224,13 @@ internal fn Document.follow_end(
 }
 
 // The first of the cells in a row that have the same text as this one, as a capital's two do. A
-// cell with no text stands alone.
+// label stands alone.
 internal fn Document.first_with_text_of(self, cell: Size) -> Size {
   require cell < @cells.size
   claim result <= cell
 
+  if @cells[cell].is_label() { return cell }
   source = @cells[cell].source
-  if source.size() == 0 { return cell }
   (@cells[..cell].find_last_where(other => other.source != source) else -1) + 1
 }
 

@@ -109,9 +109,17 @@ pub fn word_around(joined: [Bool], cell: Size) -> (Size, Size) {
   require cell < joined.size
   claim result.0 == start_of_word(joined, cell) and result.1 == end_of_word(joined, cell + 1)
 
-  start = joined[..cell + 1].find_last_where(is_joined => not is_joined) else 0
-  rest = joined[cell + 1..]
-  (start, cell + 1 + (rest.find(false) else rest.size))
+  words_around(joined, cell, cell + 1)
+}
+
+// Widens the cells from `start` up to `end` to whole words.
+pub fn words_around(joined: [Bool], start: Size, end: Size) -> (Size, Size) {
+  require start < end <= joined.size
+  claim result.0 == start_of_word(joined, start) and result.1 == end_of_word(joined, end)
+
+  first = joined[..start + 1].find_last_where(is_joined => not is_joined) else 0
+  rest = joined[end..]
+  (first, end + (rest.find(false) else rest.size))
 }
 
 // Whether a window can run from `start` up to `end` without splitting the word that's there, unless

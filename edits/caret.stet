@@ -50,7 +50,7 @@ fn just_before(earlier: Document, start: Size, end: Size) -> List<Size> {
   }
 
   var positions = List<Size>()
-  if earlier.cells[..start].last_where(cell => cell.source.size() > 0) is some(previous) {
+  if earlier.cells[..start].last_where(cell => not cell.is_label()) is some(previous) {
     positions.push(previous.source.end - 1)
   }
 
@@ -73,7 +73,7 @@ fn guess_deletion(earlier: Document, newer: Document, start: Size, caret: Size) 
   require start < earlier.cells.size and caret <= newer.text_size
 
   if newer.text_size >= earlier.text_size { return none }
-  last = min(earlier.cells.size, newer.cells.size) - 1
+  last = min(earlier.end_cell_index(), newer.end_cell_index())
   first_changed = earlier.cells[..last].common_prefix(newer.cells[..last]).size
   first_moved = earlier.cells.size - earlier.dots().common_suffix(newer.dots()).size
 

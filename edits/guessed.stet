@@ -28,9 +28,8 @@ internal fn Document.follow_edit(self, earlier: Document, start: Size, end: Size
   unchanged = @dots().common_suffix(earlier.dots()).size
   if rest <= unchanged { return @cells.size - rest }
 
-  // The cell for the end of the text is left out, since more text may have come. If the dots repeat
-  // in either version, what's found could be other text.
-  text_end = min(end, earlier.cells.size - 1)
+  // If the dots repeat in either version, what's found could be other text.
+  text_end = end_without_end_cell(earlier, start, end)
   if earlier.find_once(earlier, start, text_end) is not none
       and @find_once(earlier, start, text_end) is some(place) {
     // A copy in the unchanged ending would have been in the earlier version too, as a second one.

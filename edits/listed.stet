@@ -1,12 +1,11 @@
 // Finds the reader's place in a newer version of a document, from the caller's list of changes.
 //
 // Throughout, the reader's window was the earlier version's cells from `start` up to `end`. The
-// cells before it have been read, and the rest haven't. A label is a cell that stands for no text,
-// such as a bullet.
+// cells before it have been read, and the rest haven't.
 
 import ../braille { Dots }
-import ../document { Cell, Document, Span }
-import ../windows { end_of_word, may_cut, splits, start_of_word }
+import ../document { Cell, Document, Span, end_without_end_cell }
+import ../windows { end_of_word, may_cut, splits, start_of_word, words_around }
 import ./changes { Change, Revision, moved }
 import ./progress { Progress, is_ahead, is_unread }
 import ./spans { Spans }
@@ -39,14 +38,6 @@ pub fn follow_changes(
     else find_text(earlier, newer, revision, start)
 }
 
-// Where a window ends, leaving out the cell for the end of the text unless that's all it has. More
-// text may come there, which doesn't change the words before it.
-pub fn end_without_end_cell(document: Document, start: Int, end: Int) -> Int {
-  require 0 <= start < end <= document.cells.size
-
-  if end == document.cells.size and end > start + 1 { end - 1 } else { end }
-}
-
 // Returns where the window's first cell is now, if its words haven't changed. That includes any
 // parts of a long word that are outside it. Words that look like passed ones may be left unfound.
 fn find_words(
@@ -66,10 +57,8 @@ fn find_words(
   claim if is_unchanged(earlier, newer, revision.changes) { result == some(start) }
   claim never panics
 
-  first = earlier.joined[..start + 1].find_last_where(is_joined => not is_joined) else 0
-  last = end + (earlier.joined[end..].find(false) else 0)
+  (first, last) = words_around(earlier.joined, start, end)
   (cells, joined) = (earlier.cells[first..last].map(look_of), earlier.joined[first..last])
-  prove first == start_of_word(earlier.joined, start) and last == end_of_word(earlier.joined, end)
   prove start_of_word(earlier.joined, first) == first
   if any cell in first..last {
     revision.alters(earlier.cells[cell].source, is_begun(earlier, start, cell))
@@ -126,9 +115,9 @@ fn looks_passed(earlier: Document, revision: Revision, start: Size, end: Size) -
       and revision.follow(other.source.end) == moved_end
   })
 
-  if not has_twin or start == earlier.cells.size - 1 { return false }
+  if not has_twin or start == earlier.end_cell_index() { return false }
   read = Spans.new(passed.map(other => other.source))
-  earlier.cells[start..end].all(own => own.source.size() == 0 or read.overlaps(own.source))
+  earlier.cells[start..end].all(own => own.is_label() or read.overlaps(own.source))
 }
 
 // What a cell is recognized by. Its text is known by where it ends, which text that's put in before
@@ -219,7 +208,7 @@ fn find_text(earlier: Document, newer: Document, revision: Revision, start: Size
 fn has_unread_label(earlier: Document, revision: Revision, start: Size, position: Size) -> Bool {
   require start < earlier.cells.size and revision.old_size == earlier.text_size
 
-  ahead = earlier.cells[start..max(earlier.cells.size - 1, start + 1)]
+  ahead = earlier.cells[start..end_without_end_cell(earlier, start, earlier.cells.size)]
   if ahead.any(cell => is_label_for(cell, revision, position)) { return true }
   revision.put_in_at(position).size() > 0
     and not (start > 0 and is_label_for(earlier.cells[start - 1], revision, position))
@@ -228,7 +217,7 @@ fn has_unread_label(earlier: Document, revision: Revision, start: Size, position
 fn is_label_for(cell: Cell, revision: Revision, position: Size) -> Bool {
   require cell.source.end <= revision.old_size
 
-  cell.source.size() == 0 and revision.follow(cell.source.start) == position
+  cell.is_label() and revision.follow(cell.source.start) == position
 }
 
 // Returns the first label at a position, among the cells from `start` up to `end`. One that's

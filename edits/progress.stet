@@ -44,7 +44,7 @@ pub fn Progress.new(
   at_end = revision.put_in_at(revision.follow(revision.old_size))
   own = Spans.new(if earlier.is_repeat(start) { [at_end] } else { [spans[start], put_in] })
   end = newer.cells.find_where(cell => unread.overlaps(cell.source) or own.overlaps(cell.source))
-    else newer.cells.size - 1
+    else newer.end_cell_index()
   now = Gap {
     document: newer,
     start: end_of_read(newer.cells[..end], revision, behind, ahead),
@@ -53,7 +53,7 @@ pub fn Progress.new(
 
   first = earlier.first_with_text_of(start)
   last_read = Spans.new(newer.cells[..now.start].last_items(1).map(cell => cell.source))
-  rest = spans[start..earlier.cells.size - 1]
+  rest = spans[start..earlier.end_cell_index()]
   was = Gap {
     document: earlier,
     start: (spans[..first].find_where(span => last_read.overlaps(span)) else -1) + 1,
@@ -151,14 +151,14 @@ fn Gap.is_cut(self, line: Size, revision: Revision) -> Bool {
 fn is_gone(cell: Cell, revision: Revision) -> Bool {
   require cell.source.end <= revision.old_size
 
-  cell.source.size() > 0 and revision.follow_span(cell.source).size() == 0
+  not cell.is_label() and revision.follow_span(cell.source).size() == 0
 }
 
 // What a cell is matched by. That's where its text ends, or else a label's place and dots.
 data Mark { end: Size, label: Dots? }
 
 fn mark_of(cell: Cell) -> Mark {
-  Mark { end: cell.source.end, label: if cell.source.size() == 0 { cell.dots } else { none } }
+  Mark { end: cell.source.end, label: if cell.is_label() { cell.dots } else { none } }
 }
 
 // The marks that some of the earlier version's cells would have in the newer one.
