@@ -80,7 +80,7 @@ pub fn Document.new(words: [Word], text_size: Size) -> Document fails BadLink {
       and result.joined == words.flat_map(word => joins(word)) + [false]
   }
 
-  // A line begins at the top, after each marked word, and nowhere else.
+  // A line begins at the top, after each word that ends one, and nowhere else.
   claim if succeeds {
     every cell: Size { result.line_starts.has(cell) == is_line_start(words, cell) }
   }
@@ -347,7 +347,7 @@ pub spec fn joins(word: Word) -> [Bool] {
   range_list(0, word.cells.size + word.spaces.size).map(i => 0 < i < word.cells.size)
 }
 
-// Whether this is the index of the first cell, or of the one after a marked word's spaces.
+// Whether this is the index of the first cell, or of the one after a word that ends its line.
 pub spec fn is_line_start(words: [Word], cell: Int) -> Bool {
   cell == 0 or any k in 0..words.size { words[k].ends_line and cell == cell_count(words[..k + 1]) }
 }

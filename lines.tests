@@ -20,20 +20,20 @@ test "a newline that doesn't fit gets a window, as does the end of the text afte
     == ["|elephant in 0 of 3", "/| in 0 of 3", "|hi/| in 1 of 3", "|$| in 2 of 3"]
 }
 
-test "a mark needs no space, and never makes a line that has no cell" {
+test "a break needs no space, and never makes a line that has no cell" {
   ab = Word { cells: cells_of("ab", 0), ends_line: true }
   cd = Word { cells: cells_of("cd", 2) }
-  mark = Word { cells: [], ends_line: true }
+  only_break = Word { cells: [], ends_line: true }
   words: List<List<Word>> = [
-    [ab, mark, cd],
-    [mark, ab, cd],
-    [Word { ..ab, ends_line: false }, mark, cd],
+    [ab, only_break, cd],
+    [only_break, ab, cd],
+    [Word { ..ab, ends_line: false }, only_break, cd],
   ]
   document = Document.new(words[each(0..3)], 4)
   expect windows_of(Display.new(document, 8), whereabouts) == ["|ab| in 0 of 2", "|cd$| in 1 of 2"]
 }
 
-test "a document with no marks is one line, even if it's empty" {
+test "a document with no breaks is one line, even if it's empty" {
   expect windows_of(opened(""), whereabouts) == ["|$| in 0 of 1"]
   expect windows_of(opened("one two six ten far"), whereabouts)
     == ["|one two  in 0 of 1", "six ten  in 0 of 1", "far$| in 0 of 1"]

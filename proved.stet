@@ -168,7 +168,7 @@ spec fn differs_only_before(earlier: Document, edited: Document, start: Int) -> 
 
 spec fn dots_of(document: Document) -> [Dots] { document.cells.map(cell => cell.dots) }
 
-// No window has cells from both sides of the break after one of the caller's marked words.
+// No window has cells from both sides of the break after a word that ends its line.
 pub proof fn no_window_has_two_lines(display: Display, words: [Word], index: Size) {
   // This is what Document.new claims of its result.
   require every cell: Size {

@@ -188,7 +188,7 @@ pub fn in_window(display: Display) -> Text {
   text
 }
 
-// The window, and where it is. A bar marks each end of the line that the window has.
+// The window, and where it is. A bar is at each end of the line that the window has.
 pub fn whereabouts(display: Display) -> Text {
   (left, right) =
     (if display.begins_line() { "|" } else { "" }, if display.ends_line() { "|" } else { "" })

@@ -120,8 +120,10 @@ fn looks_passed(earlier: Document, revision: Revision, start: Size, end: Size) -
   earlier.cells[start..end].all(own => own.is_label() or read.overlaps(own.source))
 }
 
-// What a cell is recognized by. Its text is known by where it ends, which text that's put in before
-// it moves along.
+// What an unchanged cell is recognized by. Its text is known by where it ends, which text that's
+// put in before it moves along. The dots and the size have to match too, so a word that's
+// translated anew counts as changed. Cells that may have changed are matched by progress.stet's
+// `GapKey` instead.
 data Look { dots: Dots, end: Size, size: Size }
 
 fn look_of(cell: Cell) -> Look {
@@ -176,27 +178,28 @@ fn find_text(earlier: Document, newer: Document, revision: Revision, start: Size
 
   source = earlier.cells[start].source
   position = revision.follow(source.start)
-  Progress { ahead, passed } = Progress.new(earlier, newer, revision, start)
+  Progress { ahead, first_unpassed } = Progress.new(earlier, newer, revision, start)
   var place = if earlier.is_repeat(start) {
-    passed
+    first_unpassed
   } else {
-    max(newer.locate(position, 0, 0), passed)
+    max(newer.locate(position, 0, 0), first_unpassed)
   }
 
   // A translator may reorder signs, so the cells before that one can still have unread text.
-  if newer.cells[passed..place].find_where(cell => ahead.overlaps(cell.source)) is some(offset) {
-    place = passed + offset
+  if newer.cells[first_unpassed..place].find_where(cell => ahead.overlaps(cell.source))
+      is some(offset) {
+    place = first_unpassed + offset
   }
 
   if has_unread_label(earlier, revision, start, position) {
-    place = first_label(newer, position, passed, place, earlier.joined[start]) else place
+    place = first_label(newer, position, first_unpassed, place, earlier.joined[start]) else place
   }
 
   // The window may have begun partway through the cells for one piece of text.
   first = earlier.first_with_text_of(start)
   after = place + start - first
   if first == start or after >= newer.cells.size { return place }
-  if newer.cells[place..after] != followed(earlier.cells[first..start], revision) { return place }
+  if newer.cells[place..after] != relinked(earlier.cells[first..start], revision) { return place }
 
   is_same_text =
     newer.cells[after].source.has(position) and revision.put_in_at(position).size() == 0
@@ -243,7 +246,7 @@ fn first_label(
 }
 
 // The same cells, with their links moved to the new text.
-fn followed(cells: [Cell], revision: Revision) -> List<Cell> {
+fn relinked(cells: [Cell], revision: Revision) -> List<Cell> {
   proved require every cell in cells { cell.source.end <= revision.old_size }
 
   cells.map(cell => Cell { ..cell, source: revision.follow_span(cell.source) })

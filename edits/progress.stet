@@ -13,7 +13,7 @@ pub data Progress {
   // The text of the window and the cells after it, and any that was put in at its start.
   ahead: Spans,
   // The index in the newer version of the first cell that the reader hadn't passed.
-  passed: Size,
+  first_unpassed: Size,
 }
 
 // The reader's window began at the earlier version's cell `start`.
@@ -24,12 +24,12 @@ pub fn Progress.new(
   start: Size,
 ) -> Progress {
   require start < earlier.cells.size and revision.old_size == earlier.text_size
-  claim result.passed < newer.cells.size
+  claim result.first_unpassed < newer.cells.size
   claim every position: Int {
     result.ahead.has(position) == is_ahead(earlier, revision.changes, start, position)
   }
 
-  claim every cell in 0..result.passed {
+  claim every cell in 0..result.first_unpassed {
     not is_unread(earlier, revision.changes, start, newer.cells[cell])
   }
 
@@ -60,7 +60,7 @@ pub fn Progress.new(
     end: start + (rest.find_where(span => unread.overlaps(span)) else rest.size),
   }
 
-  Progress { ahead, passed: follow_cell(was, now, revision, first) }
+  Progress { ahead, first_unpassed: follow_cell(was, now, revision, first) }
 }
 
 // Returns the index after the last of these cells whose text was read, or replaced what was, and is
@@ -91,15 +91,15 @@ fn follow_cell(was: Gap, now: Gap, revision: Revision, cell: Size) -> Size {
   (own_line, line) = (was.document.line_of(cell), follow_line(was, now, revision, cell))
   start = max(now.document.line_starts[line], now.start)
   passed = was.document.cells[max(was.document.line_starts[own_line], was.start)..cell]
-  marks = now.document.cells[start..now.end].map(mark_of)
-  in_line = marks.first_items(now.document.line_end(line) - 1 - start)
-  end = start + end_of_match(followed(passed, revision), in_line)
-  if not was.is_cut(own_line, revision) { return end }
+  keys = now.document.cells[start..now.end].map(key_of)
+  in_line = keys.first_items(now.document.line_end(line) - 1 - start)
+  end = start + end_of_match(moved_keys(passed, revision), in_line)
+  if not was.has_lost_text(own_line, revision) { return end }
 
   // They may have gone with the deleted text, so don't skip a cell that could be one that's to
   // come.
-  to_come = followed(was.document.cells[cell..was.end], revision)
-  min(end, now.end - end_of_match(backward(to_come), backward(marks)))
+  to_come = moved_keys(was.document.cells[cell..was.end], revision)
+  min(end, now.end - end_of_match(backward(to_come), backward(keys)))
 }
 
 // Returns the line of the newer version that comes after those before a cell of the earlier gap.
@@ -109,10 +109,10 @@ fn follow_line(was: Gap, now: Gap, revision: Revision, cell: Size) -> Size {
 
   // Each line's end is now the next one that's at its place, or later if text was added to it.
   (earlier, newer) = (was.document, now.document)
-  passed = followed(Gap { ..was, end: cell }.line_ends(), revision)
+  passed = moved_keys(Gap { ..was, end: cell }.line_ends(), revision)
   var line = newer.line_of(now.start), found: Size = 0
   for index, end in now.line_ends() {
-    if passed.get(found) is some(mark) and mark.end <= end.source.end {
+    if passed.get(found) is some(key) and key.end <= end.source.end {
       found += 1
       line = newer.line_of(now.start) + index + 1
     }
@@ -121,12 +121,17 @@ fn follow_line(was: Gap, now: Gap, revision: Revision, cell: Size) -> Size {
   // If one of them lost its text, its end may have gone too. So leave room for the lines to come,
   // unless the gap now ends at inserted text, which may be in any of them.
   own_line = earlier.line_of(cell)
-  is_any_cut = any other in earlier.line_of(was.start)..own_line { was.is_cut(other, revision) }
-  if not is_any_cut or revision.inserted().overlaps(newer.cells[now.end].source) { return line }
+  has_any_lost_text = any other in earlier.line_of(was.start)..own_line {
+    was.has_lost_text(other, revision)
+  }
+
+  if not has_any_lost_text or revision.inserted().overlaps(newer.cells[now.end].source) {
+    return line
+  }
 
   var latest = Int(newer.line_of(now.end))
   for other in own_line..earlier.line_of(was.end) {
-    if not was.is_cut(other, revision) { latest -= 1 }
+    if not was.has_lost_text(other, revision) { latest -= 1 }
   }
 
   earliest = if now.start == 0 { 0 } else { newer.line_of(now.start - 1) + 1 }
@@ -140,7 +145,7 @@ fn Gap.line_ends(self) -> List<Cell> {
 }
 
 // Whether any of a line's cells in the gap has lost its text.
-fn Gap.is_cut(self, line: Size, revision: Revision) -> Bool {
+fn Gap.has_lost_text(self, line: Size, revision: Revision) -> Bool {
   require line < @document.line_starts.size and revision.old_size == @document.text_size
 
   any index in max(@document.line_starts[line], @start)..min(@document.line_end(line), @end) {
@@ -154,38 +159,38 @@ fn is_gone(cell: Cell, revision: Revision) -> Bool {
   not cell.is_label() and revision.follow_span(cell.source).size() == 0
 }
 
-// What a cell is matched by. That's where its text ends, or else a label's place and dots.
-data Mark { end: Size, label: Dots? }
+// What a cell of a gap is matched by. That's where its text ends, or else a label's place and dots.
+// It's looser than listed.stet's `Look`, since a repeat that was passed is still behind the reader
+// after its text is edited or translated anew.
+data GapKey { end: Size, label: Dots? }
 
-fn mark_of(cell: Cell) -> Mark {
-  Mark { end: cell.source.end, label: if cell.is_label() { cell.dots } else { none } }
+fn key_of(cell: Cell) -> GapKey {
+  GapKey { end: cell.source.end, label: if cell.is_label() { cell.dots } else { none } }
 }
 
-// The marks that some of the earlier version's cells would have in the newer one.
-fn followed(cells: [Cell], revision: Revision) -> List<Mark> {
+// The keys that some of the earlier version's cells would have in the newer one.
+fn moved_keys(cells: [Cell], revision: Revision) -> List<GapKey> {
   proved require every cell in cells { cell.source.end <= revision.old_size }
 
   cells
     .filter(cell => not is_gone(cell, revision))
-    .map(cell => Mark { ..mark_of(cell), end: revision.follow(cell.source.end) })
+    .map(cell => GapKey { ..key_of(cell), end: revision.follow(cell.source.end) })
 }
 
-// Reverses some marks, and ignores their labels' dots, since a deletion may renumber what follows.
-fn backward(marks: [Mark]) -> List<Mark> {
-  marks.reversed().map(mark => Mark { ..mark, label: mark.label.map(_ => blank) })
+// Reverses some keys, and ignores their labels' dots, since a deletion may renumber what follows.
+fn backward(keys: [GapKey]) -> List<GapKey> {
+  keys.reversed().map(key => GapKey { ..key, label: key.label.map(_ => blank) })
 }
 
-// Finds each wanted mark after the one before, if it's there. Returns the index after the last.
-fn end_of_match(wanted: [Mark], among: [Mark]) -> Size {
+// Finds each wanted key after the one before, if it's there. Returns the index after the last.
+fn end_of_match(wanted: [GapKey], among: [GapKey]) -> Size {
   claim result <= among.size
 
   // This saves searching to the end for each one that isn't there.
-  var last_places = Map<Mark, Size>(), at: Size = 0
-  for index, mark in among { last_places[mark] = index }
-  for mark in wanted {
-    if last_places.get(mark) is some(last)
-        and last >= at
-        and among[at..].find(mark) is some(offset) {
+  var last_places = Map<GapKey, Size>(), at: Size = 0
+  for index, key in among { last_places[key] = index }
+  for key in wanted {
+    if last_places.get(key) is some(last) and last >= at and among[at..].find(key) is some(offset) {
       at += offset + 1
     }
   }

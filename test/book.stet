@@ -216,8 +216,9 @@ fn read_book() {
   )
 
   scrolled = book([], [Word { cells: [cell_at(0, 1)] }])
-  marked = document.cells.find_where(cell => cell.dots == landmark) else panic("the book has it")
-  timed("editing both of its ends", () => edit_during_message(edit display, marked, scrolled))
+  at_landmark =
+    document.cells.find_where(cell => cell.dots == landmark) else panic("the book has it")
+  timed("editing both of its ends", () => edit_during_message(edit display, at_landmark, scrolled))
 
   display.set_document(document, none)
   display.pan_to(middle)
