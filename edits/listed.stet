@@ -176,34 +176,32 @@ fn find_text(earlier: Document, newer: Document, revision: Revision, start: Size
     not is_unread(earlier, revision.changes, start, newer.cells[cell])
   }
 
-  source = earlier.cells[start].source
-  position = revision.follow(source.start)
+  position = revision.follow(earlier.cells[start].source.start)
   Progress { ahead, first_unpassed } = Progress.new(earlier, newer, revision, start)
+
+  // A repeat's text only says where the original is.
   var place = if earlier.is_repeat(start) {
     first_unpassed
   } else {
     max(newer.locate(position, 0, 0), first_unpassed)
   }
 
-  // A translator may reorder signs, so the cells before that one can still have unread text.
-  if newer.cells[first_unpassed..place].find_where(cell => ahead.overlaps(cell.source))
-      is some(offset) {
-    place = first_unpassed + offset
-  }
-
+  place = back_to_unread_text(newer, ahead, first_unpassed, place)
   if has_unread_label(earlier, revision, start, position) {
-    place = first_label(newer, position, first_unpassed, place, earlier.joined[start]) else place
+    place = back_to_label(newer, position, first_unpassed, place, earlier.joined[start])
   }
 
-  // The window may have begun partway through the cells for one piece of text.
-  first = earlier.first_with_text_of(start)
-  after = place + start - first
-  if first == start or after >= newer.cells.size { return place }
-  if newer.cells[place..after] != relinked(earlier.cells[first..start], revision) { return place }
+  past_begun_cells(earlier, newer, revision, start, place)
+}
 
-  is_same_text =
-    newer.cells[after].source.has(position) and revision.put_in_at(position).size() == 0
-  if is_same_text { after } else { place }
+// A translator may reorder signs, so the cells before a place can still have unread text. Say that
+// a window began with the "%" of "5%", which is written first. If that sign is deleted, the place
+// is the space after "5", and this goes back to the "5".
+fn back_to_unread_text(newer: Document, ahead: Spans, first_unpassed: Size, place: Size) -> Size {
+  require first_unpassed <= place < newer.cells.size
+
+  offset = newer.cells[first_unpassed..place].find_where(cell => ahead.overlaps(cell.source))
+  first_unpassed + (offset else return place)
 }
 
 // Whether the reader has yet to read a label at this position in the new text. One that they hadn't
@@ -223,26 +221,48 @@ fn is_label_for(cell: Cell, revision: Revision, position: Size) -> Bool {
   cell.is_label() and revision.follow(cell.source.start) == position
 }
 
-// Returns the first label at a position, among the cells from `start` up to `end`. One that's
-// inside a word belongs to the text before it, so it counts only if the window began inside a word
-// too.
-fn first_label(
-  document: Document,
+// Goes back to the first label at a position. If the reader's item in a list is deleted, the place
+// is the next item's text, and this goes back to its bullet. A label that's inside a word belongs
+// to the text before it, so it counts only if the window began inside a word too.
+fn back_to_label(
+  newer: Document,
   position: Size,
-  start: Size,
-  end: Size,
+  first_unpassed: Size,
+  place: Size,
   is_in_word: Bool,
-) -> Size? {
-  require start <= end <= document.cells.size
+) -> Size {
+  require first_unpassed <= place < newer.cells.size
 
-  for index in start..end {
-    if document.cells[index].source == Span { start: position, end: position }
-        and (is_in_word or not document.joined[index]) {
+  for index in first_unpassed..place {
+    if newer.cells[index].source == Span { start: position, end: position }
+        and (is_in_word or not newer.joined[index]) {
       return index
     }
   }
 
-  none
+  place
+}
+
+// The window may have begun partway through the cells for one piece of text, as it does after the
+// capital sign of an "H". This steps over that sign again, unless the "H" itself was replaced.
+fn past_begun_cells(
+  earlier: Document,
+  newer: Document,
+  revision: Revision,
+  start: Size,
+  place: Size,
+) -> Size {
+  require start < earlier.cells.size and revision.old_size == earlier.text_size
+
+  first = earlier.first_with_text_of(start)
+  after = place + start - first
+  if first == start or after >= newer.cells.size { return place }
+  if newer.cells[place..after] != relinked(earlier.cells[first..start], revision) { return place }
+
+  position = revision.follow(earlier.cells[start].source.start)
+  is_same_text =
+    newer.cells[after].source.has(position) and revision.put_in_at(position).size() == 0
+  if is_same_text { after } else { place }
 }
 
 // The same cells, with their links moved to the new text.

@@ -3,9 +3,13 @@
 // Most cells settle that by their text, which was either read or unread. That leaves a gap between
 // the last of the one kind and the first of the other, with labels, which have no text, and repeats
 // of text that was read. Those are matched, in order, with the ones in the earlier version's gap.
+//
+// The examples are written as in the tests. A "|" is a line's end that stands for no text, square
+// brackets hold a label, and round ones hold a repeat. So for a reader who's on the empty line of
+// "one||[2 ]two|", the gap is "||[2 ]", and they've passed its first cell.
 
 import ../braille { Dots, blank }
-import ../document { Cell, Document }
+import ../document { Cell, Document, Span }
 import ./changes as changing { Change, Revision, end_of_put_in, moved }
 import ./spans { Spans }
 
@@ -34,15 +38,9 @@ pub fn Progress.new(
   }
 
   var spans = earlier.cells.map(cell => revision.follow_span(cell.source))
-  put_in = revision.put_in_at(spans[start].start)
-  spans.push(put_in)
+  spans.push(revision.put_in_at(spans[start].start))
   (behind, ahead) = (Spans.new(spans[..start]), Spans.new(spans[start..]))
-  unread = ahead.without(behind)
-
-  // The text at the reader's place is theirs to read, even if they've begun it, or it replaced some
-  // that was read. A repeat's text is elsewhere, but any that's added at the end is still to come.
-  at_end = revision.put_in_at(revision.follow(revision.old_size))
-  own = Spans.new(if earlier.is_repeat(start) { [at_end] } else { [spans[start], put_in] })
+  (unread, own) = (ahead.without(behind), own_text(earlier, revision, start))
   end = newer.cells.find_where(cell => unread.overlaps(cell.source) or own.overlaps(cell.source))
     else newer.end_cell_index()
   now = Gap {
@@ -52,19 +50,31 @@ pub fn Progress.new(
   }
 
   first = earlier.first_with_text_of(start)
-  last_read = Spans.new(newer.cells[..now.start].last_items(1).map(cell => cell.source))
-  rest = spans[start..earlier.end_cell_index()]
-  was = Gap {
-    document: earlier,
-    start: (spans[..first].find_where(span => last_read.overlaps(span)) else -1) + 1,
-    end: start + (rest.find_where(span => unread.overlaps(span)) else rest.size),
-  }
-
+  was = earlier_gap(earlier, spans, first, start, now, unread)
   Progress { ahead, first_unpassed: follow_cell(was, now, revision, first) }
 }
 
+// The text that's the reader's to read even if some cell for it is behind them. That's the text at
+// their place, which they may have begun, and whatever was put in there. So if they've read just
+// the capital sign of an "A", that letter still ends the gap.
+//
+// A repeat's text is elsewhere, so for a window that begins with one, it's just the text that's
+// added at the end. Nothing else says that a reader on the last line of "age|(age)" has that to
+// come.
+fn own_text(earlier: Document, revision: Revision, start: Size) -> Spans {
+  require start < earlier.cells.size and revision.old_size == earlier.text_size
+
+  if earlier.is_repeat(start) {
+    return Spans.new([revision.put_in_at(revision.follow(revision.old_size))])
+  }
+
+  text = revision.follow_span(earlier.cells[start].source)
+  Spans.new([text, revision.put_in_at(text.start)])
+}
+
 // Returns the index after the last of these cells whose text was read, or replaced what was, and is
-// shown nowhere else.
+// shown nowhere else. Inserted text doesn't count, since it may be in any line that's at its place.
+// Text that's put in after "one" may be in any of the three lines of "one||two".
 fn end_of_read(cells: [Cell], revision: Revision, behind: Spans, ahead: Spans) -> Size {
   claim result <= cells.size
 
@@ -83,7 +93,30 @@ fn end_of_read(cells: [Cell], revision: Revision, behind: Spans, ahead: Spans) -
 type Gap { document: read Document, start: Size, end: Size }
   where start <= end < document.cells.size
 
-// Returns what has become of the place just before a cell of the earlier gap.
+// The earlier version's gap begins after the same text as the newer one's, and ends at unread text.
+// `spans` has what has become of each earlier cell's text. The reader's window began at `start`,
+// and `first` is the first cell for that text.
+fn earlier_gap(
+  earlier: Document,
+  spans: [Span],
+  first: Size,
+  start: Size,
+  now: Gap,
+  unread: Spans,
+) -> Gap {
+  require first <= start < earlier.cells.size <= spans.size
+
+  last_read = Spans.new(now.document.cells[..now.start].last_items(1).map(cell => cell.source))
+  rest = spans[start..earlier.end_cell_index()]
+  Gap {
+    document: earlier,
+    start: (spans[..first].find_where(span => last_read.overlaps(span)) else -1) + 1,
+    end: start + (rest.find_where(span => unread.overlaps(span)) else rest.size),
+  }
+}
+
+// Returns what has become of the place just before a cell of the earlier gap. It finds the line,
+// and then steps over the cells that were passed in it.
 fn follow_cell(was: Gap, now: Gap, revision: Revision, cell: Size) -> Size {
   require was.start <= cell <= was.end and revision.old_size == was.document.text_size
   claim result <= now.end
@@ -97,7 +130,8 @@ fn follow_cell(was: Gap, now: Gap, revision: Revision, cell: Size) -> Size {
   if not was.has_lost_text(own_line, revision) { return end }
 
   // They may have gone with the deleted text, so don't skip a cell that could be one that's to
-  // come.
+  // come. If the reader is at "one" in "[0 ]one|[0 ]two|", and that item is deleted, they haven't
+  // passed the bullet that's left.
   to_come = moved_keys(was.document.cells[cell..was.end], revision)
   min(end, now.end - end_of_match(backward(to_come), backward(keys)))
 }
@@ -107,35 +141,58 @@ fn follow_line(was: Gap, now: Gap, revision: Revision, cell: Size) -> Size {
   require was.start <= cell <= was.end and revision.old_size == was.document.text_size
   claim now.document.line_of(now.start) <= result <= now.document.line_of(now.end)
 
-  // Each line's end is now the next one that's at its place, or later if text was added to it.
-  (earlier, newer) = (was.document, now.document)
+  line = line_after_passed_ends(was, now, revision, cell)
+  own_line = was.document.line_of(cell)
+  if not may_have_lost_ends(was, now, revision, own_line) { return line }
+  min(line, last_line_with_room(was, now, revision, own_line))
+}
+
+// Steps over one line's end in the newer gap for each that the reader had passed. That's the next
+// one that's at its place, or later if text was added to its line. So a reader on the second empty
+// line of "one|||end|" stays after two ends.
+fn line_after_passed_ends(was: Gap, now: Gap, revision: Revision, cell: Size) -> Size {
+  require was.start <= cell <= was.end and revision.old_size == was.document.text_size
+  claim now.document.line_of(now.start) <= result <= now.document.line_of(now.end)
+
   passed = moved_keys(Gap { ..was, end: cell }.line_ends(), revision)
-  var line = newer.line_of(now.start), found: Size = 0
+  var line = now.document.line_of(now.start), found: Size = 0
   for index, end in now.line_ends() {
     if passed.get(found) is some(key) and key.end <= end.source.end {
       found += 1
-      line = newer.line_of(now.start) + index + 1
+      line = now.document.line_of(now.start) + index + 1
     }
   }
 
-  // If one of them lost its text, its end may have gone too. So leave room for the lines to come,
-  // unless the gap now ends at inserted text, which may be in any of them.
-  own_line = earlier.line_of(cell)
-  has_any_lost_text = any other in earlier.line_of(was.start)..own_line {
-    was.has_lost_text(other, revision)
+  line
+}
+
+// If a line that was passed has lost its text, its end may have gone too. When "one||two||end|"
+// becomes "one|||end|", stepping over three ends would take a reader past the empty line after
+// "two".
+//
+// But if the gap now ends at inserted text, the lines to come may be beyond it, so they can't be
+// counted. That's so when "age|||(age)|" becomes "id||new|(id)|".
+fn may_have_lost_ends(was: Gap, now: Gap, revision: Revision, own_line: Size) -> Bool {
+  require own_line < was.document.line_starts.size and revision.old_size == was.document.text_size
+
+  (any line in was.document.line_of(was.start)..own_line { was.has_lost_text(line, revision) })
+    and not revision.inserted().overlaps(now.document.cells[now.end].source)
+}
+
+// The last line that leaves room in the newer gap for the lines to come that kept their text. But
+// it's after the last text that was read, so when "one||end|" becomes "on|end|", a reader on the
+// empty line doesn't go back to the end of "on".
+fn last_line_with_room(was: Gap, now: Gap, revision: Revision, own_line: Size) -> Size {
+  require revision.old_size == was.document.text_size
+  claim result >= now.document.line_of(now.start)
+
+  var latest = Int(now.document.line_of(now.end))
+  for line in own_line..was.document.line_of(was.end) {
+    if not was.has_lost_text(line, revision) { latest -= 1 }
   }
 
-  if not has_any_lost_text or revision.inserted().overlaps(newer.cells[now.end].source) {
-    return line
-  }
-
-  var latest = Int(newer.line_of(now.end))
-  for other in own_line..earlier.line_of(was.end) {
-    if not was.has_lost_text(other, revision) { latest -= 1 }
-  }
-
-  earliest = if now.start == 0 { 0 } else { newer.line_of(now.start - 1) + 1 }
-  min(line, max(latest, earliest))
+  earliest = if now.start == 0 { 0 } else { now.document.line_of(now.start - 1) + 1 }
+  max(latest, earliest)
 }
 
 // The gap's cells that are the last in their line.

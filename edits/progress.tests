@@ -142,6 +142,10 @@ test "a reader stays on their empty line when the one before is cleared or delet
   expect after_edit("one||two||end|", 3, now, [change(3, 6, 0)]) == window
 }
 
+test "a line that's shortened stays behind when the reader's empty line goes" {
+  expect after_edit("one||end|", 1, "on|end|", [change(2, 3, 0)]) == "end| in 1"
+}
+
 test "a reader at the end is shown a new line, and not the end of the last" {
   expect after_edit("one|", 1, "one|new|", [change(3, 3, 3)]) == "new| in 1"
   expect after_edit("one|busy|", 2, "one|done|", [change(3, 7, 4)]) == "done| in 1"
