@@ -30,10 +30,12 @@ pub fn is_deleting(
     if positions.any(position => span.has(position)) { return true }
   }
 
-  // A break or a label may have no text. But if a list shows which text went, the dots can't
-  // overrule it.
+  // A break may have no text, so the line may have been joined to the one before.
   if caret > newer.cells[place].source.start { return false }
   if earlier.begins_line(start) and not newer.begins_line(place) { return true }
+
+  // Nor has a label, so cells may have gone from just before the window. But if a list shows which
+  // text went, the dots can't overrule it.
   if listed is some(revision) and revision.changes.any(change => change.span.size() > 0) {
     return false
   }
@@ -69,26 +71,34 @@ fn is_deleted(revision: Revision, position: Size, caret: Size) -> Bool {
 }
 
 // With no list, returns the old text that went, if the cells allow for one deletion at the caret.
+// The words beside the caret may be translated anew, so this only rules out three other edits.
 fn guess_deletion(earlier: Document, newer: Document, start: Size, caret: Size) -> Span? {
   require start < earlier.cells.size and caret <= newer.text_size
 
   if newer.text_size >= earlier.text_size { return none }
+
+  // Before `first_changed`, the earlier cells are just as they were. From `first_moved` on, they've
+  // only moved. `changed` has the new cells from the first change through the space after its word.
   last = min(earlier.end_cell_index(), newer.end_cell_index())
   first_changed = earlier.cells[..last].common_prefix(newer.cells[..last]).size
   first_moved = earlier.cells.size - earlier.dots().common_suffix(newer.dots()).size
-
-  // Words beside the caret may be translated anew, but changes beyond them on both sides are
-  // several edits.
   window_word_end = word_around(earlier.joined, start).1
   changed_word_end = word_around(newer.joined, first_changed).1
   changed = newer.cells[first_changed..min(changed_word_end + 1, newer.cells.size)]
+
+  // Each example is an edit of "one twin far off up", whose window was " far off".
+  //
+  // In "ne twin far off u", one change is before the caret's word, and one is after the window's
+  // first.
   are_several = first_moved > window_word_end
     and not changed.any(cell => cell.source.start == caret or cell.source.end > caret)
 
-  // A single edit was elsewhere if text before the caret changed and the cell before the window has
-  // only moved, or if nothing changed until after the window's first word.
+  // In "one win far off up", text before the caret changed, and the cell before the window has only
+  // moved.
   was = earlier.cells[first_changed]
   is_before = was.source.end <= caret and not changed.has(was) and first_moved < start
+
+  // In "one twin far off u", nothing changed until after the window's first word.
   is_after = window_word_end < min(first_changed, first_moved)
   if are_several or is_before or is_after { return none }
   Span { start: caret, end: caret + earlier.text_size - newer.text_size }

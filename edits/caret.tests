@@ -118,6 +118,14 @@ test "the line before is felt when the caret deletes a newline that has no cell"
   expect shown(display) == "ab_[c]d___"
 }
 
+test "the text before is felt when a label goes from just before the caret's window" {
+  var display = Display.new(drawn("one[ item] far"), 8)
+  display.set_caret(3)
+  expect shown(display) == "[_]far____"
+  revise(edit display, "one far", 3, [], drawn)
+  expect shown(display) == "one[_]far_"
+}
+
 test "the caret keeps its own window if it deletes a break after a word that fills one" {
   var display = opened("elephant/")
   display.set_caret(9)
@@ -182,6 +190,21 @@ test "with no list, edits on both sides of a window's start aren't mistaken for 
   var display = typing("9/one twin far", 14)
   display.set_document(translated("8/one twin fa"), 13)
   expect shown(display) == "_fa[_]____"
+}
+
+test "with no list, a window keeps its start if the text was shortened somewhere else" {
+  var display = typing("one twin far off up", 8)
+  display.set_document(translated(each("ne twin far off u", "one win far off up")), 7)
+  expect shown(display) == "[_]far_off"
+}
+
+test "with no list, a window that begins with a repeat keeps its start through a later deletion" {
+  var display = Display.new(drawn("age/(age)[ ]41/last"), 8)
+  display.pan_to_line(1)
+  display.set_caret(0)
+  display.follow_caret()
+  display.set_document(drawn("age/(age)[ ]41/"), 0)
+  expect in_window(display) == "age 41/" and display.line() == 1
 }
 
 test "with no list, a deletion that could have been at the caret is taken to be there" {
