@@ -147,7 +147,7 @@ pub fn Display.new(take document: Document, width: Size, options: Options = Opti
 
   if width <= options.status_cells { fail :no_room_for_text }
   layout = Layout { width, status_cells: options.status_cells, status_side: options.status_side }
-  windows = Windows.new(document.joined, document.line_starts, layout.text_cells())
+  windows = Windows.from_top(document.joined, document.line_starts, layout.text_cells())
   Options { caret_dots, selection_dots, .. } = options
   Display { document, layout, windows, caret_dots, selection_dots }
 }
@@ -208,11 +208,12 @@ pub fn Display.set_layout(edit self, width: Size, status_cells: Size, status_sid
   layout = Layout { width, status_cells, status_side }
   if layout.text_cells() != @layout.text_cells() {
     (start, end) = (@windows.start(), @windows.end())
-    @windows = Windows.new(
+    @windows = Windows.around(
       @document.joined,
       @document.line_starts,
       layout.text_cells(),
       start,
+      stop: none,
       cuts_at_place: true,
     )
     if @is_tracking and @caret is some(cell) and start <= cell < end { @windows.show(cell) }
@@ -557,29 +558,18 @@ pub fn Display.set_document(
     // A window that's following the caret takes in all that fits, so that typing at its end stays
     // in view, and gives up its start if that would hide what the reader is deleting, or leave it
     // no text. Any other is being held for the reader, and has to keep both of its ends.
-    if not is_held {
-      gives_way = hides_deletion or place == document.end_cell_index()
-      @windows = Windows.new(
-        document.joined,
-        document.line_starts,
-        @layout.text_cells(),
-        if gives_way { 0 } else { place },
-        cuts_at_place: cuts_at_place,
-      )
+    (joined, line_starts, width) = (document.joined[..], document.line_starts[..], @text_cells())
+    if not is_held and (hides_deletion or place == document.end_cell_index()) {
+      @windows = Windows.from_top(joined, line_starts, width)
+    } else if not is_held {
+      @windows = Windows.around(joined, line_starts, width, place, none, cuts_at_place)
     } else if place == document.end_cell_index() and not is_past_text {
       // Its text was cut off, and a blank display would feel like an empty document.
-      @windows = Windows.new(document.joined, document.line_starts, @layout.text_cells())
+      @windows = Windows.from_top(joined, line_starts, width)
       @windows.show(max(place - 1, 0))
     } else {
       stop = document.follow_end(@document, @windows.start(), @windows.end(), place)
-      @windows = Windows.new(
-        document.joined,
-        document.line_starts,
-        @layout.text_cells(),
-        place,
-        stop,
-        cuts_at_place,
-      )
+      @windows = Windows.around(joined, line_starts, width, place, stop, cuts_at_place)
     }
   }
 

@@ -18,7 +18,7 @@ pub fn Message.new(cells: [Dots], width: Width, deadline: MonotonicTime?) -> Mes
   claim result.is_divided(width) and result.is_packed(width)
 
   joined = List.filled_by(cells.size, i => i > 0 and cells[i - 1] != blank and cells[i] != blank)
-  Message { cells, windows: Windows.new(joined, [], width), deadline }
+  Message { cells, windows: Windows.from_top(joined, [], width), deadline }
 }
 
 pub fn Message.window(self) -> [Dots] {

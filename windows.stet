@@ -18,18 +18,29 @@ pub type Windows { pub readonly edges: List<Size>, pub readonly current: Size }
     every j in 0..k { @edges[j] < @edges[k] }
   }
 
+// Fills each window in turn, and begins at the first.
+pub fn Windows.from_top(joined: [Bool], line_starts: [Size], width: Width) -> Windows {
+  require not joined.is_empty()
+  proved require are_word_starts(line_starts, joined)
+  claim divides(result.edges, joined, width) and keeps_lines_apart(result.edges, line_starts)
+  claim result.start() == 0 and are_full(result.edges, joined, line_starts, width)
+  claim has_full_cuts(result.edges, joined, width)
+
+  Windows.around(joined, line_starts, width, place: 0, stop: none, cuts_at_place: false)
+}
+
 // Begins at the window that holds the cell `place`. A window starts where that cell's word does,
 // even if the one before had room for it, so that a reader's window can outlast an edit. For the
 // same reason, a window that starts at `place` stops at `stop` if it may, even with room to spare.
 // A word that's too long for a window is cut every full window, and also at `place` if
 // `cuts_at_place` is true.
-pub fn Windows.new(
+pub fn Windows.around(
   joined: [Bool],
   line_starts: [Size],
   width: Width,
-  place: Size = 0,
-  stop: Size? = none,
-  cuts_at_place: Bool = false,
+  place: Size,
+  stop: Size?,
+  cuts_at_place: Bool,
 ) -> Windows {
   require place < joined.size
   proved require are_word_starts(line_starts, joined)
