@@ -5,7 +5,7 @@ pub module
 
 must only panic explicitly
 
-part dots
+part dots, edits
 
 import ./document as documents { cuts_are_kept, end_without_end_cell }
 import ./edits/caret as carets { deletes_text_before, is_deleting }
@@ -405,180 +405,6 @@ pub fn Display.pan_to(edit self, position: Size) fails Problem {
   @windows.show(cell)
 }
 
-// Replaces the document with a newer version of it, and clears the selection. The window stays on
-// the same words, as far as any break that has come among them, and then follows the caret just as
-// in `set_caret`.
-//
-// If you know what changed, list it in the text's order. An empty list says that the text is the
-// same, and a plain deletion and a plain insertion that touch count as one replacement. With no
-// list, the reader's place is guessed from the dots, and after edits on both sides of the window,
-// that can skip text if its words have changed, gone or are repeated elsewhere.
-pub fn Display.set_document(
-  edit self,
-  take document: Document,
-  caret: Size?,
-  changes: [Change]? = none,
-) fails Problem {
-  claim fails
-    == ((caret is some(at) and at > (old document).text_size)
-      or (changes is some(list)
-        and not are_possible(list, (old @document).text_size, (old document).text_size)))
-  claim if succeeds {
-    @has_caret_at(caret)
-      and self == Display {
-        ..old self,
-        document: old document,
-        windows: @windows,
-        caret: @caret,
-        selection: none,
-      }
-  } else {
-    self == old self
-  }
-
-  claim if succeeds and @follows(caret) {
-    @shows_caret()
-  } else if @document == old @document and (changes is none or changes == some([])) {
-    @windows == old @windows
-  }
-
-  spec start = (old self).start()
-  spec end = (old self).end()
-  spec growth = (old document).cells.size - (old @document).cells.size
-
-  // A held window that had something to read isn't left with nothing, unless the document is empty.
-  claim if succeeds and not @follows(caret) and not (old self).is_past_text() {
-    not @is_past_text() or @document.cells.size == 1
-  }
-
-  // Only a change of layout cuts a long word short.
-  claim if has_full_cuts((old @windows).edges, (old @document).joined, @text_cells()) {
-    has_full_cuts(@windows.edges, @document.joined, @text_cells())
-  }
-
-  spec list = changes_to_follow(
-    changes else [],
-    (old @document).text_size,
-    not (old self).follows(caret) and (old self).is_past_text(),
-  )
-
-  // If the caret deletes the text just before its window, the windows are divided from the top.
-  claim if succeeds
-      and @follows(caret)
-      and caret is some(at)
-      and deletes_text_before(old @document, list, start, end, at) {
-    are_full(@windows.edges, @document.joined, @document.line_starts, @text_cells())
-  }
-
-  // The rest is about a window that's being held for the reader.
-  spec is_guessed = changes is none and not (old self).follows(caret)
-  spec is_listed = changes is not none and not (old self).follows(caret)
-  spec text_end = end_without_end_cell(old @document, start, end)
-
-  claim if succeeds and is_guessed {
-    any place in 0..@document.cells.size {
-      @document.is_place_of(old @document, start, end, place) and @is_held_at(old self, place)
-    }
-  }
-
-  // Whatever happens to the earlier text, the unread text after the last change isn't skipped.
-  claim if succeeds and is_guessed and not @document.begins_like(old @document, start) {
-    every unread in start..(old @document).cells.size {
-      if @document.ends_like(old @document, unread + growth) { @start() <= unread + growth }
-    }
-  }
-
-  // If the window's words are still there, it's exactly the same window, up to any new break.
-  // But if it ended inside a word that's now short enough, that word is shown whole.
-  spec new_start = (old document).follow_edit(old @document, start, end)
-
-  claim if succeeds
-      and is_guessed
-      and @document.has_words_of(old @document, start, end, new_start)
-      and may_cut(@document.joined, @text_cells(), new_start + end - start) {
-    @start() == new_start and @ends_at(new_start + end - start)
-  }
-
-  // With a list, it keeps exactly its cells if its words are unchanged, up to any new break, though
-  // the last window may take in more. Otherwise it goes to its first cell's text, and no unread
-  // text gets behind it. Words that look like ones that were passed may do either.
-  claim if succeeds
-      and is_listed
-      and has_own_words(old @document, @document, list, start, text_end) {
-    @keeps_words(old self, list)
-  }
-
-  claim if succeeds and is_listed and not @keeps_words(old self, list) {
-    (every cell in 0..@start() {
-      not is_unread(old @document, list, start, @document.cells[cell])
-    })
-      and any place in 0..@document.cells.size {
-        is_place_after(old @document, @document, list, start, place)
-          and @is_held_at(old self, place)
-      }
-  }
-
-  proof cuts_are_regular(@windows.edges, @document.joined, @layout.text_cells(), @windows.current)
-  if caret is some(at) and at > document.text_size { fail :outside_text(at) }
-  if changes is some(list) and not are_possible(list, @document.text_size, document.text_size) {
-    fail :bad_changes
-  }
-
-  is_held = caret is none or not @is_tracking or @has_message()
-  is_past_text = @windows.start() == @document.end_cell_index()
-  revision = changes.map(
-    given => Revision.new(
-      changes_to_follow(given, @document.text_size, is_held and is_past_text),
-      @document.text_size,
-      document.text_size,
-    )
-  )
-
-  place = if revision is some(listed) {
-    follow_changes(@document, document, listed, @windows.start(), @windows.end())
-  } else {
-    document.follow_edit(@document, @windows.start(), @windows.end())
-  }
-
-  hides_deletion = not is_held
-    and caret is some(at)
-    and is_deleting(@document, document, revision, @windows.start(), @windows.end(), place, at)
-
-  proof window_is_whole(@document, document, list, @text_cells(), start, text_end, place)
-  proof cuts_are_kept(@document, document, @text_cells(), start, end, place)
-  proof cuts_are_kept(@document, document, @text_cells(), start, text_end, place)
-  if hides_deletion
-      or place != @windows.start()
-      or document.joined != @document.joined
-      or document.line_starts != @document.line_starts {
-    // A change of layout may have left the window at a cut in a long word that wouldn't be made
-    // again.
-    cuts_at_place = document.offset_in_word(place) == @document.offset_in_word(@windows.start())
-
-    // A window that's following the caret takes in all that fits, so that typing at its end stays
-    // in view, and gives up its start if that would hide what the reader is deleting, or leave it
-    // no text. Any other is being held for the reader, and has to keep both of its ends.
-    (joined, line_starts, width) = (document.joined[..], document.line_starts[..], @text_cells())
-    if not is_held and (hides_deletion or place == document.end_cell_index()) {
-      @windows = Windows.from_top(joined, line_starts, width)
-    } else if not is_held {
-      @windows = Windows.around(joined, line_starts, width, place, none, cuts_at_place)
-    } else if place == document.end_cell_index() and not is_past_text {
-      // Its text was cut off, and a blank display would feel like an empty document.
-      @windows = Windows.from_top(joined, line_starts, width)
-      @windows.show(max(place - 1, 0))
-    } else {
-      stop = document.follow_end(@document, @windows.start(), @windows.end(), place)
-      @windows = Windows.around(joined, line_starts, width, place, stop, cuts_at_place)
-    }
-  }
-
-  @document = document
-  @caret = none
-  @selection = none
-  @set_caret(caret)
-}
-
 // Says where the caret is now, or that there isn't one. The window follows unless the reader has
 // panned or a message is showing.
 pub fn Display.set_caret(edit self, position: Size?) fails Problem {
@@ -817,28 +643,3 @@ pub spec fn Display.follows(self, caret: Size?) -> Bool {
 }
 
 pub spec fn Display.shows_caret(self) -> Bool { @caret is some(cell) and @start() <= cell < @end() }
-
-// Whether the window has nothing but the cell for the end of the text.
-pub spec fn Display.is_past_text(self) -> Bool { @start() == @document.cells.size - 1 }
-
-// Whether the window has the same words as before these changes, up to any new break. The last
-// window may take in more.
-pub spec fn Display.keeps_words(self, earlier: Display, changes: [Change]) -> Bool {
-  (start, end) = (earlier.start(), earlier.end())
-  text_end = end_without_end_cell(earlier.document, start, end)
-  stop = @start() + text_end - start
-  has_same_words(earlier.document, @document, changes, start, text_end, @start())
-    and (@ends_at(stop) or (text_end < end and @end() >= stop))
-}
-
-// Whether this is the window for a reader whose place is at a cell, after an edit. It holds that
-// cell, and begins there if that's the start of a word. But if the rest of the text was cut off,
-// the windows are divided from the top, and it's the last one that has any.
-pub spec fn Display.is_held_at(self, earlier: Display, place: Int) -> Bool {
-  if place == @document.cells.size - 1 and not earlier.is_past_text() {
-    are_full(@windows.edges, @document.joined, @document.line_starts, @layout.text_cells())
-      and @start() <= max(place - 1, 0) < @end()
-  } else {
-    @start() <= place < @end() and (place == @start() or splits(@document.joined, place))
-  }
-}
