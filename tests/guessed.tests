@@ -1,10 +1,12 @@
-// Edits a text in which every cell has dots of its own, and gives no list of changes.
+// Edits a text whose cells can be told apart by their dots, and gives no list of changes.
 
-import braille { Direction, Display }
+import braille { Cell, Direction, Display, Document, Span, Word }
+import ./model/drawing { DrawnWord, made_words, text_size }
 import ./unique_text { Editor, WordSizes }
 
 type Few = Int where 0 <= it <= 4
 type Position = Int where 0 <= it <= 40
+type Pans = Int where 0 <= it <= 7
 type TextCells = Int where 1 <= it <= 8
 
 // These limits keep the dots from running out.
@@ -91,4 +93,22 @@ test "edits on both sides of the window, all in one version, leave the same cell
 
   display.set_document(editor.document(), none)
   expect display.window() == window
+}
+
+test "words that are put in earlier don't change the window" (
+  added: List<DrawnWord>,
+  drawn: List<DrawnWord>,
+  width: TextCells,
+  pans: Pans,
+) {
+  words = made_words(drawn)
+  var display = Display.new(Document.new(words, text_size), width)
+  for _ in 0..=pans { _ = display.pan(:forward) }
+  if display.is_tracking { return }  // There's only one window, so nothing comes before it.
+
+  // No other cell has these dots, so the new words can't be mistaken for old ones.
+  marker = Word { cells: [Cell { dots: 0xff, source: Span { start: 0, end: 1 } }] }
+  before = display.row()
+  display.set_document(Document.new([marker] + made_words(added) + words, text_size), none)
+  expect display.row() == before
 }
