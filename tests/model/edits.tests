@@ -3,7 +3,7 @@
 import braille { Cell, Change, Dots, Span, Word }
 import ./display { Model, index_holding, packed, start_of, starts_of }
 import ./drawing { text_size }
-import ./progress { passed_in }
+import ./progress { first_unpassed }
 import ./text { as_edits, does_nothing, has_any, is_intact, relinked, relinked_cells, size_of }
 
 fn dots_of(lists: [List<Cell>]) -> List<Dots> {
@@ -98,7 +98,7 @@ fn Model.listed_place_in(self, newer: Model, changes: [Change]) -> Int {
   unread = moved[start..].map(cell => cell.source) + [Span { start: position, end: next_kept }]
   shows_label = labels[start..start + ahead].has(true) or (is_new and labels.get(start - 1) != true)
   (at, index) = Model { ..newer, at: -1 }.find(position)
-  passed = passed_in(self, newer, changes, Span { start: position, end: next_kept })
+  passed = first_unpassed(self, newer, changes, Span { start: position, end: next_kept })
   var place = if @begins_with_repeat() {
     passed
   } else {
