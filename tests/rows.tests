@@ -91,7 +91,7 @@ fn word_of(dots: Dots, start: Size, end: Size) -> Word {
   if dots == braille.blank { Word { cells: [], spaces: cells } } else { Word { cells } }
 }
 
-fn words_of(text: [Sign], start: Size) -> List<Word> {
+fn row_words(text: [Sign], start: Size) -> List<Word> {
   var words = List<Word>(), cells = List<Cell>()
   for index, sign in text {
     source = Span { start: start + index, end: start + index + 1 }
@@ -108,7 +108,7 @@ fn words_of(text: [Sign], start: Size) -> List<Word> {
 fn Table.extra(self, extra: Extra, dots: Dots, position: Size) -> List<Word> {
   match extra {
     :nothing => []
-    :repeat => words_of(@rows[0].text, 0) + [word_of(braille.blank, position, position)]
+    :repeat => row_words(@rows[0].text, 0) + [word_of(braille.blank, position, position)]
     :label => [word_of(dots, position, position), word_of(braille.blank, position, position)]
   }
 }
@@ -117,7 +117,9 @@ fn Table.document(self) -> Document {
   var words = List<Word>()
   for line, row in @rows {
     (start, end) = (@position(line), @position(line) + row.text.size)
-    words.extend(@extra(row.lead, 2, start) + words_of(row.text, start) + @extra(row.trail, 3, end))
+    words.extend(
+      @extra(row.lead, 2, start) + row_words(row.text, start) + @extra(row.trail, 3, end)
+    )
     words.push(Word { ..word_of(braille.blank, end, @position(line + 1)), ends_line: true })
   }
 
@@ -158,6 +160,76 @@ fn start_of(display: Display) -> Int {
 
 fn dots_of(cells: [Cell]) -> List<Dots> { cells.map(cell => cell.dots) }
 
+// A table and a display of it, before and after some edits.
+type Trial {
+  was: Table,
+  before: Display,
+  edits: List<Edit>,
+  changes: List<Change>,
+  now: Table,
+  after: Display,
+}
+
+fn Trial.new(take was: Table, width: Size, pans: Int, edits: [Edit]) -> Trial {
+  var before = Display.new(was.document(), width)
+  for _ in 0..pans { _ = before.pan(:forward) }
+  var now = copy was, after = copy before
+  changes = now.apply(edits)
+  after.set_document(now.document(), none, changes)
+  Trial { was, before, edits, changes, now, after }
+}
+
+// The line that the reader's row is now in, or else the one that took its place.
+fn Trial.line(self) -> Int {
+  passed = @was.rows[..@before.line()].map(row => row.id)
+  (@now.rows.find_last_where(row => passed.has(row.id)) else -1) + 1
+}
+
+fn Trial.has_same_window(self) -> Bool { dots_of(@after.window()) == dots_of(@before.window()) }
+
+fn Trial.has_same_heading(self) -> Bool { @now.rows[0] == @was.rows[0] }
+
+fn Trial.skips_text(self) -> Bool {
+  read = @was.ids_in(@before.document.cells[..start_of(@before)])
+  unread = @was.ids_in(@before.document.cells).filter(id => not read.has(id))
+  @now.ids_in(@after.document.cells[..start_of(@after)]).any(id => unread.has(id))
+}
+
+// Whether the reader has to be in that line or after it.
+fn Trial.has_clear_line(self) -> Bool {
+  is_cut_off = @line() == @now.rows.size and @before.line() < @was.rows.size
+
+  // If lines end in no text, a pair doesn't say which of them the new text is in.
+  not is_cut_off and (@was.has_newlines or not has_pair(@changes))
+}
+
+// Whether they have to be in just that line.
+fn Trial.has_clear_row(self) -> Bool {
+  line = @before.line()
+  row = @was.rows.get(line) else return false
+  own = Span { start: @was.position(line), end: @was.position(line + 1) }
+  beside = @changes.filter(change => change.span.start <= own.end and own.start <= change.span.end)
+
+  // Text that's put in beside the row may be taken for its own.
+  typed = if @edits.get(line) is some(:retype(_, _, [_, ..])) { 1 } else { 0 }
+  has_text_beside = beside.count(change => change.size > 0) > typed or has_pair(@changes)
+
+  // If lines end in no text, a row that lost its own or its repeat's may be taken for another that
+  // was deleted.
+  is_emptied = @changes.has(Change { span: own, size: 0 }) and beside.size > 1
+  loses_repeat = not @has_same_heading() and @changes[1..].any(change => change.size == 0)
+  looks_deleted = not @was.has_newlines and (is_emptied or loses_repeat)
+
+  // If the row went, the same cells in a later one can't be told from the window's own.
+  is_on_twin =
+    @now.rows.get(@line())?.id != row.id and @after.line() >= @line() and @has_same_window()
+  @has_clear_line() and not (has_text_beside or looks_deleted or is_on_twin)
+}
+
+fn offset_in_line(display: Display) -> Int {
+  start_of(display) - display.document.line_starts[display.line()]
+}
+
 test "an edit keeps the reader in their row, and never sends them back to one that it left alone" (
   shapes: Shapes,
   has_newlines: Bool,
@@ -165,51 +237,24 @@ test "an edit keeps the reader in their row, and never sends them back to one th
   pans: Pans,
   edits: Edits,
 ) {
-  was = Table.new(shapes, has_newlines)
-  var before = Display.new(was.document(), width)
-  for _ in 0..pans { _ = before.pan(:forward) }
-  var now = copy was, after = copy before
-  changes = now.apply(edits)
-  after.set_document(now.document(), none, changes)
+  trial = Trial.new(Table.new(shapes, has_newlines), width, pans, edits)
+  Trial { was, before, now, after, .. } = trial
+  (line, shown_line) = (trial.line(), after.line())
+  expect not trial.skips_text()
+  if trial.has_clear_line() and shown_line < line {
+    expect not (now.leaves_alone(was, shown_line) and now.are_apart(shown_line, line))
+  }
 
-  read = was.ids_in(before.document.cells[..start_of(before)])
-  unread = was.ids_in(before.document.cells).filter(id => not read.has(id))
-  expect not now.ids_in(after.document.cells[..start_of(after)]).any(id => unread.has(id))
+  if trial.has_clear_row() {
+    expect shown_line == line or not now.are_apart(shown_line, line)
+  }
 
-  // If lines end in no text, such a list doesn't say which of them the new text is in.
-  if not has_newlines and has_pair(changes) { return }
-
-  // This is the line that the reader's row is now in, or else the one that took its place.
-  passed = was.rows[..before.line()].map(row => row.id)
-  line = (now.rows.find_last_where(row => passed.has(row.id)) else -1) + 1
-  if line == now.rows.size and before.line() < was.rows.size { return }  // It was cut off.
-  expect not (after.line() < line
-    and now.leaves_alone(was, after.line())
-    and now.are_apart(after.line(), line))
-
-  // The rest is about a row that had no text put in beside it.
-  row = was.rows.get(before.line()) else return
-  own = Span { start: was.position(before.line()), end: was.position(before.line() + 1) }
-  typed = if edits.get(before.line()) is some(:retype(_, _, [_, ..])) { 1 } else { 0 }
-  beside = changes.filter(change => change.span.start <= own.end and own.start <= change.span.end)
-  if beside.count(change => change.size > 0) > typed or has_pair(changes) { return }
-
-  // If lines end in no text, a row that lost its own or its repeat's may be taken for another that
-  // was deleted.
-  is_emptied = changes.has(Change { span: own, size: 0 }) and beside.size > 1
-  loses_repeat = now.rows[0] != was.rows[0] and changes[1..].any(change => change.size == 0)
-  if not has_newlines and (is_emptied or loses_repeat) { return }
-
-  // If the row went, the same cells in a later one can't be told from the window's own.
-  is_same = dots_of(after.window()) == dots_of(before.window())
-  if now.rows.get(line)?.id != row.id and after.line() >= line and is_same { return }
-  expect after.line() == line or not now.are_apart(after.line(), line)
-  if after.line() != line or now.rows[0] != was.rows[0] { return }
-  if now.rows[line].id != row.id {
-    expect after.begins_line()
-  } else if now.rows[line] == row {
-    expect is_same
-    expect start_of(after) - after.document.line_starts[line]
-      == start_of(before) - before.document.line_starts[before.line()]
+  // A row that took the place of theirs is shown from its start, and their own stays as it was.
+  if trial.has_clear_row() and shown_line == line and trial.has_same_heading() {
+    row = was.rows[before.line()]
+    if now.rows[line].id != row.id { expect after.begins_line() }
+    if now.rows[line] == row {
+      expect trial.has_same_window() and offset_in_line(after) == offset_in_line(before)
+    }
   }
 }
