@@ -425,7 +425,9 @@ pub fn Display.set_caret(edit self, position: Size?) fails Problem {
 }
 
 // Brings the window back to the caret, dismissing any message, and has it follow again. Call this
-// when the reader types, moves the caret from the keyboard or asks to go back to it.
+// when the reader types, moves the caret from the keyboard or asks to go back to it. When they
+// type, call it before `set_document`, which only makes a deletion felt if it's following the
+// caret.
 pub fn Display.follow_caret(edit self) {
   claim self == Display { ..old self, windows: @windows, is_tracking: true, message: none }
   claim if @caret is none { @windows == old @windows } else { @shows_caret() }

@@ -61,9 +61,11 @@ fn main() {
   display.set_selection(Span.between(16, 21))
   print_row(display, "five letters are selected")
 
-  // Whatever the reader types should bring the window to the caret, even if they had panned.
+  // Whatever the reader types should bring the window to the caret, even if they had panned. Ask
+  // for that first, since the other order can hide the first backspace after a pan or during a
+  // message.
+  display.follow_caret()
   text.add(" in a boat")
   display.set_document(translate(text), text.size)
-  display.follow_caret()
   print_row(display, "the reader types at the end")
 }

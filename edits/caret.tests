@@ -3,7 +3,7 @@
 
 import ../braille { Display, Document, Word }
 import ../samples {
-  cells_of, change, drawn, in_window, opened, reading, revise, shown, translated, typing,
+  cells_of, change, drawn, in_window, opened, reading, revise, shown, spelled, translated, typing,
   whereabouts, windows_of,
 }
 import ../tests/unique_text { Editor, WordSizes }
@@ -60,6 +60,16 @@ test "a backspace is felt after a pan, if the caret is asked for first" {
   display.follow_caret()
   revise(edit display, "we saw th cat", 9, [change(9, 10, 0)])
   expect in_window(display) == "th cat$" and shown(display) == "th[_]cat__"
+}
+
+test "a backspace is felt during a message only if the caret is asked for first" {
+  var display = typing("we saw the cat", 10)
+  display.show_message(spelled("ok"))
+  (asks_first, row) = each((true, "th[_]cat__"), (false, "[_]cat____"))
+  if asks_first { display.follow_caret() }
+  revise(edit display, "we saw th cat", 9, [change(9, 10, 0)])
+  display.follow_caret()
+  expect shown(display) == row
 }
 
 test "a backspace is felt though hidden markup lies between it and the window" {
