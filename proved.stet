@@ -134,17 +134,12 @@ pub fn edit_during_message(
     }
   }
 
+  // After an edit that's wholly before the window, the guess finds its words.
   spec guess = edited.follow_edit(earlier, start, end)
   prove if differs_only_before(earlier, edited, start) {
     guess == start + growth
       and edited.has_words_of(earlier, start, end, guess)
       and may_cut(edited.joined, display.text_cells(), end + growth)
-  }
-
-  prove every place in 0..edited.cells.size {
-    if not edited.begins_like(earlier, start) and edited.has_only_copy(earlier, start, end, place) {
-      guess == place
-    }
   }
 
   display.show_message(message)

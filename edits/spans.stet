@@ -56,6 +56,7 @@ pub fn Spans.without(self, other: Spans) -> Spans {
   // Everything before `at` has been dealt with, and so have the first `next` of the others.
   var parts = List<Span>(), at: Size = 0, next: Size = 0
   for index, span in @sorted {
+    // So `parts` is the answer as far as `at`.
     invariant every position: Int {
       covers(parts, position) == (position < at and @has(position) and not other.has(position))
     }
